@@ -1,0 +1,18 @@
+# Notes
+
+## Open questions about the spec
+- **The old C module wasn't supplied.** legacy/ is written from the spec's description of it. If the
+  real one turns up, it goes there, and only the glue, src/old_module.c, should have to change.
+- **May a cycle take in more than one batch?** Here it takes in exactly one, so it makes each move
+  once. On some lines a longer pattern of two or more batches would give more output.
+- **When does a soak begin and end?** Here it runs from the end of lowering to the start of lifting.
+- **What is the "output" to compare?** Here it's both what the old checker measures for each plan,
+  and the batches that each finishes in an hour.
+
+## Rules that must always hold
+1. Every soak stays within its limits, including those that cross from one cycle into the next.
+2. No bath holds two batches.
+3. The arm always has time to travel empty.
+4. The cycle is never longer than the old one.
+5. No cycle is printed unless the old timing checker has passed both plans.
+6. A cycle is called the shortest only if no order of the moves gives a shorter one.
