@@ -1,0 +1,44 @@
+// one-arm LINE
+//
+// Reads the description of a line of baths.
+import cli
+import io
+import json
+import ./layout { Layout, SharedPosition }
+
+// Finds a short repeating cycle for an arm that serves a line of timed baths.
+data Options {
+  line: cli.FileOrDash,  // a JSON file that describes the arm and the baths
+}
+
+Options is cli.Cli { line as "LINE" }
+
+data Failure { exit_code: u8, message: LogLine }
+
+fn read_layout(file: cli.FileOrDash) -> Layout {
+  layout.parse(io.reader_or_stdin(file.path()).read_all()) catch e {
+    message: LogLine = match e {
+      io.Error(reason) => "{reason}"
+      json.Error(reason) => "{file}: {reason}"
+      SharedPosition(shared) => "{file}: a bath shares its position, {shared.position_mm} mm"
+    }
+
+    fail Failure { exit_code: 2, message }
+  }
+}
+
+fn run(options: Options) {
+  described = read_layout(options.line)
+  io.write_stdout("{described.baths.size.with_noun("bath", "baths")}\n") catch e {
+    fail Failure { exit_code: 3, message: "the output is incomplete: {e}" }
+  }
+}
+
+fn main() -> u8 {
+  options = cli.read<Options>("one-arm") catch e { return cli.report(e) }
+  run(options) catch failure {
+    return io.report(failure.exit_code, "one-arm: {failure.message}")
+  }
+
+  0
+}

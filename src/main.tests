@@ -1,0 +1,33 @@
+import system { FakeDisk, FakeEnv, FakeLog, FakeStdout }
+
+const example: [u8] = embed "../examples/rca-clean.json"
+
+with Env = FakeEnv.new(),
+  Fs, Disk = FakeDisk.new(),
+  Log = FakeLog.new(),
+  Stdout, Console = FakeStdout.new()
+
+fn run_on(source: [u8]) -> u8 {
+  Fs.files["line.json"] = copy source
+  Env.arguments = ["line.json"]
+  main()
+}
+
+test "the example is read" { expect run_on(example) == 0 and Stdout.out == "8 baths\n" }
+
+test "a missing file is reported" {
+  Env.arguments = ["line.json"]
+  expect main() == 2
+  expect Log.lines == [`one-arm: "line.json": no such file or folder`]
+}
+
+test "a mistake in the file is reported with its place" {
+  expect run_on(example.replace(`"longest_s": 32`, `"longest_s": 29`)) == 2
+  expect Log.lines
+    == [`one-arm: line.json: "baths[4]": has a shortest soak that's above its longest`]
+}
+
+test "a bath that's listed twice is reported" {
+  expect run_on(example.replace("3700", "2500")) == 2
+  expect Log.lines == ["one-arm: line.json: a bath shares its position, 2500 mm"]
+}
