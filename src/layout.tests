@@ -1,4 +1,4 @@
-const example: [u8] = embed "../examples/rca-clean.json"
+import ./samples { example }
 
 fn example_with(original: Str, replacement: Str) -> Layout {
   parse(example.replace(original, replacement))

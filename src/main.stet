@@ -1,10 +1,11 @@
 // one-arm LINE
 //
-// Reads the description of a line of baths.
+// Prints the length of the old module's cycle for a line of baths.
 import cli
 import io
 import json
 import ./layout { Layout, SharedPosition }
+import ./old_module { OldModule }
 
 // Finds a short repeating cycle for an arm that serves a line of timed baths.
 data Options {
@@ -28,8 +29,8 @@ fn read_layout(file: cli.FileOrDash) -> Layout {
 }
 
 fn run(options: Options) {
-  described = read_layout(options.line)
-  io.write_stdout("{described.baths.size.with_noun("bath", "baths")}\n") catch e {
+  old_plan = OldModule.plan(read_layout(options.line))
+  io.write_stdout("The old cycle takes {old_plan.period} s.\n") catch e {
     fail Failure { exit_code: 3, message: "the output is incomplete: {e}" }
   }
 }

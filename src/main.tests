@@ -1,6 +1,5 @@
 import system { FakeDisk, FakeEnv, FakeLog, FakeStdout }
-
-const example: [u8] = embed "../examples/rca-clean.json"
+import ./samples { example }
 
 with Env = FakeEnv.new(),
   Fs, Disk = FakeDisk.new(),
@@ -13,7 +12,9 @@ fn run_on(source: [u8]) -> u8 {
   main()
 }
 
-test "the example is read" { expect run_on(example) == 0 and Stdout.out == "8 baths\n" }
+test "the example is planned" {
+  expect run_on(example) == 0 and Stdout.out == "The old cycle takes 1544 s.\n"
+}
 
 test "a missing file is reported" {
   Env.arguments = ["line.json"]

@@ -1,0 +1,37 @@
+/* The old wet bench module. It times the arm, and plans for one batch at a time.
+ *
+ * Station 0 is where batches are loaded, the baths follow in process order, and the last station is
+ * where batches are unloaded. Lengths are in millimeters, and times are in whole seconds. */
+#ifndef WETBENCH_H
+#define WETBENCH_H
+
+#include <stddef.h>
+#include <stdint.h>
+
+typedef struct {
+  int32_t position;
+  int32_t shortest, longest; /* The limits of the soak. Only a bath has them. */
+} wb_station;
+
+typedef struct {
+  int32_t speed, acceleration, lift, lower; /* All of these are above zero. */
+  size_t station_count;
+  const wb_station *stations;
+} wb_bench;
+
+/* The arm starts to lift a batch out of a station, to carry it to the next one. */
+typedef struct {
+  size_t station;
+  int64_t start;
+} wb_move;
+
+/* The time that the arm takes from standing over one station to standing over another. */
+int64_t wb_travel_time(const wb_bench *bench, size_t from, size_t to);
+
+/* The time to lift a batch out of a station, travel to the next one and lower it there. */
+int64_t wb_carry_time(const wb_bench *bench, size_t from);
+
+/* Carries one batch through alone. Writes station_count - 1 moves, and returns the cycle time. */
+int64_t wb_plan(const wb_bench *bench, wb_move *moves);
+
+#endif

@@ -1,0 +1,50 @@
+// The C side of old_module.stet, which converts between Stet's records and those of legacy/.
+// files: legacy
+// cc: -Ilegacy legacy/travel.c legacy/planner.c
+#include "stet.h"
+#include "wetbench.h"
+
+static wb_bench bench_of(Layout layout) {
+  size_t count = layout.baths.size + 2;
+  wb_station *stations = stet_allocate(count * sizeof *stations);
+  stations[0].position = layout.load_mm;
+  for (size_t i = 0; i < layout.baths.size; i++) {
+    Bath bath = layout.baths.data[i];
+    stations[i + 1] = (wb_station){
+      .position = bath.position_mm, .shortest = bath.shortest_s, .longest = bath.longest_s};
+  }
+  stations[count - 1].position = layout.unload_mm;
+
+  return (wb_bench){
+    .speed = layout.arm.speed_mm_per_s,
+    .acceleration = layout.arm.acceleration_mm_per_s2,
+    .lift = layout.arm.lift_s,
+    .lower = layout.arm.lower_s,
+    .station_count = count,
+    .stations = stations,
+  };
+}
+
+static ArmTimes old_module_arm_times(Layout layout) {
+  wb_bench bench = bench_of(layout);
+  ArmTimes times = {0};
+  for (size_t from = 0; from < bench.station_count; from++) {
+    if (from + 1 < bench.station_count) stet_push(&times.carry, wb_carry_time(&bench, from));
+
+    IntList row = {stet_allocate(bench.station_count * sizeof *row.data), bench.station_count};
+    for (size_t to = 0; to < row.size; to++) row.data[to] = wb_travel_time(&bench, from, to);
+    stet_push(&times.empty, row);
+  }
+  return times;
+}
+
+static Plan old_module_plan(Layout layout) {
+  wb_bench bench = bench_of(layout);
+  size_t count = bench.station_count - 1;
+  wb_move *moves = stet_allocate(count * sizeof *moves);
+  Plan plan = {.period = wb_plan(&bench, moves)};
+  for (size_t i = 0; i < count; i++) {
+    stet_push(&plan.moves, (Move){.station = moves[i].station, .start = moves[i].start});
+  }
+  return plan;
+}

@@ -1,0 +1,47 @@
+// These tests call the real C code.
+import ./layout { Amount, Arm, Bath, PositiveAmount }
+import ./samples { plan_of, row_of }
+
+// The arm's times between three stations at these positions.
+fn times_between(arm: Arm, first: Amount, second: Amount, third: Amount) -> ArmTimes {
+  bath = Bath { name: "bath", position_mm: second, shortest_s: 0, longest_s: 0 }
+  OldModule.arm_times(Layout { arm, load_mm: first, baths: [bath], unload_mm: third })
+}
+
+fn travel_time(speed: PositiveAmount, acceleration: PositiveAmount, distance: Amount) -> Int {
+  arm = Arm { speed_mm_per_s: speed, acceleration_mm_per_s2: acceleration, lift_s: 1, lower_s: 1 }
+  times_between(arm, 0, distance, 0).empty[0][1]
+}
+
+test "the arm is timed between every two stations" {
+  expect OldModule.arm_times(row_of([(10, 20)]))
+    == ArmTimes { carry: [4, 4], empty: [[0, 2, 3], [2, 0, 2], [3, 2, 0]] }
+}
+
+test "travel allows for speeding up and braking, and is rounded up" {
+  // This arm needs 5 s and 1,250 mm to reach full speed, and the same to stop.
+  expect travel_time(500, 100, 0) == 0
+  expect travel_time(500, 100, 400) == 4 and travel_time(500, 100, 401) == 5
+  expect travel_time(500, 100, 2500) == 10
+  expect travel_time(500, 100, 5000) == 15 and travel_time(500, 100, 5001) == 16
+}
+
+test "the largest numbers don't overflow" {
+  most = 2_147_483_647
+  expect travel_time(most, most, most) == 2
+  expect travel_time(most, 1, most) == 92_682
+  expect travel_time(1, most, most) == most + 1
+
+  arm = Arm { speed_mm_per_s: 1, acceleration_mm_per_s2: 1, lift_s: most, lower_s: most }
+  expect times_between(arm, 0, most, 0).carry[0] == 3 * most + 1
+}
+
+test "a detour is never quicker than the direct way" (arm: Arm, a: Amount, b: Amount, c: Amount) {
+  times = times_between(arm, a, b, c)
+  expect times.empty[0][2] <= times.empty[0][1] + times.empty[1][2]
+  expect times.empty[0][1] < times.carry[0]
+}
+
+test "the old plan waits out each shortest soak, and then goes back" {
+  expect OldModule.plan(row_of([(10, 20), (30, 40)])) == plan_of(56, [(0, 0), (1, 14), (2, 48)])
+}

@@ -1,0 +1,28 @@
+// Lines and plans that several modules' tests use.
+import ./layout { Amount, Arm, Bath, Layout }
+import ./plan { Move, Plan }
+
+pub const example: [u8] = embed "../examples/rca-clean.json"
+
+// Baths with these shortest and longest soaks, in a row at even spaces. The arm takes 1 s to lift,
+// 1 s to lower and n + 1 s to go n stations along, so it carries a batch to the next in 4 s.
+pub fn row_of(soaks: [(Amount, Amount)]) -> Layout {
+  baths = List.filled_by(soaks.size, i => Bath {
+    name: "bath {i + 1}",
+    position_mm: 1000 * (i + 1),
+    shortest_s: soaks[i].0,
+    longest_s: soaks[i].1,
+  })
+
+  Layout {
+    arm: Arm { speed_mm_per_s: 1000, acceleration_mm_per_s2: 1000, lift_s: 1, lower_s: 1 },
+    load_mm: 0,
+    baths,
+    unload_mm: 1000 * (soaks.size + 1),
+  }
+}
+
+// Each move is a station and a start.
+pub fn plan_of(period: Int, moves: [(Size, Int)]) -> Plan {
+  Plan { period, moves: moves.map(((station, start)) => Move { station, start }) }
+}
