@@ -1,4 +1,4 @@
-/* The old wet bench module. It times the arm, and plans for one batch at a time.
+/* The old wet bench module. It times the arm, plans for one batch at a time, and checks plans.
  *
  * Station 0 is where batches are loaded, the baths follow in process order, and the last station is
  * where batches are unloaded. Lengths are in millimeters, and times are in whole seconds. */
@@ -33,5 +33,26 @@ int64_t wb_carry_time(const wb_bench *bench, size_t from);
 
 /* Carries one batch through alone. Writes station_count - 1 moves, and returns the cycle time. */
 int64_t wb_plan(const wb_bench *bench, wb_move *moves);
+
+typedef enum {
+  WB_PASSED,
+  WB_MALFORMED, /* There's no move, or one is outside the bench or the cycle. */
+  WB_ARM_LATE,
+  WB_SOAK_SHORT,
+  WB_SOAK_LONG,
+  WB_BATH_FULL,
+} wb_verdict;
+
+typedef struct {
+  int64_t *soaks;      /* The caller's array, which gets the last soak in each bath. */
+  size_t most_batches; /* The most that were on the bench at once. */
+  size_t finished;     /* The batches that were unloaded in the last cycle. */
+  int64_t arm_busy;    /* The time for which the arm moved in the last cycle. */
+  size_t station;      /* Where the plan failed, if it did. */
+} wb_report;
+
+/* Replays the moves in order, once every period, and stops at the first fault. */
+wb_verdict wb_check(const wb_bench *bench, int64_t period, const wb_move *moves, size_t count,
+                    wb_report *report);
 
 #endif

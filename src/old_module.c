@@ -1,6 +1,7 @@
 // The C side of old_module.stet, which converts between Stet's records and those of legacy/.
 // files: legacy
-// cc: -Ilegacy legacy/travel.c legacy/planner.c
+// cc: -Ilegacy legacy/travel.c legacy/planner.c legacy/checker.c
+#include <stdlib.h>
 #include "stet.h"
 #include "wetbench.h"
 
@@ -47,4 +48,37 @@ static Plan old_module_plan(Layout layout) {
     stet_push(&plan.moves, (Move){.station = moves[i].station, .start = moves[i].start});
   }
   return plan;
+}
+
+static Problem problem_of(wb_verdict verdict) {
+  switch (verdict) {
+    case WB_MALFORMED: return Problem_malformed;
+    case WB_ARM_LATE: return Problem_arm_late;
+    case WB_SOAK_SHORT: return Problem_soak_short;
+    case WB_SOAK_LONG: return Problem_soak_long;
+    case WB_BATH_FULL: return Problem_bath_full;
+    case WB_PASSED: break;
+  }
+  abort();
+}
+
+static StetOutcome old_module_check(Layout layout, Plan plan, StetOutcome ok(Measurements result)) {
+  wb_bench bench = bench_of(layout);
+  wb_move *moves = stet_allocate(plan.moves.size * sizeof *moves);
+  for (size_t i = 0; i < plan.moves.size; i++) {
+    moves[i] = (wb_move){.station = plan.moves.data[i].station, .start = plan.moves.data[i].start};
+  }
+
+  wb_report report = {.soaks = stet_allocate(layout.baths.size * sizeof *report.soaks)};
+  wb_verdict verdict = wb_check(&bench, plan.period, moves, plan.moves.size, &report);
+  if (verdict != WB_PASSED) {
+    return fail_with_Fault((Fault){.problem = problem_of(verdict), .station = report.station});
+  }
+
+  return ok((Measurements){
+    .soaks = {report.soaks, layout.baths.size},
+    .most_batches = report.most_batches,
+    .finished = report.finished,
+    .arm_busy = report.arm_busy,
+  });
 }

@@ -11,9 +11,31 @@ pub data ArmTimes {
   empty: List<List<TravelTime>>,  // empty[a][b] is the time to go from station a to b with none.
 }
 
+// What the checker saw once the line had filled.
+pub data Measurements {
+  soaks: List<Int>,    // for each bath
+  most_batches: Size,  // in the line at once
+  finished: Size,      // batches in a cycle
+  arm_busy: Int,       // seconds of a cycle
+}
+
+pub table Problem | message: LogLine {
+  malformed       | "its moves don't fit the line or the cycle"
+  arm_late        | "the arm is late"
+  soak_short      | "a soak is too short"
+  soak_long       | "a soak is too long"
+  bath_full       | "a bath is given a second batch"
+}
+
+// A malformed plan has no station at fault, and gives 0.
+pub data Fault { problem: Problem, station: Size }
+
 pub port OldModule {
   arm_times(layout: Layout) readonly -> ArmTimes
 
   // Finishes one batch before it starts another.
   plan(layout: Layout) readonly -> Plan
+
+  // The timing checker, which replays a plan from an empty line until the line has filled.
+  check(layout: Layout, plan: Plan) readonly -> Measurements fails Fault
 }

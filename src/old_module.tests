@@ -45,3 +45,61 @@ test "a detour is never quicker than the direct way" (arm: Arm, a: Amount, b: Am
 test "the old plan waits out each shortest soak, and then goes back" {
   expect OldModule.plan(row_of([(10, 20), (30, 40)])) == plan_of(56, [(0, 0), (1, 14), (2, 48)])
 }
+
+test "the checker measures the old plan" {
+  layout = row_of([(10, 20), (30, 40)])
+  expect OldModule.check(layout, OldModule.plan(layout))
+    == Measurements { soaks: [10, 30], most_batches: 1, finished: 1, arm_busy: 16 }
+}
+
+test "the checker passes every plan of the old planner" (layout: Layout) {
+  expect OldModule.check(layout, OldModule.plan(layout)).soaks
+    == layout.baths.map(bath => Int(bath.shortest_s))
+}
+
+// Bath 1 is filled at 4 and emptied at 14. Bath 2 is filled at 18, and emptied at 6 in the next
+// cycle.
+fn overlapping(period: Int) -> Plan { plan_of(period, [(0, 0), (2, 6), (1, 14)]) }
+
+test "the checker follows a soak from one cycle into the next" {
+  layout = row_of([(10, 20), (30, 40)])
+  expect OldModule.check(layout, overlapping(42))
+    == Measurements { soaks: [10, 30], most_batches: 2, finished: 1, arm_busy: 20 }
+  expect OldModule.check(layout, overlapping(52)).soaks == [10, 40]
+  expect OldModule.check(layout, overlapping(41)) fails Fault { problem: :soak_short, station: 2 }
+  expect OldModule.check(layout, overlapping(53)) fails Fault { problem: :soak_long, station: 2 }
+}
+
+test "the checker sees a late arm, inside a cycle or between two" {
+  layout = row_of([(0, 99), (0, 99)])
+  expect OldModule.check(layout, overlapping(21)).finished == 1
+  expect OldModule.check(layout, overlapping(20)) fails Fault { problem: :arm_late, station: 0 }
+  expect OldModule.check(layout, plan_of(42, [(0, 0), (2, 5), (1, 14)])) fails Fault {
+    problem: :arm_late,
+    station: 2,
+  }
+}
+
+test "the checker sees a second batch in a bath, and one that's never taken out" {
+  layout = row_of([(0, 50)])
+  expect OldModule.check(layout, plan_of(40, [(0, 0), (0, 10), (1, 20)])) fails Fault {
+    problem: :bath_full,
+    station: 1,
+  }
+
+  expect OldModule.check(layout, plan_of(99, [(0, 0)])) fails Fault {
+    problem: :soak_long,
+    station: 1,
+  }
+}
+
+test "the checker refuses moves that are outside the line or the cycle" {
+  plan = each(
+    plan_of(20, []),
+    plan_of(20, [(0, 0), (2, 9)]),
+    plan_of(20, [(0, -1), (1, 9)]),
+    plan_of(20, [(0, 0), (1, 20)]),
+    plan_of(Int.max_value(), [(0, 0), (1, 9)]),
+  )
+  expect OldModule.check(row_of([(0, 50)]), plan) fails Fault { problem: :malformed, .. }
+}
