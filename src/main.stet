@@ -4,7 +4,9 @@
 import cli
 import io
 import json
+import ./cycle { Cycle }
 import ./layout { Layout, SharedPosition }
+import ./line { Line }
 import ./old_module { OldModule }
 
 // Finds a short repeating cycle for an arm that serves a line of timed baths.
@@ -29,8 +31,11 @@ fn read_layout(file: cli.FileOrDash) -> Layout {
 }
 
 fn run(options: Options) {
-  old_plan = OldModule.plan(read_layout(options.line))
-  io.write_stdout("The old cycle takes {old_plan.period} s.\n") catch e {
+  timed = Frozen.of(Line.timed(read_layout(options.line)))
+  old_cycle = Cycle.checked(timed, OldModule.plan(timed.layout))
+    else fail Failure { exit_code: 1, message: "the old module's plan isn't safe" }
+
+  io.write_stdout("The old cycle takes {old_cycle.plan.period} s.\n") catch e {
     fail Failure { exit_code: 3, message: "the output is incomplete: {e}" }
   }
 }

@@ -32,6 +32,9 @@ pub data Fault { problem: Problem, station: Size }
 
 pub port OldModule {
   arm_times(layout: Layout) readonly -> ArmTimes
+    guarded claim result.carry.size == layout.baths.size + 1
+    guarded claim result.empty.size == layout.baths.size + 2
+    guarded claim every row in result.empty { row.size == layout.baths.size + 2 }
 
   // Finishes one batch before it starts another.
   plan(layout: Layout) readonly -> Plan

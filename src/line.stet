@@ -1,0 +1,38 @@
+// A layout together with the old module's times for its arm. plan.stet says how the stations are
+// numbered.
+import ./layout { Bath, Layout }
+import ./old_module { ArmTimes, OldModule }
+
+pub type Line { pub readonly layout: Layout, pub readonly times: ArmTimes }
+  claim @times.carry.size == @layout.baths.size + 1
+  claim @times.empty.size == @layout.baths.size + 2
+  claim every row in @times.empty { row.size == @layout.baths.size + 2 }
+
+pub fn Line.timed(take layout: Layout) -> Line {
+  times = OldModule.arm_times(layout)
+  Line { layout, times }
+}
+
+// A cycle has one move out of the loading station, and one out of each bath.
+pub fn Line.move_count(self) -> Int { @layout.baths.size + 1 }
+
+pub fn Line.bath(self, station: Size) -> read Bath {
+  require 1 <= station < @move_count()
+
+  @layout.baths[station - 1]
+}
+
+// The time to take a batch from this station to the next.
+pub fn Line.carry(self, station: Size) -> Int {
+  require station < @move_count()
+
+  @times.carry[station]
+}
+
+// The least time from the start of the move out of `first` to the start of the one out of `second`.
+// The arm has to finish carrying, and then travel empty.
+pub fn Line.changeover(self, first: Size, second: Size) -> Int {
+  require first < @move_count(), second < @move_count()
+
+  @times.carry[first] + @times.empty[first + 1][second]
+}
