@@ -36,6 +36,14 @@ fn Layout.shared_position(self) -> Int? {
 }
 
 pub fn parse(source: [u8]) -> Layout {
+  claim if succeeds {
+    every later in 0..result.baths.size {
+      every earlier in 0..later {
+        result.baths[earlier].position_mm != result.baths[later].position_mm
+      }
+    }
+  }
+
   layout = json.decode_strict<Layout>(source)
   if layout.shared_position() is some(position_mm) { fail SharedPosition { position_mm } }
   layout
