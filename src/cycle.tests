@@ -1,14 +1,9 @@
 import ./layout { Layout }
 import ./old_module { OldModule }
-import ./samples { plan_of, row_of }
+import ./samples { passes_old_checker, plan_of, row_of }
 
 fn is_accepted(layout: Layout, plan: Plan) -> Bool {
   Cycle.checked(Frozen.of(Line.timed(layout)), plan) is not none
-}
-
-fn passes_old_checker(layout: Layout, plan: Plan) -> Bool {
-  _ = OldModule.check(layout, plan) catch _ { return false }
-  true
 }
 
 test "the old plan is always accepted" (layout: Layout) {

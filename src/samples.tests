@@ -1,5 +1,6 @@
 // Lines and plans that several modules' tests use.
 import ./layout { Amount, Arm, Bath, Layout }
+import ./old_module { OldModule }
 import ./plan { Move, Plan }
 
 pub const example: [u8] = embed "../examples/rca-clean.json"
@@ -25,4 +26,9 @@ pub fn row_of(soaks: [(Amount, Amount)]) -> Layout {
 // Each move is a station and a start.
 pub fn plan_of(period: Int, moves: [(Size, Int)]) -> Plan {
   Plan { period, moves: moves.map(((station, start)) => Move { station, start }) }
+}
+
+pub fn passes_old_checker(layout: Layout, plan: Plan) -> Bool {
+  _ = OldModule.check(layout, plan) catch _ { return false }
+  true
 }

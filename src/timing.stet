@@ -1,0 +1,128 @@
+// Finds the shortest period in which the arm can make its moves in a given order.
+//
+// Once the order is fixed, each rule only says that one move starts at least so long after another.
+// So the moves are put off until all those bounds are met. If a loop of bounds keeps putting its
+// own moves off, that loop says how long the period has to be, or that no longer one will help.
+import ./line { Line }
+import ./plan { Move, Plan }
+
+// The stations that the arm lifts from in a cycle, beginning with 0. It has each of the first so
+// many stations once, and the rest of the line is ignored.
+pub type Order = List<Size>
+
+// The move out of `to` starts at least `seconds`, plus `periods` periods, after the one out of
+// `from`. Either number may be negative.
+data Bound { from: Size, to: Size, seconds: Int, periods: Int }
+
+// The sum of the bounds around a loop, which is only met if it comes to zero or less.
+data Loop { seconds: Int, periods: Int }
+
+// `bounds_tested` is added to, as a measure of the work done.
+pub fn shortest_plan(
+  line: Line,
+  order: Order,
+  at_least: Int,
+  below: Int,
+  edit bounds_tested: Int,
+) -> Plan? {
+  claim if result is some(plan) { at_least <= plan.period < below }
+
+  bounds = bounds_of(line, order)
+  var period = at_least
+  while period < below {
+    match settle(bounds, order.size, period, edit bounds_tested) {
+      :settled(starts) => {
+        moves = order.map(station => Move { station, start: starts[station] - starts[0] })
+        return Plan { period, moves }
+      }
+      :endless(unmet) => {
+        if unmet.periods >= 0 { return none }
+        period = max(period + 1, unmet.seconds.ceil_div(-unmet.periods))
+      }
+    }
+  }
+
+  none
+}
+
+// The arm's bounds only join each move to the next. That's enough, because a detour is never
+// quicker than the direct way.
+fn bounds_of(line: Line, order: Order) -> List<Bound> {
+  var places = List.filled(order.size, 0), bounds = List<Bound>()
+  for place, station in order { places[station] = place }
+  bounds.reserve(3 * order.size)
+
+  for place, station in order {
+    if station > 0 {
+      // A bath that's emptied before it's filled holds its batch into the next cycle.
+      fill = station - 1
+      crossings = Int(place < places[fill])
+      bath = line.bath(station)
+      carry = line.carry(fill)
+      bounds.push(Bound {
+        from: fill,
+        to: station,
+        seconds: carry + bath.shortest_s,
+        periods: -crossings,
+      })
+
+      bounds.push(Bound {
+        from: station,
+        to: fill,
+        seconds: -carry - bath.longest_s,
+        periods: crossings,
+      })
+    }
+
+    is_last = place == order.size - 1
+    next = if is_last { order[0] } else { order[place + 1] }
+    bounds.push(Bound {
+      from: station,
+      to: next,
+      seconds: line.changeover(station, next),
+      periods: -Int(is_last),
+    })
+  }
+
+  bounds
+}
+
+type Outcome = settled(starts: List<Int>) | endless(Loop)
+
+// This is the Bellman-Ford algorithm. The starts are by station.
+fn settle(bounds: [Bound], move_count: Size, period: Int, edit bounds_tested: Int) -> Outcome {
+  var starts = List.filled(move_count, 0)
+  var causes = List<Size?>.filled(move_count, none)  // The bound that last put off each move.
+  loop {
+    var last_delayed: Size? = none
+    for index, bound in bounds {
+      earliest = starts[bound.from] + bound.seconds + bound.periods * period
+      if starts[bound.to] < earliest {
+        starts[bound.to] = earliest
+        causes[bound.to] = index
+        last_delayed = bound.to
+      }
+    }
+
+    bounds_tested += bounds.size
+    delayed = last_delayed else return :settled(starts)
+    if loop_behind(bounds, causes, delayed) is some(unmet) { return :endless(unmet) }
+  }
+}
+
+// Follows the causes of a move's delay back, and sums the loop that they lead to, if there is one.
+fn loop_behind(bounds: [Bound], causes: [Size?], delayed: Size) -> Loop? {
+  var station = delayed
+  for _ in 0..causes.size { station = bounds[try causes[station]].from }
+
+  // After as many steps as there are moves, the walk has to be on a loop.
+  first = station
+  var sum = Loop { seconds: 0, periods: 0 }
+  loop {
+    bound = bounds[try causes[station]]
+    sum.seconds += bound.seconds
+    sum.periods += bound.periods
+    station = bound.from
+    if station == first { return sum }
+  }
+}

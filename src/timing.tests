@@ -1,0 +1,57 @@
+import ./layout { Layout }
+import ./old_module { OldModule }
+import ./samples { passes_old_checker, plan_of, row_of }
+
+fn timed(layout: Layout, order: Order, at_least: Int = 1, below: Int = Int.max_value()) -> Plan? {
+  var bounds_tested = 0
+  shortest_plan(Line.timed(layout), order, at_least, below, edit bounds_tested)
+}
+
+test "moves in process order give the old plan" (layout: Layout) {
+  order: Order = List.filled_by(layout.baths.size + 1, station => station)
+  expect timed(layout, order) == OldModule.plan(layout)
+}
+
+test "a soak that crosses into the next cycle sets the period" {
+  expect timed(row_of([(10, 20), (30, 40)]), [0, 2, 1]) == plan_of(41, [(0, 0), (2, 7), (1, 14)])
+}
+
+test "the period stays in the range that's asked for" {
+  layout = row_of([(10, 20), (30, 40)])
+  expect timed(layout, [0, 2, 1], below: 42)?.period == 41
+  expect timed(layout, [0, 2, 1], below: 41) is none
+  expect timed(layout, [0, 2, 1], at_least: 45)?.period == 45
+}
+
+test "an order has no plan if a short soak would be left too long" {
+  // The arm needs 9 s to leave bath 1, empty bath 2 and come back.
+  expect timed(row_of([(0, 9), (30, 40)]), [0, 2, 1]) is not none
+  expect timed(row_of([(0, 8), (30, 40)]), [0, 2, 1]) is none
+}
+
+test "an order may leave out the end of the line" {
+  expect timed(row_of([(10, 20), (30, 40)]), [0, 1]) == plan_of(21, [(0, 0), (1, 14)])
+}
+
+// Offers the old checker every timing of three moves, with the shortest periods first.
+fn shortest_period_by_trial(layout: Layout, order: Order, below: Int) -> Int? {
+  for period in 1..below {
+    for third in 0..period {
+      for second in 0..third {
+        plan = plan_of(period, [(0, 0), (order[1], second), (order[2], third)])
+        if passes_old_checker(layout, plan) { return period }
+      }
+    }
+  }
+
+  none
+}
+
+test "it finds the same period as trying every timing" {
+  layout =
+    row_of([each((0, 8), (0, 9), (12, 12), (15, 20)), each((0, 8), (0, 9), (11, 11), (18, 25))])
+  order: Order = each([0, 1, 2], [0, 2, 1])
+  plan = timed(layout, order, below: 50)
+  expect plan?.period == shortest_period_by_trial(layout, order, 50)
+  if plan is some(found) { expect passes_old_checker(layout, found) }
+}
