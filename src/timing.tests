@@ -1,3 +1,4 @@
+import ./cycle { Cycle }
 import ./layout { Layout }
 import ./old_module { OldModule }
 import ./samples { passes_old_checker, plan_of, row_of }
@@ -33,13 +34,14 @@ test "an order may leave out the end of the line" {
   expect timed(row_of([(10, 20), (30, 40)]), [0, 1]) == plan_of(21, [(0, 0), (1, 14)])
 }
 
-// Offers the old checker every timing of three moves, with the shortest periods first.
+// Tries every timing of three moves, with the shortest periods first.
 fn shortest_period_by_trial(layout: Layout, order: Order, below: Int) -> Int? {
+  timed_line = Frozen.of(Line.timed(layout))
   for period in 1..below {
     for third in 0..period {
       for second in 0..third {
         plan = plan_of(period, [(0, 0), (order[1], second), (order[2], third)])
-        if passes_old_checker(layout, plan) { return period }
+        if Cycle.checked(timed_line, plan) is not none { return period }
       }
     }
   }
