@@ -1,0 +1,118 @@
+// Searches the orders of the arm's moves for the one with the shortest period.
+//
+// Orders are built a station at a time, by putting the next station's move at each place in an
+// order for the stations before it. Adding a move never shortens the period, so an order that can't
+// beat the best plan so far is dropped, and with it all that would be built on it.
+//
+// That can still leave too many, so a sweep along the line keeps only so many orders at each
+// station (a beam search). The sweeps grow wider until one keeps them all, or the budget runs out.
+import ./cycle { Cycle }
+import ./line { Line }
+import ./plan { Plan }
+import ./timing { Order }
+
+pub data Found {
+  cycle: Cycle,
+  is_shortest: Bool,  // Every other order has been ruled out.
+}
+
+// The budget counts bounds that are tested (see timing.stet) and not time, so that a line gets the
+// same cycle on every machine.
+pub fn improve(old_cycle: Cycle, budget: Int) -> Found {
+  claim result.cycle.line == old_cycle.line
+  claim result.cycle.plan.period <= old_cycle.plan.period
+
+  var search = Search { line: old_cycle.line, budget, best: old_cycle.plan }
+  var width = 2, is_shortest = false
+  while not is_shortest and not search.is_out_of_budget() {
+    is_shortest = search.sweep(width)
+    width *= 2
+  }
+
+  cycle = Cycle.checked(old_cycle.line, search.best) else panic("the search made an unsafe plan")
+  Found { cycle, is_shortest }
+}
+
+type Search { line: Frozen<Line>, budget: Int, best: Plan, bounds_tested: Int = 0 }
+
+// An order for the start of the line. No cycle that's built on it is shorter than `period`.
+data Candidate { order: Order, period: Int, arm_time: Int }
+
+fn Search.is_out_of_budget(self) -> Bool { @bounds_tested >= @budget }
+
+// Returns true if it tried every order that could beat the best plan.
+fn Search.sweep(edit self, width: Int) -> Bool {
+  claim @best.period <= old @best.period
+
+  var beam: List<Candidate> = [
+    Candidate { order: [0], period: slowest_bath_time(@line), arm_time: 0 },
+  ]
+  var has_kept_all = true
+  for station in 1..@line.move_count() {
+    var extended = List<Candidate>()
+    for parent in beam {
+      for place in 1..=station {
+        if @is_out_of_budget() { return false }
+        if @extend(parent, place) is some(candidate) { extended.push(candidate) }
+      }
+    }
+
+    if extended.size > width { has_kept_all = false }
+    beam = thinned(extended, width)
+  }
+
+  has_kept_all
+}
+
+// Puts the next station's move at this place in the order. If that completes a better plan, it's
+// kept as the best. Returns the longer order if it's still worth building on.
+fn Search.extend(edit self, parent: Candidate, place: Size) -> Candidate? {
+  claim @best.period <= old @best.period
+
+  var order = copy parent.order
+  order.insert(place, order.size)
+  arm_time = least_arm_time(@line, order)
+  @bounds_tested += order.size
+
+  at_least = max(parent.period, arm_time)
+  plan = try timing.shortest_plan(@line, order, at_least, @best.period, edit @bounds_tested)
+  if order.size < @line.move_count() { return Candidate { order, period: plan.period, arm_time } }
+
+  @best = plan
+  none
+}
+
+// In each cycle, every bath has to be filled, soak and be emptied, and the arm has to come back.
+fn slowest_bath_time(line: Line) -> Int {
+  var slowest = 0
+  for station in 1..line.move_count() {
+    filled_and_soaked = line.carry(station - 1) + line.bath(station).shortest_s
+    slowest = max(slowest, filled_and_soaked + line.changeover(station, station - 1))
+  }
+
+  slowest
+}
+
+// The time that the arm needs for these moves if it never waits. Each move that the order still
+// lacks will add at least a lift and a lowering.
+fn least_arm_time(line: Line, order: Order) -> Int {
+  arm = line.layout.arm
+  var time = (line.move_count() - order.size) * (arm.lift_s + arm.lower_s)
+  for place, station in order {
+    time += line.changeover(station, order[(place + 1) % order.size])
+  }
+
+  time
+}
+
+// Keeps at most `width` candidates. The tightest ones are the most promising, but on a long line
+// they often all run into a longest soak further on. So half are the tightest, and half are spread
+// evenly over the rest, as far as the loosest.
+fn thinned(take candidates: List<Candidate>, width: Int) -> List<Candidate> {
+  if candidates.size <= width { return candidates }
+  candidates.sort_by(candidate => (candidate.period, candidate.arm_time))
+  half = width / 2
+  rest = candidates.split_off(half)
+  for step in 1..=half { candidates.push(rest[step * rest.size / half - 1]) }
+  candidates
+}

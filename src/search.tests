@@ -1,0 +1,142 @@
+import random
+import ./layout { Arm, Bath, Layout }
+import ./old_module { OldModule }
+import ./samples { example, passes_old_checker, row_of }
+
+fn searched(layout: Layout, budget: Int = 100_000_000) -> Found {
+  old_cycle = Cycle.checked(Frozen.of(Line.timed(layout)), OldModule.plan(layout))
+    else panic("the old plan is safe")
+
+  found = improve(old_cycle, budget)
+  expect passes_old_checker(layout, found.cycle.plan)
+  found
+}
+
+test "the example keeps several batches soaking" {
+  rca_clean = layout.parse(example)
+  found = searched(rca_clean)
+  expect found.is_shortest and found.cycle.plan.period == 309
+  expect OldModule.check(rca_clean, found.cycle.plan).most_batches == 7
+}
+
+test "the old plan is kept where the arm can never leave a batch" {
+  dips = row_of([(3, 4), (3, 4), (3, 4)])
+  found = searched(dips)
+  expect found.is_shortest and found.cycle.plan == OldModule.plan(dips)
+}
+
+test "a search that's cut short gives a safe cycle, and doesn't call it the shortest" {
+  rca_clean = layout.parse(example)
+  var previous = OldModule.plan(rca_clean).period
+  for budget in 0..60_000 by 500 {
+    found = searched(rca_clean, budget)
+    expect found.cycle.plan.period <= previous
+    expect found.cycle.plan.period == 309 or not found.is_shortest
+    previous = found.cycle.plan.period
+  }
+
+  expect previous == 309
+}
+
+test "any line gets a safe cycle" (any_layout: Layout) {
+  expect searched(any_layout, 100_000).cycle.plan.period <= OldModule.plan(any_layout).period
+}
+
+// The stations are in no order along the track, and the soaks are short enough for the arm to
+// matter.
+fn random_layout(seed: Int, bath_count: Size) -> Layout {
+  var rng = random.new(u64(seed))
+  var positions = List.filled_by(bath_count + 2, slot => 700 * slot)
+  if rng.below(2) == 0 { rng.shuffle(edit positions) }
+  slack = 1 + rng.below(60)
+  baths = List.filled_by(bath_count, i => {
+    shortest_s = rng.below(40)
+    Bath {
+      name: "",
+      position_mm: positions[i + 1],
+      shortest_s,
+      longest_s: shortest_s + rng.below(slack),
+    }
+  })
+
+  arm = Arm {
+    speed_mm_per_s: 900,
+    acceleration_mm_per_s2: 2000,
+    lift_s: 1,
+    lower_s: 1 + rng.below(2),
+  }
+
+  Layout { arm, load_mm: positions[0], baths, unload_mm: positions[bath_count + 1] }
+}
+
+fn every_order(move_count: Size) -> List<Order> {
+  var orders: List<Order> = [[0]]
+  for station in 1..move_count {
+    orders = orders.flat_map(
+      order => List.filled_by(station, i => order[..=i] + [Size(station)] + order[i + 1..])
+    )
+  }
+
+  orders
+}
+
+// A slow model of whether the moves can be made in this order and period. gaps[a][b] is the least
+// time from the start of move a to that of move b, and no move can have to start after itself.
+fn is_possible(layout: Layout, times: old_module.ArmTimes, order: Order, period: Int) -> Bool {
+  var gaps = List.filled(order.size, List.filled(order.size, 0))
+  for a_place, a in order {
+    for b_place, b in order {
+      gaps[a][b] = times.carry[a]
+        + times.empty[a + 1][b]
+        - if a_place < b_place { 0 } else { period }
+    }
+  }
+
+  for fill, bath in layout.baths {
+    drain = fill + 1
+    wait = if (order.find(Size(fill)) else 0) < (order.find(Size(drain)) else 0) {
+      0
+    } else {
+      period
+    }
+
+    gaps[fill][drain] = max(gaps[fill][drain], times.carry[fill] + bath.shortest_s - wait)
+    gaps[drain][fill] = max(gaps[drain][fill], wait - times.carry[fill] - bath.longest_s)
+  }
+
+  for via in order {
+    for a in order {
+      for b in order { gaps[a][b] = max(gaps[a][b], gaps[a][via] + gaps[via][b]) }
+    }
+  }
+
+  order.all(a => gaps[a][a] <= 0)
+}
+
+test "no order works with any shorter period, by a slow model" {
+  small = random_layout(each(0..20), each(1..5))
+  times = OldModule.arm_times(small)
+  orders = every_order(small.baths.size + 1)
+  found = searched(small)
+  expect found.is_shortest
+  for period in 1..=found.cycle.plan.period {
+    expect orders.any(order => is_possible(small, times, order, period))
+      == (period == found.cycle.plan.period)
+  }
+}
+
+test "dropping orders early loses no better one, among all 5,040 for seven baths" {
+  found = searched(random_layout(each(0..30), 7))
+  expect found.is_shortest
+
+  var bounds_tested = 0
+  for order in every_order(8) {
+    expect timing.shortest_plan(
+      found.cycle.line,
+      order,
+      1,
+      found.cycle.plan.period,
+      edit bounds_tested,
+    ) is none
+  }
+}
