@@ -9,6 +9,8 @@ pub type Line { pub readonly layout: Layout, pub readonly times: ArmTimes }
   claim every row in @times.empty { row.size == @layout.baths.size + 2 }
 
 pub fn Line.timed(take layout: Layout) -> Line {
+  claim result.layout == old layout
+
   times = OldModule.arm_times(layout)
   Line { layout, times }
 }

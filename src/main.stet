@@ -1,20 +1,24 @@
-// one-arm LINE
+// one-arm [--effort N] LINE
 //
-// Prints the length of the old module's cycle for a line of baths.
+// Finds a cycle for a line of baths, and compares it with the old module's.
 import cli
 import io
 import json
-import ./cycle { Cycle }
+import ./comparison { Comparison, Disagreement }
 import ./layout { Layout, SharedPosition }
-import ./line { Line }
-import ./old_module { OldModule }
+
+const steps_per_effort = 1_000_000
+
+// With any more, the count of steps could overflow.
+type Effort = Int where 1 <= it <= 1_000_000_000_000
 
 // Finds a short repeating cycle for an arm that serves a line of timed baths.
 data Options {
   line: cli.FileOrDash,  // a JSON file that describes the arm and the baths
+  effort: Effort = 500,  // stop searching after N million steps
 }
 
-Options is cli.Cli { line as "LINE" }
+Options is cli.Cli { line as "LINE", effort as "--effort N" }
 
 data Failure { exit_code: u8, message: LogLine }
 
@@ -30,12 +34,22 @@ fn read_layout(file: cli.FileOrDash) -> Layout {
   }
 }
 
-fn run(options: Options) {
-  timed = Frozen.of(Line.timed(read_layout(options.line)))
-  old_cycle = Cycle.checked(timed, OldModule.plan(timed.layout))
-    else fail Failure { exit_code: 1, message: "the old module's plan isn't safe" }
+fn describe(disagreement: Disagreement) -> LogLine {
+  match disagreement {
+    :old_plan_unsafe => "the old plan isn't safe, though the old checker passes it"
+    :old_plan_refused(fault) => "the old checker refuses the old plan: {fault}"
+    :new_plan_refused(fault) => "the old checker refuses the new plan: {fault}"
+  }
+}
 
-  io.write_stdout("The old cycle takes {old_cycle.plan.period} s.\n") catch e {
+fn run(options: Options) {
+  described = read_layout(options.line)
+  compared = Comparison.run(described, options.effort * steps_per_effort) catch disagreement {
+    fail Failure { exit_code: 1, message: describe(disagreement) }
+  }
+
+  periods = "{compared.old_trial.cycle.plan.period} s, now {compared.new_trial.cycle.plan.period} s"
+  io.write_stdout("The cycle was {periods}.\n") catch e {
     fail Failure { exit_code: 3, message: "the output is incomplete: {e}" }
   }
 }

@@ -1,5 +1,6 @@
 import system { FakeDisk, FakeEnv, FakeLog, FakeStdout }
-import ./samples { example }
+import ./old_module { OldModule }
+import ./samples { example, plan_of }
 
 with Env = FakeEnv.new(),
   Fs, Disk = FakeDisk.new(),
@@ -13,7 +14,7 @@ fn run_on(source: [u8]) -> u8 {
 }
 
 test "the example is planned" {
-  expect run_on(example) == 0 and Stdout.out == "The old cycle takes 1544 s.\n"
+  expect run_on(example) == 0 and Stdout.out == "The cycle was 1544 s, now 309 s.\n"
 }
 
 test "a missing file is reported" {
@@ -31,4 +32,11 @@ test "a mistake in the file is reported with its place" {
 test "a bath that's listed twice is reported" {
   expect run_on(example.replace("3700", "2500")) == 2
   expect Log.lines == ["one-arm: line.json: a bath shares its position, 2500 mm"]
+}
+
+test "nothing is printed if the old checker refuses a plan" {
+  OldModule.plan.answer_next(plan_of(999, [(0, 0), (1, 20)]))
+  expect run_on(example) == 1 and Stdout.out == ""
+  expect Log.lines
+    == ["one-arm: the old checker refuses the old plan: a soak is too short at station 1"]
 }

@@ -30,6 +30,16 @@ pub table Problem | message: LogLine {
 // A malformed plan has no station at fault, and gives 0.
 pub data Fault { problem: Problem, station: Size }
 
+pub Fault is Shown {
+  fn text(self) -> LogLine {
+    if @problem is :malformed {
+      @problem.message
+    } else {
+      "{@problem.message} at station {@station}"
+    }
+  }
+}
+
 pub port OldModule {
   arm_times(layout: Layout) readonly -> ArmTimes
     guarded claim result.carry.size == layout.baths.size + 1

@@ -20,7 +20,7 @@ expect_text() {
 
 cp "$(dirname "$0")/../examples/rca-clean.json" line.json
 expect_exit 0 "$PROGRAM" line.json
-expect_text out '1544 s'
+expect_text out '309 s'
 
 mv out from_file
 expect_exit 0 "$PROGRAM" - < line.json

@@ -1,0 +1,56 @@
+// The old plan and the new one, each with what the old timing checker measured.
+import ./cycle { Cycle }
+import ./layout { Layout }
+import ./line { Line }
+import ./old_module { Fault, Measurements, OldModule }
+import ./search
+
+pub data Trial { cycle: Cycle, measured: Measurements }
+
+pub type Comparison {
+  pub readonly old_trial: Trial,
+  pub readonly new_trial: Trial,
+  pub readonly is_shortest: Bool,
+}
+  claim @new_trial.cycle.line == @old_trial.cycle.line
+  claim @new_trial.cycle.plan.period <= @old_trial.cycle.plan.period
+
+// Each of these means that the old module and this program disagree, so one of them has a bug.
+pub type Disagreement = old_plan_unsafe | old_plan_refused(Fault) | new_plan_refused(Fault)
+
+pub fn Comparison.run(layout: Layout, budget: Int) -> Comparison {
+  // The old cycle is the old planner's, and the old checker has passed both plans for this layout.
+  claim if succeeds { result.old_trial.cycle.line.layout == layout }
+  claim if succeeds {
+    any OldModule.plan(asked) returned plan {
+      asked == layout and plan == result.old_trial.cycle.plan
+    }
+  }
+
+  claim if succeeds {
+    OldModule.check(layout: layout, plan: result.old_trial.cycle.plan) returned _
+  }
+
+  claim if succeeds {
+    OldModule.check(layout: layout, plan: result.new_trial.cycle.plan) returned _
+  }
+
+  old_plan = OldModule.plan(layout)
+  old_measured = OldModule.check(layout, old_plan) catch fault {
+    fail Disagreement.old_plan_refused(fault)
+  }
+
+  old_cycle =
+    Cycle.checked(Frozen.of(Line.timed(layout)), old_plan) else fail Disagreement.old_plan_unsafe
+
+  found = search.improve(old_cycle, budget)
+  new_measured = OldModule.check(layout, found.cycle.plan) catch fault {
+    fail Disagreement.new_plan_refused(fault)
+  }
+
+  Comparison {
+    old_trial: Trial { cycle: old_cycle, measured: old_measured },
+    new_trial: Trial { cycle: found.cycle, measured: new_measured },
+    is_shortest: found.is_shortest,
+  }
+}

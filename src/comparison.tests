@@ -1,0 +1,40 @@
+import ./samples { plan_of, row_of }
+
+fn compared() -> Comparison { Comparison.run(row_of([(10, 20), (30, 40)]), 1_000_000) }
+
+test "both plans are measured by the old checker" {
+  comparison = compared()
+  expect comparison.old_trial.cycle.plan.period == 56
+  expect comparison.new_trial.cycle.plan.period == 41 and comparison.is_shortest
+  expect comparison.old_trial.measured
+    == Measurements { soaks: [10, 30], most_batches: 1, finished: 1, arm_busy: 16 }
+  expect comparison.new_trial.measured
+    == Measurements { soaks: [10, 30], most_batches: 2, finished: 1, arm_busy: 20 }
+}
+
+test "an old plan that its own checker refuses stops the comparison" {
+  OldModule.plan.answer_next(plan_of(56, [(0, 0), (1, 13), (2, 48)]))
+  expect compared() fails :old_plan_refused(Fault { problem: :soak_short, station: 1 })
+}
+
+test "an unsafe old plan stops the comparison, even if its checker passes it" {
+  OldModule.plan.answer_next(plan_of(56, [(0, 0), (1, 13), (2, 48)]))
+  OldModule.check.answer_next(Measurements {
+    soaks: [9, 31],
+    most_batches: 1,
+    finished: 1,
+    arm_busy: 16,
+  })
+
+  expect compared() fails :old_plan_unsafe
+}
+
+test "a new plan that the old checker refuses stops the comparison" {
+  // The search is told that the arm travels empty in no time.
+  OldModule.arm_times.answer_next(old_module.ArmTimes {
+    carry: [4, 4, 4],
+    empty: List.filled(4, [0, 0, 0, 0]),
+  })
+
+  expect compared() fails :new_plan_refused(Fault { problem: :arm_late, .. })
+}
