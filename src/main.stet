@@ -6,6 +6,7 @@ import io
 import json
 import ./comparison { Comparison, Disagreement }
 import ./layout { Layout, SharedPosition }
+import ./report
 
 const steps_per_effort = 1_000_000
 
@@ -43,13 +44,14 @@ fn describe(disagreement: Disagreement) -> LogLine {
 }
 
 fn run(options: Options) {
+  claim before io.write_stdout(_) { Comparison.run returned _ }
+
   described = read_layout(options.line)
   compared = Comparison.run(described, options.effort * steps_per_effort) catch disagreement {
     fail Failure { exit_code: 1, message: describe(disagreement) }
   }
 
-  periods = "{compared.old_trial.cycle.plan.period} s, now {compared.new_trial.cycle.plan.period} s"
-  io.write_stdout("The cycle was {periods}.\n") catch e {
+  io.write_stdout(report.text(compared)) catch e {
     fail Failure { exit_code: 3, message: "the output is incomplete: {e}" }
   }
 }

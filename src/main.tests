@@ -1,4 +1,5 @@
 import system { FakeDisk, FakeEnv, FakeLog, FakeStdout }
+import ./layout { Amount }
 import ./old_module { OldModule }
 import ./samples { example, plan_of }
 
@@ -13,9 +14,9 @@ fn run_on(source: [u8]) -> u8 {
   main()
 }
 
-test "the example is planned" {
-  expect run_on(example) == 0 and Stdout.out == "The cycle was 1544 s, now 309 s.\n"
-}
+const example_report: [u8] = embed "../examples/rca-clean.txt"
+
+test "the example is planned" { expect run_on(example) == 0 and Stdout.out == example_report }
 
 test "a missing file is reported" {
   Env.arguments = ["line.json"]
@@ -39,4 +40,11 @@ test "nothing is printed if the old checker refuses a plan" {
   expect run_on(example) == 1 and Stdout.out == ""
   expect Log.lines
     == ["one-arm: the old checker refuses the old plan: a soak is too short at station 1"]
+}
+
+test "--effort limits the search" {
+  roomy = samples.row_of(List.filled(16, (Amount(40), Amount(900))))
+  Fs.files["line.json"] = json.encode(roomy).into_bytes()
+  Env.arguments = ["--effort", "1", "line.json"]
+  expect main() == 0 and Stdout.out.contains("The search was cut short")
 }

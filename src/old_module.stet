@@ -51,4 +51,5 @@ pub port OldModule {
 
   // The timing checker, which replays a plan from an empty line until the line has filled.
   check(layout: Layout, plan: Plan) readonly -> Measurements fails Fault
+    guarded claim if succeeds { result.soaks.size == layout.baths.size }
 }

@@ -18,13 +18,15 @@ expect_text() {
   grep -qF -- "$2" "$1" || { echo "expected '$2' in $1, but got: $(cat "$1")"; exit 1; }
 }
 
-cp "$(dirname "$0")/../examples/rca-clean.json" line.json
-expect_exit 0 "$PROGRAM" line.json
-expect_text out '309 s'
+example="$(dirname "$0")/../examples/rca-clean"
+expect_exit 0 "$PROGRAM" "$example.json"
+diff "$example.txt" out
 
-mv out from_file
-expect_exit 0 "$PROGRAM" - < line.json
-diff from_file out
+expect_exit 0 "$PROGRAM" - < "$example.json"
+diff "$example.txt" out
+
+expect_exit 3 sh -c '"$PROGRAM" "$1" > /dev/full' sh "$example.json"
+expect_text err 'the output is incomplete'
 
 expect_exit 2 "$PROGRAM" missing
 expect_text err 'no such file or folder'

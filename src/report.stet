@@ -1,0 +1,108 @@
+// Writes the new cycle, and sets it beside the old one.
+import unicode
+import ./comparison { Comparison, Trial }
+import ./cycle { Cycle }
+import ./line { Line }
+
+pub fn text(compared: Comparison) -> Text {
+  sections = [
+    headline(compared),
+    moves_table(compared.new_trial.cycle),
+    "The old timing checker passed both plans, and measured them as follows.\n",
+    soaks_table(compared.old_trial, compared.new_trial),
+    output_table(compared.old_trial, compared.new_trial),
+    conclusion(compared.old_trial, compared.new_trial),
+  ]
+
+  sections.join("\n")
+}
+
+fn headline(compared: Comparison) -> Text {
+  verdict = if compared.is_shortest {
+    "No order of these moves gives a shorter one."
+  } else {
+    "The search was cut short, so a higher --effort may find a shorter one."
+  }
+
+  "The cycle repeats every {compared.new_trial.cycle.plan.period} s. {verdict}\n"
+}
+
+// Baths are numbered, since two may have the same name.
+fn station_name(line: Line, station: Size) -> Text {
+  if station == 0 { return "load" }
+  if station == line.move_count() { return "unload" }
+  "{station} {line.bath(station).name}"
+}
+
+fn moves_table(cycle: Cycle) -> Text {
+  var rows: List<List<Text>> = [["Start (s)", "End (s)", "From", "To"]]
+  for move in cycle.plan.moves {
+    rows.push([
+      "{move.start}",
+      "{move.start + cycle.line.carry(move.station)}",
+      station_name(cycle.line, move.station),
+      station_name(cycle.line, move.station + 1),
+    ])
+  }
+
+  unicode.format_table(rows, [:right, :right])
+}
+
+fn is_emptied_before_filled(cycle: Cycle, station: Size) -> Bool {
+  first =
+    cycle.plan.moves.first_where(move => move.station == station or move.station + 1 == station)
+  first?.station == station
+}
+
+fn soaks_table(old_trial: Trial, new_trial: Trial) -> Text {
+  cycle = new_trial.cycle
+  var rows: List<List<Text>> = [["Soak (s)", "Shortest", "Longest", "Old", "New"]]
+  for index, bath in cycle.line.layout.baths {
+    var row: List<Text> = [
+      station_name(cycle.line, index + 1),
+      "{bath.shortest_s}",
+      "{bath.longest_s}",
+      "{old_trial.measured.soaks[index]}",
+      "{new_trial.measured.soaks[index]}",
+    ]
+
+    if is_emptied_before_filled(cycle, index + 1) { row.push("crosses into the next cycle") }
+    rows.push(row)
+  }
+
+  unicode.format_table(rows, [:left, :right, :right, :right, :right])
+}
+
+fn batches_per_hour(trial: Trial) -> F64 {
+  3600.0 * F64(trial.measured.finished) / F64(trial.cycle.plan.period)
+}
+
+fn output_table(old_trial: Trial, new_trial: Trial) -> Text {
+  rows: List<List<Text>> = [
+    ["", "Old", "New"],
+    ["Cycle (s)", "{old_trial.cycle.plan.period}", "{new_trial.cycle.plan.period}"],
+    ["Arm moving (s)", "{old_trial.measured.arm_busy}", "{new_trial.measured.arm_busy}"],
+    [
+      "Most batches in the line",
+      "{old_trial.measured.most_batches}",
+      "{new_trial.measured.most_batches}",
+    ],
+    [
+      "Batches per hour",
+      batches_per_hour(old_trial).to_fixed(2),
+      batches_per_hour(new_trial).to_fixed(2),
+    ],
+  ]
+
+  unicode.format_table(rows, [:left, :right, :right])
+}
+
+fn conclusion(old_trial: Trial, new_trial: Trial) -> Text {
+  saved = old_trial.cycle.plan.period - new_trial.cycle.plan.period
+  if saved == 0 {
+    return "The search found nothing shorter than the old cycle, so output is the same.\n"
+  }
+
+  gain = batches_per_hour(new_trial) / batches_per_hour(old_trial)
+  "The cycle is {saved} s shorter, and gives {gain.to_fixed(2)} times the output.\n"
+}
