@@ -5,7 +5,8 @@
 // beat the best plan so far is dropped, and with it all that would be built on it.
 //
 // That can still leave too many, so a sweep along the line keeps only so many orders at each
-// station (a beam search). The sweeps grow wider until one keeps them all, or the budget runs out.
+// station (a beam search). The sweeps grow wider until one keeps them all. Wide sweeps take a lot
+// of memory, so after the widest, the search goes depth first instead.
 import ./cycle { Cycle }
 import ./line { Line }
 import ./plan { Plan }
@@ -18,14 +19,14 @@ pub data Found {
 
 // The budget counts bounds that are tested (see timing.stet) and not time, so that a line gets the
 // same cycle on every machine.
-pub fn improve(old_cycle: Cycle, budget: Int) -> Found {
+pub fn improve(old_cycle: Cycle, budget: Int, widest_sweep: Int = 8192) -> Found {
   claim result.cycle.line == old_cycle.line
   claim result.cycle.plan.period <= old_cycle.plan.period
 
   var search = Search { line: old_cycle.line, budget, best: old_cycle.plan }
   var width = 2, is_shortest = false
   while not is_shortest and not search.is_out_of_budget() {
-    is_shortest = search.sweep(width)
+    is_shortest = if width <= widest_sweep { search.sweep(width) } else { search.go_depth_first() }
     width *= 2
   }
 
@@ -38,30 +39,55 @@ type Search { line: Frozen<Line>, budget: Int, best: Plan, bounds_tested: Int = 
 // An order for the start of the line. No cycle that's built on it is shorter than `period`.
 data Candidate { order: Order, period: Int, arm_time: Int }
 
+// Sorts the most promising first.
+fn Candidate.rank(self) -> (Int, Int) { (@period, @arm_time) }
+
+fn first_candidate(line: Line) -> Candidate {
+  Candidate { order: [0], period: slowest_bath_time(line), arm_time: 0 }
+}
+
 fn Search.is_out_of_budget(self) -> Bool { @bounds_tested >= @budget }
 
 // Returns true if it tried every order that could beat the best plan.
 fn Search.sweep(edit self, width: Int) -> Bool {
   claim @best.period <= old @best.period
 
-  var beam: List<Candidate> = [
-    Candidate { order: [0], period: slowest_bath_time(@line), arm_time: 0 },
-  ]
-  var has_kept_all = true
-  for station in 1..@line.move_count() {
+  var beam: List<Candidate> = [first_candidate(@line)], has_kept_all = true
+  while not beam.is_empty() {
     var extended = List<Candidate>()
-    for parent in beam {
-      for place in 1..=station {
-        if @is_out_of_budget() { return false }
-        if @extend(parent, place) is some(candidate) { extended.push(candidate) }
-      }
-    }
-
+    for parent in beam { extended.append(@extensions(parent) else return false) }
     if extended.size > width { has_kept_all = false }
     beam = thinned(extended, width)
   }
 
   has_kept_all
+}
+
+// Returns true if it tried every order that could beat the best plan.
+fn Search.go_depth_first(edit self) -> Bool {
+  claim @best.period <= old @best.period
+
+  var waiting: List<Candidate> = [first_candidate(@line)]
+  while waiting.pop() is some(parent) {
+    var extended = @extensions(parent) else return false
+    extended.sort_by(candidate => candidate.rank())
+    waiting.append(extended.reversed())
+  }
+
+  true
+}
+
+// Tries the next station's move at each place. Returns none if the budget runs out first.
+fn Search.extensions(edit self, parent: Candidate) -> List<Candidate>? {
+  claim @best.period <= old @best.period
+
+  var extended = List<Candidate>()
+  for place in 1..=parent.order.size {
+    if @is_out_of_budget() { return none }
+    if @extend(parent, place) is some(candidate) { extended.push(candidate) }
+  }
+
+  extended
 }
 
 // Puts the next station's move at this place in the order. If that completes a better plan, it's
@@ -110,7 +136,7 @@ fn least_arm_time(line: Line, order: Order) -> Int {
 // evenly over the rest, as far as the loosest.
 fn thinned(take candidates: List<Candidate>, width: Int) -> List<Candidate> {
   if candidates.size <= width { return candidates }
-  candidates.sort_by(candidate => (candidate.period, candidate.arm_time))
+  candidates.sort_by(candidate => candidate.rank())
   half = width / 2
   rest = candidates.split_off(half)
   for step in 1..=half { candidates.push(rest[step * rest.size / half - 1]) }

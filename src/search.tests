@@ -3,11 +3,11 @@ import ./layout { Arm, Bath, Layout }
 import ./old_module { OldModule }
 import ./samples { example, passes_old_checker, row_of }
 
-fn searched(layout: Layout, budget: Int = 100_000_000) -> Found {
+fn searched(layout: Layout, budget: Int = 100_000_000, widest_sweep: Int = 8192) -> Found {
   old_cycle = Cycle.checked(Frozen.of(Line.timed(layout)), OldModule.plan(layout))
     else panic("the old plan is safe")
 
-  found = improve(old_cycle, budget)
+  found = improve(old_cycle, budget, widest_sweep)
   expect passes_old_checker(layout, found.cycle.plan)
   found
 }
@@ -27,9 +27,10 @@ test "the old plan is kept where the arm can never leave a batch" {
 
 test "a search that's cut short gives a safe cycle, and doesn't call it the shortest" {
   rca_clean = layout.parse(example)
+  widest_sweep = each(0, 4, 8192)
   var previous = OldModule.plan(rca_clean).period
   for budget in 0..60_000 by 500 {
-    found = searched(rca_clean, budget)
+    found = searched(rca_clean, budget, widest_sweep)
     expect found.cycle.plan.period <= previous
     expect found.cycle.plan.period == 309 or not found.is_shortest
     previous = found.cycle.plan.period
@@ -126,8 +127,11 @@ test "no order works with any shorter period, by a slow model" {
 }
 
 test "dropping orders early loses no better one, among all 5,040 for seven baths" {
-  found = searched(random_layout(each(0..30), 7))
-  expect found.is_shortest
+  seven = random_layout(each(0..30), 7)
+  found = searched(seven)
+  depth_first = searched(seven, widest_sweep: 0)
+  expect found.is_shortest and depth_first.is_shortest
+  expect depth_first.cycle.plan.period == found.cycle.plan.period
 
   var bounds_tested = 0
   for order in every_order(8) {
