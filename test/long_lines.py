@@ -1,0 +1,115 @@
+#!/usr/bin/env python3
+"""Runs the built program, $PROGRAM, on long lines, and checks the cycles that it prints.
+
+The checks share nothing with the program or the C module, not even the arm's travel times.
+"""
+import json
+import math
+import os
+import random
+import subprocess
+from fractions import Fraction
+
+LARGEST = 2**31 - 1
+
+
+def random_line(bath_count, slack_percent, seed):
+    rng = random.Random(seed)
+    baths = []
+    for number in range(1, bath_count + 1):
+        shortest = rng.randint(30, 300)
+        longest = shortest + rng.randint(0, shortest * slack_percent // 100)
+        baths.append(dict(name="B", position_mm=600 * number, shortest_s=shortest, longest_s=longest))
+    arm = dict(speed_mm_per_s=1000, acceleration_mm_per_s2=500, lift_s=4, lower_s=4)
+    return dict(arm=arm, load_mm=0, baths=baths, unload_mm=600 * (bath_count + 1))
+
+
+def position(line, station):
+    if station == 0:
+        return line["load_mm"]
+    return line["unload_mm"] if station > len(line["baths"]) else line["baths"][station - 1]["position_mm"]
+
+
+def travel(line, a, b):
+    distance = abs(position(line, a) - position(line, b))
+    speed, acceleration = line["arm"]["speed_mm_per_s"], line["arm"]["acceleration_mm_per_s2"]
+    if distance < Fraction(speed**2, acceleration):
+        return math.ceil(math.sqrt(4 * distance / acceleration))
+    return math.ceil(Fraction(distance, speed) + Fraction(speed, acceleration))
+
+
+def carry(line, station):
+    return line["arm"]["lift_s"] + travel(line, station, station + 1) + line["arm"]["lower_s"]
+
+
+def soonest_lifts(line):
+    """When one batch leaves each station, if every soak is the shortest."""
+    lifts = [0]
+    for station, bath in enumerate(line["baths"]):
+        lifts.append(lifts[-1] + carry(line, station) + bath["shortest_s"])
+    return lifts
+
+
+def old_period(line):
+    last = len(line["baths"])
+    return soonest_lifts(line)[-1] + carry(line, last) + travel(line, last + 1, 0)
+
+
+def is_safe(line, period, starts):
+    """`starts` gives each station's move a time in the cycle."""
+    order = sorted(range(len(starts)), key=lambda station: starts[station])
+    next_starts = [starts[station] for station in order[1:]] + [starts[order[0]] + period]
+    for station, following, next_start in zip(order, order[1:] + order[:1], next_starts):
+        if starts[station] + carry(line, station) + travel(line, station + 1, following) > next_start:
+            return False
+    return all(
+        bath["shortest_s"] <= (starts[fill + 1] - starts[fill] - carry(line, fill)) % period <= bath["longest_s"]
+        for fill, bath in enumerate(line["baths"])
+    )
+
+
+def plan(line, *options):
+    """Returns the period of the printed cycle, and whether it's called the shortest."""
+    command = [os.environ["PROGRAM"], *options, "-"]
+    report = subprocess.run(command, input=json.dumps(line), text=True, stdout=subprocess.PIPE, check=True)
+    headline, table = report.stdout.split("\n\n")[:2]
+    period = int(headline.split()[4])
+    rows = [row.split() for row in table.split("\n")[1:]]
+    moves = sorted((0 if row[2] == "load" else int(row[2]), int(row[0]), int(row[1])) for row in rows)
+
+    assert [station for station, _, _ in moves] == list(range(len(line["baths"]) + 1))
+    assert all(0 <= start and end == start + carry(line, station) <= period for station, start, end in moves)
+    assert is_safe(line, period, [start for _, start, _ in moves])
+    assert period <= old_period(line)
+    return period, "No order" in headline
+
+
+# Where no soak can vary, the period fixes every move, so each period can be tried in turn.
+for bath_count in (12, 20, 40):
+    line = random_line(bath_count, 0, seed=bath_count)
+    lifts = soonest_lifts(line)
+    periods = range(1, old_period(line) + 1)
+    shortest = next(period for period in periods if is_safe(line, period, [lift % period for lift in lifts]))
+    assert plan(line) == (shortest, True)
+
+# A real bench has up to about 20 baths. The search should finish there.
+for bath_count, slack_percent in ((12, 2000), (16, 200), (20, 60)):
+    line = random_line(bath_count, slack_percent, seed=1)
+    period, is_shortest = plan(line)
+    assert is_shortest and 5 * period < old_period(line)
+
+# On a far longer line it's cut short, but still gains.
+line = random_line(50, 200, seed=1)
+period, is_shortest = plan(line)
+assert not is_shortest and 5 * period < old_period(line)
+
+plan(random_line(2000, 200, seed=1))
+
+# The largest numbers that a file may hold.
+line = random_line(40, 0, seed=1)
+line["arm"] = dict(speed_mm_per_s=1, acceleration_mm_per_s2=1, lift_s=LARGEST, lower_s=LARGEST)
+for number, bath in enumerate(line["baths"]):
+    bath.update(position_mm=LARGEST - number, shortest_s=LARGEST, longest_s=LARGEST)
+plan(line)
+line["arm"].update(lift_s=1, lower_s=1)
+plan(line, "--effort", "50")
