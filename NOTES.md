@@ -16,3 +16,16 @@
 4. The cycle is never longer than the old one.
 5. No cycle is printed unless the old timing checker has passed both plans.
 6. A cycle is called the shortest only if no order of the moves gives a shorter one.
+
+## Other rules
+- The arm travels at the same speed loaded or empty. Each trip is rounded up to a whole second.
+- The arm lowers a batch as soon as it arrives, so a batch never waits in the air.
+- A soak may be exactly at either limit. For a margin, narrow the limits in the file.
+- A batch is always ready to load, and there's always room to unload one.
+- Loading and unloading may share a position, but a bath may share its position with nothing. So a
+  recipe that visits one bath twice is refused.
+- A cycle begins when the arm starts to lift a batch from the loading station.
+- An empty line is started with the same cycle. A move out of a bath that's still empty carries
+  nothing.
+- If no cycle is shorter than the old one, the old one is printed.
+- The same line and `--effort` always give the same cycle, on any machine.
