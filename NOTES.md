@@ -3,6 +3,7 @@
 ## Open questions about the spec
 - **The old C module wasn't supplied.** legacy/ is written from the spec's description of it. If the
   real one turns up, it goes there, and only the glue, src/old_module.c, should have to change.
+  The search does rely on one thing in its travel times: a detour is never quicker than the direct way.
 - **May a cycle take in more than one batch?** Here it takes in exactly one, so it makes each move
   once. On some lines a longer pattern of two or more batches would give more output.
 - **When does a soak begin and end?** Here it runs from the end of lowering to the start of lifting.
