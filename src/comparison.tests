@@ -30,10 +30,10 @@ test "an unsafe old plan stops the comparison, even if its checker passes it" {
 }
 
 test "a new plan that the old checker refuses stops the comparison" {
-  // The search is told that the arm travels empty in no time.
+  // The search is told that every trip takes no time, except one to the next station.
   OldModule.arm_times.answer_next(old_module.ArmTimes {
     carry: [4, 4, 4],
-    empty: List.filled(4, [0, 0, 0, 0]),
+    empty: [[0, 2, 0, 0], [0, 0, 2, 0], [0, 0, 0, 2], [0, 0, 0, 0]],
   })
 
   expect compared() fails :new_plan_refused(Fault { problem: :arm_late, .. })

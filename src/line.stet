@@ -7,6 +7,10 @@ pub type Line { pub readonly layout: Layout, pub readonly times: ArmTimes }
   claim @times.carry.size == @layout.baths.size + 1
   claim @times.empty.size == @layout.baths.size + 2
   claim every row in @times.empty { row.size == @layout.baths.size + 2 }
+  // Carrying a batch is a lift, a trip to the next station and a lowering.
+  claim every station, carry in @times.carry {
+    carry == @layout.arm.lift_s + @times.empty[station][station + 1] + @layout.arm.lower_s
+  }
 
 pub fn Line.timed(take layout: Layout) -> Line {
   claim result.layout == old layout
@@ -37,4 +41,10 @@ pub fn Line.changeover(self, first: Size, second: Size) -> Int {
   require first < @move_count(), second < @move_count()
 
   @times.carry[first] + @times.empty[first + 1][second]
+}
+
+// The old module's time for a trip between two stations, for claims to use.
+pub spec fn Line.travel(self, from: Int, to: Int) -> Int {
+  row = @times.empty.get(from) else return 0
+  row.get(to) else 0
 }

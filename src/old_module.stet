@@ -45,6 +45,9 @@ pub port OldModule {
     guarded claim result.carry.size == layout.baths.size + 1
     guarded claim result.empty.size == layout.baths.size + 2
     guarded claim every row in result.empty { row.size == layout.baths.size + 2 }
+    guarded claim every station, carry in result.carry {
+      carry == layout.arm.lift_s + result.empty[station][station + 1] + layout.arm.lower_s
+    }
 
   // Finishes one batch before it starts another.
   plan(layout: Layout) readonly -> Plan

@@ -18,12 +18,63 @@ test "the arm is timed between every two stations" {
     == ArmTimes { carry: [4, 4], empty: [[0, 2, 3], [2, 0, 2], [3, 2, 0]] }
 }
 
+// No two of its numbers are alike, and the stations are in no order along the track.
+fn uneven_layout() -> Layout {
+  Layout {
+    arm: Arm { speed_mm_per_s: 100, acceleration_mm_per_s2: 50, lift_s: 3, lower_s: 7 },
+    load_mm: 900,
+    baths: [
+      Bath { name: "first", position_mm: 400, shortest_s: 50, longest_s: 60 },
+      Bath { name: "second", position_mm: 1500, shortest_s: 70, longest_s: 80 },
+    ],
+    unload_mm: 1300,
+  }
+}
+
+test "carrying a batch takes a lift, a trip and a lowering" {
+  expect OldModule.arm_times(uneven_layout()) == ArmTimes {
+    carry: [3 + 7 + 7, 3 + 13 + 7, 3 + 4 + 7],
+    empty: [[0, 7, 8, 6], [7, 0, 13, 11], [8, 13, 0, 4], [6, 11, 4, 0]],
+  }
+}
+
+test "the old planner and the checker allow for both the lift and the lowering" {
+  layout = uneven_layout()
+  moves: List<(Size, Int)> = [(0, 0), (1, 17 + 50), (2, 67 + 23 + 70)]
+  expect OldModule.plan(layout) == plan_of(180, moves)
+  expect OldModule.check(layout, plan_of(180, moves))
+    == Measurements { soaks: [50, 70], most_batches: 1, finished: 1, arm_busy: 60 }
+  expect OldModule.check(layout, plan_of(179, moves)) fails Fault { problem: :arm_late, station: 0 }
+}
+
 test "travel allows for speeding up and braking, and is rounded up" {
   // This arm needs 5 s and 1,250 mm to reach full speed, and the same to stop.
   expect travel_time(500, 100, 0) == 0
   expect travel_time(500, 100, 400) == 4 and travel_time(500, 100, 401) == 5
   expect travel_time(500, 100, 2500) == 10
   expect travel_time(500, 100, 5000) == 15 and travel_time(500, 100, 5001) == 16
+}
+
+// Whether the arm can start, go this far and stop in so many seconds. This works from the time to
+// the distance, where the C code goes the other way.
+fn can_travel(speed: i128, acceleration: i128, distance: i128, seconds: i128) -> Bool {
+  if acceleration * seconds <= 2 * speed { return 4 * distance <= acceleration * seconds * seconds }
+  acceleration * distance <= speed * (acceleration * seconds - speed)
+}
+
+fn expect_least_travel_time(speed: PositiveAmount, acceleration: PositiveAmount, distance: Amount) {
+  seconds = travel_time(speed, acceleration, distance)
+  expect can_travel(speed, acceleration, distance, seconds)
+  expect seconds == 0 or not can_travel(speed, acceleration, distance, seconds - 1)
+}
+
+test "a trip takes the fewest seconds that will do" (arm: Arm, distance: Amount) {
+  expect_least_travel_time(arm.speed_mm_per_s, arm.acceleration_mm_per_s2, distance)
+}
+
+test "so does every short trip, where rounding matters most" {
+  (speed, acceleration) = (each(1, 2, 5, 12), each(1, 2, 3, 7))
+  for distance in 0..200 { expect_least_travel_time(speed, acceleration, distance) }
 }
 
 test "the largest numbers don't overflow" {
@@ -40,6 +91,24 @@ test "a detour is never quicker than the direct way" (arm: Arm, a: Amount, b: Am
   times = times_between(arm, a, b, c)
   expect times.empty[0][2] <= times.empty[0][1] + times.empty[1][2]
   expect times.empty[0][1] < times.carry[0]
+}
+
+test "nor is any detour among stations that are close together" {
+  baths =
+    List.filled_by(30, i => Bath { name: "", position_mm: i + 1, shortest_s: 0, longest_s: 0 })
+  arm = Arm {
+    speed_mm_per_s: each(1, 2, 5, 12),
+    acceleration_mm_per_s2: each(1, 2, 3, 7),
+    lift_s: 1,
+    lower_s: 1,
+  }
+
+  empty = OldModule.arm_times(Layout { arm, load_mm: 0, baths, unload_mm: 31 }).empty
+  for from in empty {
+    for via, first_leg in from {
+      for to, direct in from { expect direct <= first_leg + empty[via][to] }
+    }
+  }
 }
 
 test "the old plan waits out each shortest soak, and then goes back" {

@@ -9,9 +9,11 @@ spec fn lifted_at(cycle: Cycle, move: Move, round: Int) -> Int {
   round * cycle.plan.period + move.start
 }
 
-// When it has lowered the batch into the next station.
+// When it has lifted the batch, taken it to the next station and lowered it there.
 spec fn lowered_at(cycle: Cycle, move: Move, round: Int) -> Int {
-  lifted_at(cycle, move, round) + (cycle.line.times.carry.get(move.station) else 0)
+  arm = cycle.line.layout.arm
+  travel = cycle.line.travel(move.station, move.station + 1)
+  lifted_at(cycle, move, round) + arm.lift_s + travel + arm.lower_s
 }
 
 // Every bath is filled and emptied, so the claims below leave none out.
@@ -72,6 +74,6 @@ pub proof fn arm_always_has_time(
   require first != second or first_round != second_round
   require lifted_at(cycle, first, first_round) <= lifted_at(cycle, second, second_round)
 
-  spec travel = cycle.line.times.empty[first.station + 1][second.station]
+  spec travel = cycle.line.travel(first.station + 1, second.station)
   claim lowered_at(cycle, first, first_round) + travel <= lifted_at(cycle, second, second_round)
 }

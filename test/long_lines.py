@@ -24,6 +24,17 @@ def random_line(bath_count, slack_percent, seed):
     return dict(arm=arm, load_mm=0, baths=baths, unload_mm=600 * (bath_count + 1))
 
 
+def uneven_line(bath_count, slack_percent, seed):
+    """Its arm lifts and lowers in different times, and its stations are in no order."""
+    line = random_line(bath_count, slack_percent, seed)
+    rng = random.Random(seed)
+    line["arm"]["lift_s"], line["arm"]["lower_s"] = rng.sample(range(1, 12), 2)
+    line["load_mm"], line["unload_mm"], *positions = rng.sample(range(8000), bath_count + 2)
+    for bath, position_mm in zip(line["baths"], positions):
+        bath["position_mm"] = position_mm
+    return line
+
+
 def position(line, station):
     if station == 0:
         return line["load_mm"]
@@ -85,12 +96,14 @@ def plan(line, *options):
 
 
 # Where no soak can vary, the period fixes every move, so each period can be tried in turn.
-for bath_count in (12, 20, 40):
-    line = random_line(bath_count, 0, seed=bath_count)
+for line in [make(count, 0, seed=count) for make in (random_line, uneven_line) for count in (12, 20, 40)]:
     lifts = soonest_lifts(line)
     periods = range(1, old_period(line) + 1)
     shortest = next(period for period in periods if is_safe(line, period, [lift % period for lift in lifts]))
     assert plan(line) == (shortest, True)
+
+for seed in range(30):
+    plan(uneven_line(1 + seed % 10, 200, seed))
 
 # A real bench has up to about 20 baths. The search should finish there.
 for bath_count, slack_percent in ((12, 2000), (16, 200), (20, 60)):
