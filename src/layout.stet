@@ -35,12 +35,24 @@ fn Layout.shared_position(self) -> Int? {
   none
 }
 
+// No bath stands where another bath does, or where batches are loaded or unloaded.
+pub spec fn Layout.has_baths_apart(self) -> Bool {
+  every later, bath in @baths {
+    bath.position_mm != @load_mm
+      and bath.position_mm != @unload_mm
+      and every earlier in 0..later { @baths[earlier].position_mm != bath.position_mm }
+  }
+}
+
 pub fn parse(source: [u8]) -> Layout {
-  claim if succeeds {
-    every later in 0..result.baths.size {
-      every earlier in 0..later {
-        result.baths[earlier].position_mm != result.baths[later].position_mm
-      }
+  claim if succeeds { result.has_baths_apart() }
+
+  // What the JSON describes is returned as it is, and is refused for no other reason.
+  claim if json.decode_strict<Layout>(source) returns described {
+    if described.has_baths_apart() {
+      succeeds and result == described
+    } else {
+      fails SharedPosition
     }
   }
 
