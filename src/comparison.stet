@@ -18,9 +18,23 @@ pub type Comparison {
 // Each of these means that the old module and this program disagree, so one of them has a bug.
 pub type Disagreement = old_plan_unsafe | old_plan_refused(Fault) | new_plan_refused(Fault)
 
+// The old checker has passed this plan for its layout, and these are its measurements of it.
+pub spec fn was_checked(trial: Trial) -> Bool {
+  any OldModule.check(layout, plan) returned measured {
+    layout == trial.cycle.line.layout and plan == trial.cycle.plan and measured == trial.measured
+  }
+}
+
 pub fn Comparison.run(layout: Layout, budget: Int) -> Comparison {
-  // The old cycle is the old planner's, and the old checker has passed both plans for this layout.
+  // Both cycles are for this layout, with the old module's times for it.
   claim if succeeds { result.old_trial.cycle.line.layout == layout }
+  claim if succeeds {
+    any OldModule.arm_times(asked) returned times {
+      asked == layout and times == result.old_trial.cycle.line.times
+    }
+  }
+
+  // The old cycle is the old planner's.
   claim if succeeds {
     any OldModule.plan(asked) returned plan {
       asked == layout and plan == result.old_trial.cycle.plan
@@ -28,11 +42,7 @@ pub fn Comparison.run(layout: Layout, budget: Int) -> Comparison {
   }
 
   claim if succeeds {
-    OldModule.check(layout: layout, plan: result.old_trial.cycle.plan) returned _
-  }
-
-  claim if succeeds {
-    OldModule.check(layout: layout, plan: result.new_trial.cycle.plan) returned _
+    was_checked(result.old_trial) and was_checked(result.new_trial)
   }
 
   old_plan = OldModule.plan(layout)

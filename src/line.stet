@@ -14,6 +14,9 @@ pub type Line { pub readonly layout: Layout, pub readonly times: ArmTimes }
 
 pub fn Line.timed(take layout: Layout) -> Line {
   claim result.layout == old layout
+  claim any OldModule.arm_times(asked) returned times {
+    asked == result.layout and times == result.times
+  }
 
   times = OldModule.arm_times(layout)
   Line { layout, times }

@@ -8,6 +8,16 @@ import ./comparison { Comparison, Disagreement }
 import ./layout { Layout, SharedPosition }
 import ./report
 
+// All that's written is the report on a comparison, and that's of the line which was read.
+claim before io.write_stdout(written) {
+  last Comparison.run(compared_layout, _) returned compared
+    and written == report.text(compared).bytes
+    and last read_layout returned described
+    and described == compared_layout
+}
+
+claim never uses Stdout except [io.write_stdout, cli.read, cli.report]  // cli prints --help.
+
 const steps_per_effort = 1_000_000
 
 // With any more, the count of steps could overflow.
@@ -24,6 +34,12 @@ Options is cli.Cli { line as "LINE", effort as "--effort N" }
 data Failure { exit_code: u8, message: LogLine }
 
 fn read_layout(file: cli.FileOrDash) -> Layout {
+  claim if succeeds {
+    any io.Reader.read_all(_, _) returned source {
+      layout.parse(source) returns parsed and result == parsed
+    }
+  }
+
   layout.parse(io.reader_or_stdin(file.path()).read_all()) catch e {
     message: LogLine = match e {
       io.Error(reason) => "{reason}"
@@ -44,8 +60,6 @@ fn describe(disagreement: Disagreement) -> LogLine {
 }
 
 fn run(options: Options) {
-  claim before io.write_stdout(_) { Comparison.run returned _ }
-
   described = read_layout(options.line)
   compared = Comparison.run(described, options.effort * steps_per_effort) catch disagreement {
     fail Failure { exit_code: 1, message: describe(disagreement) }
