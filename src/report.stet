@@ -3,8 +3,12 @@ import unicode
 import ./comparison { Comparison, Trial }
 import ./cycle { Cycle }
 import ./line { Line }
+import ./safety
 
 pub fn text(compared: Comparison) -> Text {
+  // The cycle that's given is the new one.
+  claim result.starts_with("{headline(compared)}\n{moves_table(compared.new_trial.cycle)}")
+
   sections = [
     headline(compared),
     moves_table(compared.new_trial.cycle),
@@ -18,6 +22,10 @@ pub fn text(compared: Comparison) -> Text {
 }
 
 fn headline(compared: Comparison) -> Text {
+  spec opening = "The cycle repeats every {compared.new_trial.cycle.plan.period} s. "
+  claim result.starts_with(opening)
+  claim if not compared.is_shortest { result.starts_with(opening + "The search was cut short") }
+
   verdict = if compared.is_shortest {
     "No order of these moves gives a shorter one."
   } else {
@@ -34,7 +42,20 @@ fn station_name(line: Line, station: Size) -> Text {
   "{station} {line.bath(station).name}"
 }
 
-fn moves_table(cycle: Cycle) -> Text {
+fn moves_table(cycle: Cycle) -> Text { unicode.format_table(move_rows(cycle), [:right, :right]) }
+
+fn move_rows(cycle: Cycle) -> List<List<Text>> {
+  // Below the heading, each move has a row, with the times that safety.stet's claims are about.
+  claim result.size == 1 + cycle.plan.moves.size
+  claim every place, move in cycle.plan.moves {
+    row = result[1 + place]
+    row.size == 4
+      and row[0] == "{safety.lifted_at(cycle, move, 0)}"
+      and row[1] == "{safety.lowered_at(cycle, move, 0)}"
+      and row[2] == station_name(cycle.line, move.station)
+      and row[3] == station_name(cycle.line, move.station + 1)
+  }
+
   var rows: List<List<Text>> = [["Start (s)", "End (s)", "From", "To"]]
   for move in cycle.plan.moves {
     rows.push([
@@ -45,7 +66,7 @@ fn moves_table(cycle: Cycle) -> Text {
     ])
   }
 
-  unicode.format_table(rows, [:right, :right])
+  rows
 }
 
 fn is_emptied_before_filled(cycle: Cycle, station: Size) -> Bool {

@@ -1,6 +1,7 @@
 import ./layout { Layout }
+import ./old_module { OldModule }
 import ./plan { Move, Plan }
-import ./samples { example, passes_old_checker, row_of }
+import ./samples { example, passes_old_checker, random_layout, row_of }
 
 fn report_on(layout: Layout, budget: Int = 100_000) -> Text { text(Comparison.run(layout, budget)) }
 
@@ -21,6 +22,26 @@ fn printed_plan(report: Str) -> Plan? {
 test "the cycle as it's printed passes the old checker" (any_layout: Layout) {
   expect printed_plan(report_on(any_layout)) is some(printed)
     and passes_old_checker(any_layout, printed)
+}
+
+test "the cycle as it's printed is the one that was checked" (any_layout: Layout) {
+  compared = Comparison.run(any_layout, 100_000)
+  expect printed_plan(text(compared)) == compared.new_trial.cycle.plan
+}
+
+test "the soaks that are printed follow from the moves that are printed" {
+  layout = random_layout(each(0..30), 5)
+  report = report_on(layout)
+  plan = printed_plan(report) else panic("the report has a cycle")
+  starts = plan.moves.sorted_by(move => move.station).map(move => move.start)
+  carry = OldModule.arm_times(layout).carry
+  rows = (report.cut_text("Soak (s)").1 else panic("the report has soaks")).lines()[1..]
+  for fill, bath in layout.baths {
+    soak = starts[fill + 1] - (starts[fill] + carry[fill])
+    new = if soak < 0 { "{soak + plan.period} crosses into the next cycle" } else { "{soak}" }
+    expect rows[fill].words().list().join(" ")
+      == "{fill + 1} {bath.shortest_s} {bath.longest_s} {bath.shortest_s} {new}"
+  }
 }
 
 test "it says so when nothing beats the old cycle" {

@@ -5,12 +5,12 @@ import ./cycle { Cycle }
 import ./plan { Move }
 
 // When the arm starts this move, in the given round of the cycle.
-spec fn lifted_at(cycle: Cycle, move: Move, round: Int) -> Int {
+pub spec fn lifted_at(cycle: Cycle, move: Move, round: Int) -> Int {
   round * cycle.plan.period + move.start
 }
 
 // When it has lifted the batch, taken it to the next station and lowered it there.
-spec fn lowered_at(cycle: Cycle, move: Move, round: Int) -> Int {
+pub spec fn lowered_at(cycle: Cycle, move: Move, round: Int) -> Int {
   arm = cycle.line.layout.arm
   travel = cycle.line.travel(move.station, move.station + 1)
   lifted_at(cycle, move, round) + arm.lift_s + travel + arm.lower_s

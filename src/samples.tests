@@ -1,4 +1,5 @@
 // Lines and plans that several modules' tests use.
+import random
 import ./layout { Amount, Arm, Bath, Layout }
 import ./old_module { OldModule }
 import ./plan { Move, Plan }
@@ -21,6 +22,33 @@ pub fn row_of(soaks: [(Amount, Amount)]) -> Layout {
     baths,
     unload_mm: 1000 * (soaks.size + 1),
   }
+}
+
+// The stations are in no order along the track, and the soaks are short enough for the arm to
+// matter.
+pub fn random_layout(seed: Int, bath_count: Size) -> Layout {
+  var rng = random.new(u64(seed))
+  var positions = List.filled_by(bath_count + 2, slot => 700 * slot)
+  if rng.below(2) == 0 { rng.shuffle(edit positions) }
+  slack = 1 + rng.below(60)
+  baths = List.filled_by(bath_count, i => {
+    shortest_s = rng.below(40)
+    Bath {
+      name: "",
+      position_mm: positions[i + 1],
+      shortest_s,
+      longest_s: shortest_s + rng.below(slack),
+    }
+  })
+
+  arm = Arm {
+    speed_mm_per_s: 900,
+    acceleration_mm_per_s2: 2000,
+    lift_s: 1,
+    lower_s: 1 + rng.below(2),
+  }
+
+  Layout { arm, load_mm: positions[0], baths, unload_mm: positions[bath_count + 1] }
 }
 
 // Each move is a station and a start.

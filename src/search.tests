@@ -1,7 +1,6 @@
-import random
-import ./layout { Arm, Bath, Layout }
+import ./layout { Layout }
 import ./old_module { OldModule }
-import ./samples { example, passes_old_checker, row_of }
+import ./samples { example, passes_old_checker, random_layout, row_of }
 
 fn searched(layout: Layout, budget: Int = 100_000_000, widest_sweep: Int = 8192) -> Found {
   old_cycle = Cycle.checked(Frozen.of(Line.timed(layout)), OldModule.plan(layout))
@@ -41,33 +40,6 @@ test "a search that's cut short gives a safe cycle, and doesn't call it the shor
 
 test "any line gets a safe cycle" (any_layout: Layout) {
   expect searched(any_layout, 100_000).cycle.plan.period <= OldModule.plan(any_layout).period
-}
-
-// The stations are in no order along the track, and the soaks are short enough for the arm to
-// matter.
-fn random_layout(seed: Int, bath_count: Size) -> Layout {
-  var rng = random.new(u64(seed))
-  var positions = List.filled_by(bath_count + 2, slot => 700 * slot)
-  if rng.below(2) == 0 { rng.shuffle(edit positions) }
-  slack = 1 + rng.below(60)
-  baths = List.filled_by(bath_count, i => {
-    shortest_s = rng.below(40)
-    Bath {
-      name: "",
-      position_mm: positions[i + 1],
-      shortest_s,
-      longest_s: shortest_s + rng.below(slack),
-    }
-  })
-
-  arm = Arm {
-    speed_mm_per_s: 900,
-    acceleration_mm_per_s2: 2000,
-    lift_s: 1,
-    lower_s: 1 + rng.below(2),
-  }
-
-  Layout { arm, load_mm: positions[0], baths, unload_mm: positions[bath_count + 1] }
 }
 
 fn every_order(move_count: Size) -> List<Order> {
