@@ -51,6 +51,20 @@ pub fn random_layout(seed: Int, bath_count: Size) -> Layout {
   Layout { arm, load_mm: positions[0], baths, unload_mm: positions[bath_count + 1] }
 }
 
+// The arm is what limits this line, and the soaks leave room for most orders of its moves. Lifting
+// may take far more time than lowering, or far less.
+pub fn busy_layout(seed: Int, bath_count: Size) -> Layout {
+  var layout = random_layout(seed, bath_count), rng = random.new(u64(seed) + 1000)
+  layout.arm.lift_s = 1 + rng.below(9)
+  layout.arm.lower_s = 1 + rng.below(9)
+  for edit bath in layout.baths {
+    shortest_s = rng.below(15 * bath_count)
+    bath = Bath { ..bath, shortest_s, longest_s: shortest_s + rng.below(40 * bath_count) }
+  }
+
+  layout
+}
+
 // Each move is a station and a start.
 pub fn plan_of(period: Int, moves: [(Size, Int)]) -> Plan {
   Plan { period, moves: moves.map(((station, start)) => Move { station, start }) }

@@ -1,6 +1,6 @@
 import ./layout { Layout }
 import ./old_module { OldModule }
-import ./samples { example, passes_old_checker, random_layout, row_of }
+import ./samples { busy_layout, example, passes_old_checker, random_layout, row_of }
 
 fn searched(layout: Layout, budget: Int = 100_000_000, widest_sweep: Int = 8192) -> Found {
   old_cycle = Cycle.checked(Frozen.of(Line.timed(layout)), OldModule.plan(layout))
@@ -87,7 +87,8 @@ fn is_possible(layout: Layout, times: old_module.ArmTimes, order: Order, period:
 }
 
 test "no order works with any shorter period, by a slow model" {
-  small = random_layout(each(0..20), each(1..5))
+  (seed, bath_count) = (each(0..20), each(1..5))
+  small = each(random_layout(seed, bath_count), busy_layout(seed, bath_count))
   times = OldModule.arm_times(small)
   orders = every_order(small.baths.size + 1)
   found = searched(small)
@@ -99,7 +100,8 @@ test "no order works with any shorter period, by a slow model" {
 }
 
 test "dropping orders early loses no better one, among all 5,040 for seven baths" {
-  seven = random_layout(each(0..30), 7)
+  seed = each(0..30)
+  seven = each(random_layout(seed, 7), busy_layout(seed, 7))
   found = searched(seven)
   depth_first = searched(seven, widest_sweep: 0)
   expect found.is_shortest and depth_first.is_shortest
@@ -115,4 +117,25 @@ test "dropping orders early loses no better one, among all 5,040 for seven baths
       edit bounds_tested,
     ) is none
   }
+}
+
+test "no bound that drops an order is above the period of a cycle that's built on it" {
+  line = Line.timed(busy_layout(each(0..20), 4))
+  var bounds_tested = 0
+  for order in every_order(5) {
+    plan = timing.shortest_plan(line, order, 1, Int.max_value(), edit bounds_tested) else continue
+    expect slowest_bath_time(line) <= plan.period
+    for size in 1..=5 {
+      expect least_arm_time(line, order.filter(station => station < size)) <= plan.period
+    }
+  }
+}
+
+test "going depth first finds the same period as sweeping, where a move has many places" {
+  // With the last two seeds, keeping only six of the places loses the shortest cycle.
+  ten = busy_layout(each(each(0..30), 154, 208), 10)
+  found = searched(ten)
+  depth_first = searched(ten, widest_sweep: 0)
+  expect found.is_shortest and depth_first.is_shortest
+  expect depth_first.cycle.plan.period == found.cycle.plan.period
 }
