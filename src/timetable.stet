@@ -28,7 +28,8 @@ pub spec fn reaching(line: Line, first: Int, second: Int) -> Int {
 // The period begins with loading, the arm has time for its moves, and each soak is in its limits.
 pub spec fn Timetable.suits(self, line: Line) -> Bool {
   stations = line.layout.baths.size + 1
-  @start(0) == 0
+  @starts.size == stations
+    and @start(0) == 0
     and (every station in 0..stations { 0 <= @start(station) < @period })
     and (every first in 0..stations {
       every second in 0..stations {
@@ -38,6 +39,19 @@ pub spec fn Timetable.suits(self, line: Line) -> Bool {
     })
     and every fill, bath in line.layout.baths {
       bath.shortest_s <= @gap(fill, fill + 1) - carrying(line, fill) <= bath.longest_s
+    }
+}
+
+// `order` lists the first so many stations, in the order that this timetable lifts from them.
+pub spec fn Timetable.follows(self, order: [Size]) -> Bool {
+  0 < order.size <= @starts.size
+    and order[0] == 0
+    and (every station in order { station < order.size })
+    and (every station in 0..order.size {
+      any listed in order { listed == station }
+    })
+    and every later in 0..order.size {
+      every earlier in 0..later { @start(order[earlier]) < @start(order[later]) }
     }
 }
 

@@ -3,8 +3,11 @@
 // Once the order is fixed, each rule only says that one move starts at least so long after another.
 // So the moves are put off until all those bounds are met. If a loop of bounds keeps putting its
 // own moves off, that loop says how long the period has to be, or that no longer one will help.
+part proofs/timing
+
 import ./line { Line }
 import ./plan { Move, Plan }
+import ./timetable { Timetable }
 
 // The stations that the arm lifts from in a cycle, beginning with 0. It has each of the first so
 // many stations once, and the rest of the line is ignored.
@@ -27,9 +30,20 @@ pub fn shortest_plan(
 ) -> Plan? {
   claim if result is some(plan) { at_least <= plan.period < below }
 
+  // No period that works for this order is passed over.
+  claim every rival: Timetable {
+    if rival.suits(line) and rival.follows(order) and at_least <= rival.period < below {
+      result is some(plan) and plan.period <= rival.period
+    }
+  }
+
   bounds = bounds_of(line, order)
   var period = at_least
   while period < below {
+    invariant every rival: Timetable {
+      if meets_all(rival, bounds) and at_least <= rival.period { period <= rival.period }
+    }
+
     match settle(bounds, order.size, period, edit bounds_tested) {
       :settled(starts) => {
         moves = order.map(station => Move { station, start: starts[station] - starts[0] })
@@ -48,11 +62,28 @@ pub fn shortest_plan(
 // The arm's bounds only join each move to the next. That's enough, because a detour is never
 // quicker than the direct way.
 fn bounds_of(line: Line, order: Order) -> List<Bound> {
+  // They ask no more than the rules do.
+  claim every rival: Timetable {
+    if rival.suits(line) and rival.follows(order) { meets_all(rival, result) }
+  }
+
   var places = List.filled(order.size, 0), bounds = List<Bound>()
-  for place, station in order { places[station] = place }
+  for place, station in order {
+    invariant places.size == order.size
+    invariant every listed in order[..place] {
+      listed < order.size and 0 <= places[listed] < place and order[places[listed]] == listed
+    }
+
+    places[station] = place
+  }
+
   bounds.reserve(3 * order.size)
 
   for place, station in order {
+    invariant every rival: Timetable {
+      if rival.suits(line) and rival.follows(order) { meets_all(rival, bounds) }
+    }
+
     if station > 0 {
       // A bath that's emptied before it's filled holds its batch into the next cycle.
       fill = station - 1
@@ -91,27 +122,47 @@ type Outcome = settled(starts: List<Int>) | endless(Loop)
 
 // This is the Bellman-Ford algorithm. The starts are by station.
 fn settle(bounds: [Bound], move_count: Size, period: Int, edit bounds_tested: Int) -> Outcome {
+  claim if result is :endless(unmet) { unmet.rules_out(bounds, period) }
+
   var starts = List.filled(move_count, 0)
   var causes = List<Size?>.filled(move_count, none)  // The bound that last put off each move.
+  spec var delays = Delays { period, starts, count: 0, latest: starts }
   loop {
+    invariant delays.period == period and delays.starts == starts and delays.explain(bounds, causes)
+
     var last_delayed: Size? = none
     for index, bound in bounds {
+      invariant delays.period == period
+        and delays.starts == starts
+        and delays.explain(bounds, causes)
+
       earliest = starts[bound.from] + bound.seconds + bound.periods * period
       if starts[bound.to] < earliest {
         starts[bound.to] = earliest
         causes[bound.to] = index
         last_delayed = bound.to
+        spec delays = delays.with_start(bound.to, earliest)
       }
     }
 
     bounds_tested += bounds.size
     delayed = last_delayed else return :settled(starts)
-    if loop_behind(bounds, causes, delayed) is some(unmet) { return :endless(unmet) }
+    if loop_behind(bounds, causes, delayed, proof_only(delays)) is some(unmet) {
+      return :endless(unmet)
+    }
   }
 }
 
 // Follows the causes of a move's delay back, and sums the loop that they lead to, if there is one.
-fn loop_behind(bounds: [Bound], causes: [Size?], delayed: Size) -> Loop? {
+fn loop_behind(
+  bounds: [Bound],
+  causes: [Size?],
+  delayed: Size,
+  delays: ProofOnly<Delays>,
+) -> Loop? {
+  proved require delays.explain(bounds, causes)
+  claim if result is some(unmet) { unmet.rules_out(bounds, delays.period) }
+
   var station = delayed
   for _ in 0..causes.size { station = bounds[try causes[station]].from }
 
@@ -119,6 +170,15 @@ fn loop_behind(bounds: [Bound], causes: [Size?], delayed: Size) -> Loop? {
   first = station
   var sum = Loop { seconds: 0, periods: 0 }
   loop {
+    invariant every rival: Timetable {
+      if meets_all(rival, bounds) {
+        rival.start(first) >= rival.start(station) + sum.excess(rival.period)
+      }
+    }
+
+    invariant (station == first and sum == Loop { seconds: 0, periods: 0 })
+      or delays.trails(station, first, sum.excess(delays.period))
+
     bound = bounds[try causes[station]]
     sum.seconds += bound.seconds
     sum.periods += bound.periods
