@@ -51,3 +51,13 @@ pub spec fn Line.travel(self, from: Int, to: Int) -> Int {
   row = @times.empty.get(from) else return 0
   row.get(to) else 0
 }
+
+// The search relies on this, and old_module.tests tests it of the C code.
+pub spec fn Line.has_no_quicker_detour(self) -> Bool {
+  stations = @layout.baths.size + 2
+  every from in 0..stations {
+    every via in 0..stations {
+      every to in 0..stations { @travel(from, to) <= @travel(from, via) + @travel(via, to) }
+    }
+  }
+}

@@ -7,9 +7,12 @@
 // That can still leave too many, so a sweep along the line keeps only so many orders at each
 // station (a beam search). The sweeps grow wider until one keeps them all. Wide sweeps take a lot
 // of memory, so after the widest, the search goes depth first instead.
+part proofs/search
+
 import ./cycle { Cycle }
 import ./line { Line }
 import ./plan { Plan }
+import ./timetable { Timetable, reaching }
 import ./timing { Order }
 
 pub data Found {
@@ -110,8 +113,16 @@ fn Search.extend(edit self, parent: Candidate, place: Size) -> Candidate? {
 
 // In each cycle, every bath has to be filled, soak and be emptied, and the arm has to come back.
 fn slowest_bath_time(line: Line) -> Int {
+  claim every rival: Timetable {
+    if rival.suits(line) { result <= rival.period }
+  }
+
   var slowest = 0
   for station in 1..line.move_count() {
+    invariant every rival: Timetable {
+      if rival.suits(line) { slowest <= rival.period }
+    }
+
     filled_and_soaked = line.carry(station - 1) + line.bath(station).shortest_s
     slowest = max(slowest, filled_and_soaked + line.changeover(station, station - 1))
   }
@@ -122,9 +133,19 @@ fn slowest_bath_time(line: Line) -> Int {
 // The time that the arm needs for these moves if it never waits. Each move that the order still
 // lacks will add at least a lift and a lowering.
 fn least_arm_time(line: Line, order: Order) -> Int {
+  claim every rival: Timetable {
+    if line.has_no_quicker_detour() and rival.suits(line) and rival.follows(order) {
+      result <= rival.period
+    }
+  } by {
+    arm_time_fits(line, order, rival)
+  }
+
   arm = line.layout.arm
   var time = (line.move_count() - order.size) * (arm.lift_s + arm.lower_s)
   for place, station in order {
+    invariant time == handling_left(line, order) + tour_time(line, order, place)
+
     time += line.changeover(station, order[(place + 1) % order.size])
   }
 
