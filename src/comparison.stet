@@ -4,6 +4,7 @@ import ./layout { Layout }
 import ./line { Line }
 import ./old_module { Fault, Measurements, OldModule }
 import ./search
+import ./timetable { every_cycle_has_a_timetable, is_unbeaten }
 
 pub data Trial { cycle: Cycle, measured: Measurements }
 
@@ -14,6 +15,19 @@ pub type Comparison {
 }
   claim @new_trial.cycle.line == @old_trial.cycle.line
   claim @new_trial.cycle.plan.period <= @old_trial.cycle.plan.period
+  claim if @is_shortest {
+    is_unbeaten(@new_trial.cycle.line, @new_trial.cycle.plan.period)
+  }
+
+// If the new cycle is called the shortest, no planner could make a shorter one that's safe.
+pub proof fn no_cycle_is_shorter(compared: Comparison, other: Cycle) {
+  require compared.is_shortest, other.line == compared.new_trial.cycle.line
+  require other.line.has_no_quicker_detour()
+
+  claim compared.new_trial.cycle.plan.period <= other.plan.period
+
+  every_cycle_has_a_timetable(other)
+}
 
 // Each of these means that the old module and this program disagree, so one of them has a bug.
 pub type Disagreement = old_plan_unsafe | old_plan_refused(Fault) | new_plan_refused(Fault)

@@ -12,7 +12,7 @@ part proofs/search
 import ./cycle { Cycle }
 import ./line { Line }
 import ./plan { Plan }
-import ./timetable { Timetable, reaching }
+import ./timetable { Timetable, is_unbeaten, reaching }
 import ./timing { Order }
 
 pub data Found {
@@ -25,10 +25,14 @@ pub data Found {
 pub fn improve(old_cycle: Cycle, budget: Int, widest_sweep: Int = 8192) -> Found {
   claim result.cycle.line == old_cycle.line
   claim result.cycle.plan.period <= old_cycle.plan.period
+  claim if result.is_shortest { is_unbeaten(result.cycle.line, result.cycle.plan.period) }
 
   var search = Search { line: old_cycle.line, budget, best: old_cycle.plan }
   var width = 2, is_shortest = false
   while not is_shortest and not search.is_out_of_budget() {
+    invariant search.line == old_cycle.line
+    invariant if is_shortest { is_unbeaten(search.line, search.best.period) }
+
     is_shortest = if width <= widest_sweep { search.sweep(width) } else { search.go_depth_first() }
     width *= 2
   }
@@ -46,6 +50,10 @@ data Candidate { order: Order, period: Int, arm_time: Int }
 fn Candidate.rank(self) -> (Int, Int) { (@period, @arm_time) }
 
 fn first_candidate(line: Line) -> Candidate {
+  claim every rival: Timetable {
+    if rival.suits(line) { result.leads_to(rival) }
+  }
+
   Candidate { order: [0], period: slowest_bath_time(line), arm_time: 0 }
 }
 
@@ -54,11 +62,25 @@ fn Search.is_out_of_budget(self) -> Bool { @bounds_tested >= @budget }
 // Returns true if it tried every order that could beat the best plan.
 fn Search.sweep(edit self, width: Int) -> Bool {
   claim @best.period <= old @best.period
+  claim if result { is_unbeaten(@line, @best.period) }
 
   var beam: List<Candidate> = [first_candidate(@line)], has_kept_all = true
   while not beam.is_empty() {
+    invariant every rival: Timetable {
+      if has_kept_all and @is_beaten_by(rival) { any_leads_to(beam, rival) }
+    }
+
     var extended = List<Candidate>()
-    for parent in beam { extended.append(@extensions(parent) else return false) }
+    for done, parent in beam {
+      invariant every rival: Timetable {
+        if has_kept_all and @is_beaten_by(rival) {
+          any_leads_to(extended, rival) or any_leads_to(beam[done..], rival)
+        }
+      }
+
+      extended.append(@extensions(parent) else return false)
+    }
+
     if extended.size > width { has_kept_all = false }
     beam = thinned(extended, width)
   }
@@ -69,9 +91,14 @@ fn Search.sweep(edit self, width: Int) -> Bool {
 // Returns true if it tried every order that could beat the best plan.
 fn Search.go_depth_first(edit self) -> Bool {
   claim @best.period <= old @best.period
+  claim if result { is_unbeaten(@line, @best.period) }
 
   var waiting: List<Candidate> = [first_candidate(@line)]
   while waiting.pop() is some(parent) {
+    invariant every rival: Timetable {
+      if @is_beaten_by(rival) { any_leads_to(waiting, rival) }
+    }
+
     var extended = @extensions(parent) else return false
     extended.sort_by(candidate => candidate.rank())
     waiting.append(extended.reversed())
@@ -83,9 +110,24 @@ fn Search.go_depth_first(edit self) -> Bool {
 // Tries the next station's move at each place. Returns none if the budget runs out first.
 fn Search.extensions(edit self, parent: Candidate) -> List<Candidate>? {
   claim @best.period <= old @best.period
+  claim every rival: Timetable {
+    if result is some(children) and @is_beaten_by(rival) and parent.leads_to(rival) {
+      any_leads_to(children, rival)
+    }
+  } by {
+    next_move_has_a_place(@line, parent.order, rival)
+  }
 
   var extended = List<Candidate>()
   for place in 1..=parent.order.size {
+    invariant every rival: Timetable {
+      if @is_beaten_by(rival)
+          and parent.leads_to(rival)
+          and 1 <= place_in(rival, parent.order) < place {
+        any_leads_to(extended, rival)
+      }
+    }
+
     if @is_out_of_budget() { return none }
     if @extend(parent, place) is some(candidate) { extended.push(candidate) }
   }
@@ -97,9 +139,17 @@ fn Search.extensions(edit self, parent: Candidate) -> List<Candidate>? {
 // kept as the best. Returns the longer order if it's still worth building on.
 fn Search.extend(edit self, parent: Candidate, place: Size) -> Candidate? {
   claim @best.period <= old @best.period
+  claim every rival: Timetable {
+    if @is_beaten_by(rival) and parent.leads_to(rival) and place == place_in(rival, parent.order) {
+      result is some(child) and child.leads_to(rival)
+    }
+  } by {
+    next_move_has_a_place(@line, parent.order, rival)
+  }
 
   var order = copy parent.order
   order.insert(place, order.size)
+  prove order == with_next(parent.order, place)
   arm_time = least_arm_time(@line, order)
   @bounds_tested += order.size
 
@@ -156,6 +206,8 @@ fn least_arm_time(line: Line, order: Order) -> Int {
 // they often all run into a longest soak further on. So half are the tightest, and half are spread
 // evenly over the rest, as far as the loosest.
 fn thinned(take candidates: List<Candidate>, width: Int) -> List<Candidate> {
+  claim if old candidates.size <= width { result == old candidates }
+
   if candidates.size <= width { return candidates }
   candidates.sort_by(candidate => candidate.rank())
   half = width / 2

@@ -55,6 +55,15 @@ pub spec fn Timetable.follows(self, order: [Size]) -> Bool {
     }
 }
 
+// No timetable for the line has a shorter period, as long as no detour is quicker.
+pub spec fn is_unbeaten(line: Line, period: Int) -> Bool {
+  if line.has_no_quicker_detour() {
+    every rival: Timetable {
+      if rival.suits(line) { period <= rival.period }
+    }
+  }
+}
+
 spec fn move_from(cycle: Cycle, station: Int) -> Move {
   cycle.plan.moves.first_where(move => move.station == station) else Move { station: 0, start: 0 }
 }

@@ -1,6 +1,19 @@
 // Terms and lemmas for the proof that search.stet drops no order which could beat its best plan.
 part of search
 
+spec fn Search.is_beaten_by(self, rival: Timetable) -> Bool {
+  @line.has_no_quicker_detour() and rival.suits(@line) and rival.period < @best.period
+}
+
+// The timetable has this candidate's moves in the same order, and more besides.
+spec fn Candidate.leads_to(self, rival: Timetable) -> Bool {
+  rival.follows(@order) and @order.size < rival.starts.size and @period <= rival.period
+}
+
+spec fn any_leads_to(candidates: [Candidate], rival: Timetable) -> Bool {
+  any candidate in candidates { candidate.leads_to(rival) }
+}
+
 // The order with the next station's move put at this place.
 spec fn with_next(order: [Size], place: Int) -> [Size] {
   if not 0 <= place <= order.size < 1 << 56 { return order }
