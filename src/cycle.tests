@@ -1,6 +1,6 @@
-import ./layout { Layout }
-import ./old_module { OldModule }
-import ./samples { passes_old_checker, plan_of, row_of }
+import ./layout { Amount, Bath, Layout }
+import ./old_module { Fault, OldModule }
+import ./samples { busy_layout, passes_old_checker, plan_of, row_of }
 
 fn is_accepted(layout: Layout, plan: Plan) -> Bool {
   Cycle.checked(Frozen.of(Line.timed(layout)), plan) is not none
@@ -50,4 +50,71 @@ test "it agrees with the old checker on every short plan for two baths" {
   }
 
   expect accepted == safe_plans
+}
+
+// A plan for five baths in which the arm never waits. In the second order, a batch takes a cycle
+// for each bath that it's in, so a replay that ends early misses the last soaks.
+fn each_tight_plan(layout: Layout) -> Plan {
+  order: List<Size> = each([0, 1, 2, 3, 4, 5], [5, 4, 3, 2, 1, 0], [0, 3, 1, 5, 4, 2])
+  first = each(0..6)
+  stations = order[first..] + order[..first]
+  times = OldModule.arm_times(layout)
+  var moves = List<Move>(), now = 0
+  for place, station in stations {
+    moves.push(Move { station, start: now })
+    now += times.carry[station] + times.empty[station + 1][stations[(place + 1) % 6]]
+  }
+
+  Plan { period: now, moves }
+}
+
+fn with_limits(take layout: Layout, index: Int, shortest: Int, longest: Int) -> Layout {
+  layout.baths[index] = Bath {
+    ..layout.baths[index],
+    shortest_s: Amount(shortest),
+    longest_s: Amount(longest),
+  }
+
+  layout
+}
+
+test "both checks hold each soak on a longer line to the second, whichever move is first" {
+  var layout = busy_layout(each(0..3), 5)
+  plan = each_tight_plan(layout)
+  starts = plan.moves.sorted_by(move => move.station).map(move => move.start)
+  carry = OldModule.arm_times(layout).carry
+  soaks = List.filled_by(
+    5,
+    fill => (starts[fill + 1] - starts[fill] - carry[fill]).floor_mod(plan.period),
+  )
+  for index, soak in soaks { layout = with_limits(layout, index, soak, soak) }
+  expect is_accepted(layout, plan) and OldModule.check(layout, plan).soaks == soaks
+
+  for index, soak in soaks {
+    station = Size(index + 1)
+    needs_more = with_limits(layout, index, soak + 1, soak + 1)
+    expect not is_accepted(needs_more, plan)
+    expect OldModule.check(needs_more, plan) fails Fault { problem: :soak_short, station }
+
+    if soak == 0 { continue }
+    needs_less = with_limits(layout, index, 0, soak - 1)
+    expect not is_accepted(needs_less, plan)
+    expect OldModule.check(needs_less, plan) fails Fault { problem: :soak_long, station }
+  }
+}
+
+test "both checks refuse a longer line's plan if any one trip is a second short" {
+  var layout = busy_layout(each(0..3), 5)
+  for index in 0..5 { layout = with_limits(layout, index, 0, 9999) }
+  plan = each_tight_plan(layout)
+  expect is_accepted(layout, plan) and passes_old_checker(layout, plan)
+
+  for place in 1..=6 {
+    var hurried = copy plan
+    hurried.period -= 1
+    for edit move in hurried.moves[place..] { move.start -= 1 }
+    station = plan.moves[place % 6].station
+    expect not is_accepted(layout, hurried)
+    expect OldModule.check(layout, hurried) fails Fault { problem: :arm_late, station }
+  }
 }

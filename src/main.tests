@@ -42,6 +42,18 @@ test "nothing is printed if the old checker refuses a plan" {
     == ["one-arm: the old checker refuses the old plan: a soak is too short at station 1"]
 }
 
+test "nothing is printed if the old checker passes the old plan and refuses the new one" {
+  // The search is told that every trip takes no time, except one to the next station.
+  OldModule.arm_times.answer_next(old_module.ArmTimes {
+    carry: [4, 4, 4],
+    empty: [[0, 2, 0, 0], [0, 0, 2, 0], [0, 0, 0, 2], [0, 0, 0, 0]],
+  })
+
+  expect run_on(json.encode(samples.row_of([(10, 20), (30, 40)]))) == 1 and Stdout.out == ""
+  expect Log.lines
+    == ["one-arm: the old checker refuses the new plan: the arm is late at station 1"]
+}
+
 test "--effort limits the search" {
   roomy = samples.row_of(List.filled(16, (Amount(40), Amount(900))))
   Fs.files["line.json"] = json.encode(roomy).into_bytes()

@@ -55,6 +55,11 @@ test "it says so when nothing beats the old cycle" {
   expect not report.contains("crosses")
 }
 
+test "a gain of one second is reported" {
+  expect report_on(row_of([(2, 40), (3, 40)]))
+    .ends_with("The cycle is 1 s shorter, and gives 1.05 times the output.\n")
+}
+
 test "it says so when the search was cut short" {
   expect report_on(layout.parse(example), 10).lines()[0]
     == "The cycle repeats every 1544 s. The search was cut short, so a higher --effort may find a shorter one."
