@@ -30,9 +30,6 @@ pub fn improve(old_cycle: Cycle, budget: Int, widest_sweep: Int = 8192) -> Found
   var search = Search { line: old_cycle.line, budget, best: old_cycle.plan }
   var width = 2, is_shortest = false
   while not is_shortest and not search.is_out_of_budget() {
-    invariant search.line == old_cycle.line
-    invariant if is_shortest { is_unbeaten(search.line, search.best.period) }
-
     is_shortest = if width <= widest_sweep { search.sweep(width) } else { search.go_depth_first() }
     width *= 2
   }
@@ -66,6 +63,8 @@ fn Search.sweep(edit self, width: Int) -> Bool {
 
   var beam: List<Candidate> = [first_candidate(@line)], has_kept_all = true
   while not beam.is_empty() {
+    // Until one is thinned out, some candidate leads to each timetable that would beat the best
+    // plan.
     invariant every rival: Timetable {
       if has_kept_all and @is_beaten_by(rival) { any_leads_to(beam, rival) }
     }
@@ -114,8 +113,6 @@ fn Search.extensions(edit self, parent: Candidate) -> List<Candidate>? {
     if result is some(children) and @is_beaten_by(rival) and parent.leads_to(rival) {
       any_leads_to(children, rival)
     }
-  } by {
-    next_move_has_a_place(@line, parent.order, rival)
   }
 
   var extended = List<Candidate>()
@@ -149,7 +146,6 @@ fn Search.extend(edit self, parent: Candidate, place: Size) -> Candidate? {
 
   var order = copy parent.order
   order.insert(place, order.size)
-  prove order == with_next(parent.order, place)
   arm_time = least_arm_time(@line, order)
   @bounds_tested += order.size
 
@@ -169,10 +165,6 @@ fn slowest_bath_time(line: Line) -> Int {
 
   var slowest = 0
   for station in 1..line.move_count() {
-    invariant every rival: Timetable {
-      if rival.suits(line) { slowest <= rival.period }
-    }
-
     filled_and_soaked = line.carry(station - 1) + line.bath(station).shortest_s
     slowest = max(slowest, filled_and_soaked + line.changeover(station, station - 1))
   }

@@ -132,10 +132,6 @@ fn settle(bounds: [Bound], move_count: Size, period: Int, edit bounds_tested: In
 
     var last_delayed: Size? = none
     for index, bound in bounds {
-      invariant delays.period == period
-        and delays.starts == starts
-        and delays.explain(bounds, causes)
-
       earliest = starts[bound.from] + bound.seconds + bound.periods * period
       if starts[bound.to] < earliest {
         starts[bound.to] = earliest

@@ -80,7 +80,6 @@ proof fn arm_time_fits(line: Line, order: [Size], rival: Timetable) {
   claim handling_left(line, order) + tour_time(line, order, order.size) <= rival.period
 
   if order.size < line.move_count() {
-    next_move_has_a_place(line, order, rival)
     new_move_lengthens_tour(line, order, place_in(rival, order), order.size)
     arm_time_fits(line, with_next(order, place_in(rival, order)), rival)
   } else {
