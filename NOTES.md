@@ -3,9 +3,12 @@
 ## Open questions about the spec
 - **The old C module wasn't supplied.** legacy/ is written from the spec's description of it. If the
   real one turns up, it goes there, and only the glue, src/old_module.c, should have to change.
-  The search does rely on one thing in its travel times: a detour is never quicker than the direct way.
+  The program does rely on two things in its times: a detour is never quicker than the direct way, and
+  carrying a batch takes a lift, the same trip as with none, and a lowering.
 - **May a cycle take in more than one batch?** Here it takes in exactly one, so it makes each move
   once. On some lines a longer pattern of two or more batches would give more output.
+- **May a move start between two seconds?** Here all times are whole seconds, as in the old module.
+  With finer ones, a cycle that's called the shortest could sometimes be a little shorter.
 - **When does a soak begin and end?** Here it runs from the end of lowering to the start of lifting.
 - **What is the "output" to compare?** Here it's both what the old checker measures for each plan,
   and the batches that each finishes in an hour.
