@@ -38,3 +38,18 @@ test "a new plan that the old checker refuses stops the comparison" {
 
   expect compared() fails :new_plan_refused(Fault { problem: :arm_late, .. })
 }
+
+test "a quicker detour doesn't get a cycle called the shortest when another is shorter" {
+  // Going from bath 2 straight back to loading takes 11 s, but only 5 s by way of bath 1.
+  layout = row_of([(5, 99), (5, 99), (5, 99)])
+  var times = OldModule.arm_times(layout)
+  times.empty[2][0] = 11
+
+  OldModule.arm_times.answer_next(times)
+  rival = plan_of(28, [(0, 0), (2, 6), (1, 13), (3, 19)])
+  expect Cycle.checked(Frozen.of(Line.timed(layout)), rival) is not none
+
+  OldModule.arm_times.answer_next(times)
+  comparison = Comparison.run(layout, 1_000_000) catch _ { return }
+  expect not comparison.is_shortest or comparison.new_trial.cycle.plan.period <= rival.period
+}
