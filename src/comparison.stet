@@ -16,13 +16,13 @@ pub type Comparison {
   claim @new_trial.cycle.line == @old_trial.cycle.line
   claim @new_trial.cycle.plan.period <= @old_trial.cycle.plan.period
   claim if @is_shortest {
-    is_unbeaten(@new_trial.cycle.line, @new_trial.cycle.plan.period)
+    @new_trial.cycle.line.has_no_quicker_detour()
+      and is_unbeaten(@new_trial.cycle.line, @new_trial.cycle.plan.period)
   }
 
 // If the new cycle is called the shortest, no planner could make a shorter one that's safe.
 pub proof fn no_cycle_is_shorter(compared: Comparison, other: Cycle) {
   require compared.is_shortest, other.line == compared.new_trial.cycle.line
-  require other.line.has_no_quicker_detour()
 
   claim compared.new_trial.cycle.plan.period <= other.plan.period
 
