@@ -4,7 +4,8 @@
 - **The old C module wasn't supplied.** legacy/ is written from the spec's description of it. If the
   real one turns up, it goes there, and only the glue, src/old_module.c, should have to change.
   The program does rely on two things in its times: a detour is never quicker than the direct way, and
-  carrying a batch takes a lift, the same trip as with none, and a lowering.
+  carrying a batch takes a lift, the same trip as with none, and a lowering. It stops with an error
+  where it finds otherwise.
 - **May a cycle take in more than one batch?** Here it takes in exactly one, so it makes each move
   once. On some lines a longer pattern of two or more batches would give more output.
 - **May a move start between two seconds?** Here all times are whole seconds, as in the old module.

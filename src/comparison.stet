@@ -30,7 +30,11 @@ pub proof fn no_cycle_is_shorter(compared: Comparison, other: Cycle) {
 }
 
 // Each of these means that the old module and this program disagree, so one of them has a bug.
-pub type Disagreement = old_plan_unsafe | old_plan_refused(Fault) | new_plan_refused(Fault)
+pub type Disagreement =
+  | old_plan_unsafe
+  | old_plan_refused(Fault)
+  | new_plan_refused(Fault)
+  | quicker_detour
 
 // The old checker has passed this plan for its layout, and these are its measurements of it.
 pub spec fn was_checked(trial: Trial) -> Bool {
@@ -70,6 +74,11 @@ pub fn Comparison.run(layout: Layout, budget: Int) -> Comparison {
   found = search.improve(old_cycle, budget)
   new_measured = OldModule.check(layout, found.cycle.plan) catch fault {
     fail Disagreement.new_plan_refused(fault)
+  }
+
+  // A long line's trips are slow to check, and only the verdict of shortest depends on them.
+  if found.is_shortest and not found.cycle.line.has_no_quicker_detour() {
+    fail Disagreement.quicker_detour
   }
 
   Comparison {

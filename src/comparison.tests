@@ -50,6 +50,5 @@ test "a quicker detour doesn't get a cycle called the shortest when another is s
   expect Cycle.checked(Frozen.of(Line.timed(layout)), rival) is not none
 
   OldModule.arm_times.answer_next(times)
-  comparison = Comparison.run(layout, 1_000_000) catch _ { return }
-  expect not comparison.is_shortest or comparison.new_trial.cycle.plan.period <= rival.period
+  expect Comparison.run(layout, 1_000_000) fails :quicker_detour
 }

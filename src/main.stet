@@ -56,6 +56,7 @@ fn describe(disagreement: Disagreement) -> LogLine {
     :old_plan_unsafe => "the old plan isn't safe, though the old checker passes it"
     :old_plan_refused(fault) => "the old checker refuses the old plan: {fault}"
     :new_plan_refused(fault) => "the old checker refuses the new plan: {fault}"
+    :quicker_detour => "the old module's times make a detour quicker than the direct way"
   }
 }
 

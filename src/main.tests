@@ -54,6 +54,16 @@ test "nothing is printed if the old checker passes the old plan and refuses the 
     == ["one-arm: the old checker refuses the new plan: the arm is late at station 1"]
 }
 
+test "nothing is printed if the search relied on trips that make a detour quicker" {
+  row = samples.row_of([(5, 99), (5, 99), (5, 99)])
+  var times = OldModule.arm_times(row)
+  times.empty[2][0] = 11
+  OldModule.arm_times.answer_next(times)
+
+  expect run_on(json.encode(row)) == 1 and Stdout.out == ""
+  expect Log.lines == ["one-arm: the old module's times make a detour quicker than the direct way"]
+}
+
 test "--effort limits the search" {
   roomy = samples.row_of(List.filled(16, (Amount(40), Amount(900))))
   Fs.files["line.json"] = json.encode(roomy).into_bytes()

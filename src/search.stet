@@ -17,7 +17,7 @@ import ./timing { Order }
 
 pub data Found {
   cycle: Cycle,
-  is_shortest: Bool,  // Every other order has been ruled out.
+  is_shortest: Bool,  // Every other order has been ruled out, unless a detour is quicker.
 }
 
 // The budget counts bounds that are tested (see timing.stet) and not time, so that a line gets the
