@@ -31,7 +31,8 @@ data Options {
 
 Options is cli.Cli { line as "LINE", effort as "--effort N" }
 
-data Failure { exit_code: u8, message: LogLine }
+type Failure { exit_code: u8, message: LogLine }
+  claim @exit_code != 0
 
 fn read_layout(file: cli.FileOrDash) -> Layout {
   claim if succeeds {
@@ -61,6 +62,8 @@ fn describe(disagreement: Disagreement) -> LogLine {
 }
 
 fn run(options: Options) {
+  claim if succeeds { io.write_stdout returned _ }
+
   described = read_layout(options.line)
   compared = Comparison.run(described, options.effort * steps_per_effort) catch disagreement {
     fail Failure { exit_code: 1, message: describe(disagreement) }
@@ -72,6 +75,9 @@ fn run(options: Options) {
 }
 
 fn main() -> u8 {
+  // Apart from --help, the exit code is only 0 once the whole report has been written.
+  claim if result == 0 { io.write_stdout returned _ or cli.report called }
+
   options = cli.read<Options>("one-arm") catch e { return cli.report(e) }
   run(options) catch failure {
     return io.report(failure.exit_code, "one-arm: {failure.message}")

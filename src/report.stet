@@ -7,7 +7,8 @@ import ./safety
 
 pub fn text(compared: Comparison) -> Text {
   // The cycle that's given is the new one.
-  claim result.starts_with("{headline(compared)}\n{moves_table(compared.new_trial.cycle)}")
+  spec moves = unicode.format_table(move_rows(compared.new_trial.cycle), [:right, :right])
+  claim result.starts_with("{headline(compared)}\n{moves}")
 
   sections = [
     headline(compared),
