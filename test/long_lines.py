@@ -1,5 +1,5 @@
 #!/usr/bin/env python3
-"""Runs the built program, $PROGRAM, on long lines, and checks the cycles that it prints.
+"""Runs the built program, $PROGRAM, on long lines, and checks the reports that it prints.
 
 The checks share nothing with the program or the C module, not even the arm's travel times.
 """
@@ -19,7 +19,7 @@ def random_line(bath_count, slack_percent, seed):
     for number in range(1, bath_count + 1):
         shortest = rng.randint(30, 300)
         longest = shortest + rng.randint(0, shortest * slack_percent // 100)
-        baths.append(dict(name="B", position_mm=600 * number, shortest_s=shortest, longest_s=longest))
+        baths.append(dict(name=f"B{number}", position_mm=600 * number, shortest_s=shortest, longest_s=longest))
     arm = dict(speed_mm_per_s=1000, acceleration_mm_per_s2=500, lift_s=4, lower_s=4)
     return dict(arm=arm, load_mm=0, baths=baths, unload_mm=600 * (bath_count + 1))
 
@@ -79,19 +79,72 @@ def is_safe(line, period, starts):
     )
 
 
+def label(line, station):
+    """The words that name a station in the report."""
+    if station == 0:
+        return ["load"]
+    return ["unload"] if station > len(line["baths"]) else [str(station), line["baths"][station - 1]["name"]]
+
+
+def arm_time(line, order):
+    return sum(
+        carry(line, station) + travel(line, station + 1, following)
+        for station, following in zip(order, order[1:] + order[:1])
+    )
+
+
+def two_places(numerator, denominator):
+    whole, hundredths = divmod((200 * numerator + denominator) // (2 * denominator), 100)
+    return f"{whole}.{hundredths:02}"
+
+
+def check_comparison(line, period, starts, soaks_table, output_table, conclusion):
+    """Works out every figure below the moves from the moves themselves."""
+    soak_rows = [row.split() for row in soaks_table.split("\n")[1:]]
+    assert len(soak_rows) == len(line["baths"])
+    crossings = 0
+    for fill, (bath, row) in enumerate(zip(line["baths"], soak_rows)):
+        crosses = starts[fill + 1] < starts[fill]
+        soak = starts[fill + 1] + crosses * period - starts[fill] - carry(line, fill)
+        figures = [bath["shortest_s"], bath["longest_s"], bath["shortest_s"], soak]
+        remark = "crosses into the next cycle".split() if crosses else []
+        assert row == label(line, fill + 1) + list(map(str, figures)) + remark
+        crossings += crosses
+
+    # The line is fullest when the new batch joins those that were left soaking.
+    old, stations = old_period(line), list(range(len(starts)))
+    assert [row.split()[-2:] for row in output_table.split("\n")[1:]] == [
+        [str(old), str(period)],
+        [str(arm_time(line, stations)), str(arm_time(line, sorted(stations, key=starts.__getitem__)))],
+        ["1", str(1 + crossings)],
+        [two_places(3600, old), two_places(3600, period)],
+    ]
+
+    assert conclusion == (
+        f"The cycle is {old - period} s shorter, and gives {two_places(old, period)} times the output.\n"
+        if period < old
+        else "The search found nothing shorter than the old cycle, so output is the same.\n"
+    )
+
+
 def plan(line, *options):
     """Returns the period of the printed cycle, and whether it's called the shortest."""
     command = [os.environ["PROGRAM"], *options, "-"]
     report = subprocess.run(command, input=json.dumps(line), text=True, stdout=subprocess.PIPE, check=True)
-    headline, table = report.stdout.split("\n\n")[:2]
+    headline, table, _, *comparison = report.stdout.split("\n\n")
     period = int(headline.split()[4])
     rows = [row.split() for row in table.split("\n")[1:]]
     moves = sorted((0 if row[2] == "load" else int(row[2]), int(row[0]), int(row[1])) for row in rows)
 
     assert [station for station, _, _ in moves] == list(range(len(line["baths"]) + 1))
     assert all(0 <= start and end == start + carry(line, station) <= period for station, start, end in moves)
-    assert is_safe(line, period, [start for _, start, _ in moves])
+    starts = [start for _, start, _ in moves]
+    assert starts[0] == 0 and is_safe(line, period, starts)
     assert period <= old_period(line)
+
+    order = sorted(range(len(starts)), key=starts.__getitem__)
+    assert [row[2:] for row in rows] == [label(line, station) + label(line, station + 1) for station in order]
+    check_comparison(line, period, starts, *comparison)
     return period, "No order" in headline
 
 
@@ -115,6 +168,10 @@ for bath_count, slack_percent in ((12, 2000), (16, 200), (20, 60)):
 line = random_line(50, 200, seed=1)
 period, is_shortest = plan(line)
 assert not is_shortest and 5 * period < old_period(line)
+
+# More effort than the default gets further.
+line = random_line(500, 0, seed=1)
+assert not plan(line)[1] and plan(line, "--effort", "5000")[1]
 
 plan(random_line(2000, 200, seed=1))
 
