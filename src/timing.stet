@@ -51,6 +51,8 @@ pub fn shortest_plan(
       }
       :endless(unmet) => {
         if unmet.periods >= 0 { return none }
+
+        // The quotient is always the larger. The max lets the compiler prove that this loop ends.
         period = max(period + 1, unmet.seconds.ceil_div(-unmet.periods))
       }
     }
@@ -175,7 +177,7 @@ fn loop_behind(
     invariant (station == first and sum == Loop { seconds: 0, periods: 0 })
       or delays.trails(station, first, sum.excess(delays.period))
 
-    bound = bounds[try causes[station]]
+    bound = bounds[causes[station] else panic("each move on a loop has a cause")]
     sum.seconds += bound.seconds
     sum.periods += bound.periods
     station = bound.from
