@@ -7,9 +7,19 @@
   carrying a batch takes a lift, the same trip as with none, and a lowering. It stops with an error
   where it finds otherwise.
 - **May a cycle take in more than one batch?** Here it takes in exactly one, so it makes each move
-  once. On some lines a longer pattern of two or more batches would give more output.
+  once. A longer pattern can give much more output. Take four baths 1,000 mm apart, with fixed soaks
+  of 25, 30, 30 and 10 s, and the arm of `row_of` in src/samples.tests. The shortest cycle is 121 s,
+  but loading at 0 and 41 s in every 162 s gives 49% more. examples/rca-clean.json can't gain, since
+  its first bath sets the period.
 - **May a move start between two seconds?** Here all times are whole seconds, as in the old module.
-  With finer ones, a cycle that's called the shortest could sometimes be a little shorter.
+  With finer ones, a cycle that's called the shortest could sometimes be a little shorter, such as 45.5 s
+  in place of 46.
+- **How long can a line be?** Here there's no limit, but the search is made for a few dozen baths.
+  README.md says how it falls off. A line of tens of thousands can use up the machine's memory, where
+  a limit would refuse it.
+- **Does the empty arm need time to rise from a bath, or to reach into one?** Here it needs none
+  beyond `lift_s` and `lower_s`, which only count with a batch. If the real arm does, its cycles will
+  be too tight.
 - **When does a soak begin and end?** Here it runs from the end of lowering to the start of lifting.
 - **What is the "output" to compare?** Here it's both what the old checker measures for each plan,
   and the batches that each finishes in an hour.
