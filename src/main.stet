@@ -76,7 +76,7 @@ fn run(options: Options) {
 
 fn main() -> u8 {
   // Apart from --help, the exit code is only 0 once the whole report has been written.
-  claim if result == 0 { io.write_stdout returned _ or cli.report called }
+  claim if result == 0 { io.write_stdout returned _ or cli.report returned 0 }
 
   options = cli.read<Options>("one-arm") catch e { return cli.report(e) }
   run(options) catch failure {

@@ -70,3 +70,10 @@ test "--effort limits the search" {
   Env.arguments = ["--effort", "1", "line.json"]
   expect main() == 0 and Stdout.out.contains("The search was cut short")
 }
+
+test "an --effort that's out of range is refused" {
+  Fs.files["line.json"] = copy example
+  Env.arguments = ["--effort", each("0", "1000000000001"), "line.json"]
+  expect main() == 2 and Stdout.out == ""
+  expect Log.lines == ["one-arm: --effort must be 1 to 1000000000000 (see --help)"]
+}
