@@ -13,8 +13,18 @@ pub data Arm {
   lower_s: PositiveAmount,
 }
 
-pub data Bath { name: Text, position_mm: Amount, shortest_s: Amount, longest_s: Amount }
-  where shortest_s <= longest_s, "has a shortest soak that's above its longest"
+pub type ExtraTanks = List<Amount> where it.size <= 3, "can list at most three tanks"
+
+// The tank at `position_mm` is a, and the extra ones are b, c and d.
+pub data Bath {
+  name: Text,
+  position_mm: Amount,
+  extra_tanks_mm: ExtraTanks = [],
+  shortest_s: Amount,
+  longest_s: Amount,
+} where shortest_s <= longest_s, "has a shortest soak that's above its longest"
+
+fn Bath.tanks_mm(self) -> List<Amount> { [@position_mm] + @extra_tanks_mm }
 
 pub type Baths = List<Bath> where it.size > 0, "needs at least one bath"
 
@@ -24,32 +34,51 @@ Layout is Json
 
 pub data SharedPosition { position_mm: Int }
 
-// A bath that was listed twice would be planned as two, and could then be given two batches. So no
-// bath may share its position, though loading and unloading may.
+// A tank that was listed twice would be planned as two, and could then be given two batches. So no
+// tank may share its position, though loading and unloading may.
 fn Layout.shared_position(self) -> Int? {
   var taken = Set<Int>.of([@load_mm, @unload_mm])
   for bath in @baths {
-    if not taken.add(bath.position_mm) { return bath.position_mm }
+    for position_mm in bath.tanks_mm() {
+      if not taken.add(position_mm) { return position_mm }
+    }
   }
 
   none
 }
 
-// No bath stands where another bath does, or where batches are loaded or unloaded.
-pub spec fn Layout.has_baths_apart(self) -> Bool {
-  every later, bath in @baths {
-    bath.position_mm != @load_mm
-      and bath.position_mm != @unload_mm
-      and every earlier in 0..later { @baths[earlier].position_mm != bath.position_mm }
+spec fn Bath.has_tank_at(self, position_mm: Int) -> Bool {
+  @position_mm == position_mm or any extra in @extra_tanks_mm { extra == position_mm }
+}
+
+spec fn Bath.has_tanks_apart(self) -> Bool {
+  every later, extra in @extra_tanks_mm {
+    extra != @position_mm and every earlier in 0..later { @extra_tanks_mm[earlier] != extra }
+  }
+}
+
+// Batches are loaded or unloaded here, or one of the first so many baths has a tank here.
+spec fn Layout.is_taken(self, position_mm: Int, bath_count: Int) -> Bool {
+  position_mm == @load_mm
+    or position_mm == @unload_mm
+    or any index, bath in @baths { index < bath_count and bath.has_tank_at(position_mm) }
+}
+
+// No tank stands where another tank does, or where batches are loaded or unloaded.
+pub spec fn Layout.has_tanks_apart(self) -> Bool {
+  every index, bath in @baths {
+    bath.has_tanks_apart()
+      and not @is_taken(bath.position_mm, index)
+      and every extra in bath.extra_tanks_mm { not @is_taken(extra, index) }
   }
 }
 
 pub fn parse(source: [u8]) -> Layout {
-  claim if succeeds { result.has_baths_apart() }
+  claim if succeeds { result.has_tanks_apart() }
 
   // What the JSON describes is returned as it is, and is refused for no other reason.
   claim if json.decode_strict<Layout>(source) returns described {
-    if described.has_baths_apart() {
+    if described.has_tanks_apart() {
       succeeds and result == described
     } else {
       fails SharedPosition
