@@ -1,7 +1,10 @@
 /* The old wet bench module. It times the arm, plans for one batch at a time, and checks plans.
  *
  * Station 0 is where batches are loaded, the baths follow in process order, and the last station is
- * where batches are unloaded. Lengths are in millimeters, and times are in whole seconds. */
+ * where batches are unloaded. Lengths are in millimeters, and times are in whole seconds.
+ *
+ * A bath's own station is its tank a. Any extra tanks are numbered on from the unloading station, and
+ * a trip to or from one is timed by that number. */
 #ifndef WETBENCH_H
 #define WETBENCH_H
 
@@ -11,12 +14,13 @@
 typedef struct {
   int32_t position;
   int32_t shortest, longest; /* The limits of the soak. Only a bath has them. */
+  size_t first_extra, extra_count; /* The numbers of a bath's extra tanks. */
 } wb_station;
 
 typedef struct {
   int32_t speed, acceleration, lift, lower; /* All of these are above zero. */
-  size_t station_count;
-  const wb_station *stations;
+  size_t station_count, extra_count;
+  const wb_station *stations; /* The stations, and then the extra tanks. */
 } wb_bench;
 
 /* The arm starts to lift a batch out of a station, to carry it to the next one. */

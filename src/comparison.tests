@@ -34,6 +34,7 @@ test "a new plan that the old checker refuses stops the comparison" {
   OldModule.arm_times.answer_next(old_module.ArmTimes {
     carry: [4, 4, 4],
     empty: [[0, 2, 0, 0], [0, 0, 2, 0], [0, 0, 0, 2], [0, 0, 0, 0]],
+    extra_tanks: [[], [], [], []],
   })
 
   expect compared() fails :new_plan_refused(Fault { problem: :arm_late, .. })

@@ -32,6 +32,13 @@ pub data Layout { arm: Arm, load_mm: Amount, baths: Baths, unload_mm: Amount }
 
 Layout is Json
 
+pub type TankCount = Int where 1 <= it <= 4
+
+// plan.stet says how the stations are numbered. Loading and unloading count as one tank each.
+pub fn Layout.tank_count(self, station: Int) -> TankCount {
+  if 1 <= station <= @baths.size { 1 + @baths[station - 1].extra_tanks_mm.size } else { 1 }
+}
+
 pub data SharedPosition { position_mm: Int }
 
 // A tank that was listed twice would be planned as two, and could then be given two batches. So no

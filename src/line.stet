@@ -5,8 +5,14 @@ import ./old_module { ArmTimes, OldModule }
 
 pub type Line { pub readonly layout: Layout, pub readonly times: ArmTimes }
   claim @times.carry.size == @layout.baths.size + 1
-  claim @times.empty.size == @layout.baths.size + 2
-  claim every row in @times.empty { row.size == @layout.baths.size + 2 }
+  claim @times.empty.size >= @layout.baths.size + 2
+  claim every row in @times.empty { row.size == @times.empty.size }
+  claim @times.extra_tanks.size == @layout.baths.size + 2
+  claim every station, places in @times.extra_tanks {
+    1 + places.size == @layout.tank_count(station)
+      and every place in places { place < @times.empty.size }
+  }
+
   // Carrying a batch is a lift, a trip to the next station and a lowering.
   claim every station, carry in @times.carry {
     carry == @layout.arm.lift_s + @times.empty[station][station + 1] + @layout.arm.lower_s
@@ -46,13 +52,13 @@ pub fn Line.changeover(self, first: Size, second: Size) -> Int {
   @times.carry[first] + @times.empty[first + 1][second]
 }
 
-// The old module's time for a trip between two stations, for claims to use.
+// The old module's time for a trip between two places, for claims to use.
 pub spec fn Line.travel(self, from: Int, to: Int) -> Int {
   row = @times.empty.get(from) else return 0
   row.get(to) else 0
 }
 
-// The search relies on this to rule out orders. Its steps are the cube of the stations.
+// The search relies on this to rule out orders. Its steps are the cube of the places.
 pub fn Line.has_no_quicker_detour(self) -> Bool {
   trips = @times.empty
   every from in 0..trips.size {

@@ -47,6 +47,7 @@ test "nothing is printed if the old checker passes the old plan and refuses the 
   OldModule.arm_times.answer_next(old_module.ArmTimes {
     carry: [4, 4, 4],
     empty: [[0, 2, 0, 0], [0, 0, 2, 0], [0, 0, 0, 2], [0, 0, 0, 0]],
+    extra_tanks: [[], [], [], []],
   })
 
   expect run_on(json.encode(samples.row_of([(10, 20), (30, 40)]))) == 1 and Stdout.out == ""

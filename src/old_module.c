@@ -6,13 +6,23 @@
 #include "wetbench.h"
 
 static wb_bench bench_of(Layout layout) {
-  size_t count = layout.baths.size + 2;
-  wb_station *stations = stet_allocate(count * sizeof *stations);
+  size_t count = layout.baths.size + 2, extra_count = 0;
+  for (size_t i = 0; i < layout.baths.size; i++) extra_count += layout.baths.data[i].extra_tanks_mm.size;
+
+  wb_station *stations = stet_allocate((count + extra_count) * sizeof *stations);
+  size_t next_extra = count;
   stations[0].position = layout.load_mm;
   for (size_t i = 0; i < layout.baths.size; i++) {
     Bath bath = layout.baths.data[i];
     stations[i + 1] = (wb_station){
-      .position = bath.position_mm, .shortest = bath.shortest_s, .longest = bath.longest_s};
+      .position = bath.position_mm,
+      .shortest = bath.shortest_s,
+      .longest = bath.longest_s,
+      .first_extra = next_extra,
+      .extra_count = bath.extra_tanks_mm.size,
+    };
+    for (size_t extra = 0; extra < bath.extra_tanks_mm.size; extra++)
+      stations[next_extra++].position = bath.extra_tanks_mm.data[extra];
   }
   stations[count - 1].position = layout.unload_mm;
 
@@ -22,6 +32,7 @@ static wb_bench bench_of(Layout layout) {
     .lift = layout.arm.lift_s,
     .lower = layout.arm.lower_s,
     .station_count = count,
+    .extra_count = extra_count,
     .stations = stations,
   };
 }
@@ -32,7 +43,15 @@ static ArmTimes old_module_arm_times(Layout layout) {
   for (size_t from = 0; from < bench.station_count; from++) {
     if (from + 1 < bench.station_count) stet_push(&times.carry, wb_carry_time(&bench, from));
 
-    IntList row = {stet_allocate(bench.station_count * sizeof *row.data), bench.station_count};
+    wb_station station = bench.stations[from];
+    IntList extras = {0};
+    for (size_t i = 0; i < station.extra_count; i++) stet_push(&extras, station.first_extra + i);
+    stet_push(&times.extra_tanks, extras);
+  }
+
+  size_t count = bench.station_count + bench.extra_count;
+  for (size_t from = 0; from < count; from++) {
+    IntList row = {stet_allocate(count * sizeof *row.data), count};
     for (size_t to = 0; to < row.size; to++) row.data[to] = wb_travel_time(&bench, from, to);
     stet_push(&times.empty, row);
   }

@@ -1,6 +1,6 @@
 // These tests call the real C code.
 import ./layout { Amount, Arm, Bath, PositiveAmount }
-import ./samples { plan_of, row_of }
+import ./samples { plan_of, row_of, with_tanks }
 
 // The arm's times between three stations at these positions.
 fn times_between(arm: Arm, first: Amount, second: Amount, third: Amount) -> ArmTimes {
@@ -14,8 +14,11 @@ fn travel_time(speed: PositiveAmount, acceleration: PositiveAmount, distance: Am
 }
 
 test "the arm is timed between every two stations" {
-  expect OldModule.arm_times(row_of([(10, 20)]))
-    == ArmTimes { carry: [4, 4], empty: [[0, 2, 3], [2, 0, 2], [3, 2, 0]] }
+  expect OldModule.arm_times(row_of([(10, 20)])) == ArmTimes {
+    carry: [4, 4],
+    empty: [[0, 2, 3], [2, 0, 2], [3, 2, 0]],
+    extra_tanks: [[], [], []],
+  }
 }
 
 // No two of its numbers are alike, and the stations are in no order along the track.
@@ -35,7 +38,22 @@ test "carrying a batch takes a lift, a trip and a lowering" {
   expect OldModule.arm_times(uneven_layout()) == ArmTimes {
     carry: [3 + 7 + 7, 3 + 13 + 7, 3 + 4 + 7],
     empty: [[0, 7, 8, 6], [7, 0, 13, 11], [8, 13, 0, 4], [6, 11, 4, 0]],
+    extra_tanks: [[], [], [], []],
   }
+}
+
+test "the arm is timed to and from every extra tank" {
+  times = OldModule.arm_times(with_tanks(row_of([(0, 9), (0, 9)]), [[9000], [7000, 4000]]))
+  expect times.carry == [4, 4, 4] and times.extra_tanks == [[], [4], [5, 6], []]
+
+  meters = [0, 1, 2, 3, 9, 7, 4]
+  expect times.empty.map(row => row.map(time => Int(time)))
+    == meters.map(a => meters.map(b => if a == b { 0 } else { (a - b).abs() + 1 }))
+}
+
+test "the old plan uses only the a tanks" {
+  layout = row_of([(10, 20), (30, 40)])
+  expect OldModule.plan(with_tanks(layout, [[9000], [7000, 4000]])) == OldModule.plan(layout)
 }
 
 test "the old planner and the checker allow for both the lift and the lowering" {

@@ -1,6 +1,6 @@
 // Lines and plans that several modules' tests use.
 import random
-import ./layout { Amount, Arm, Bath, Layout }
+import ./layout { Amount, Arm, Bath, ExtraTanks, Layout }
 import ./old_module { OldModule }
 import ./plan { Move, Plan }
 
@@ -22,6 +22,12 @@ pub fn row_of(soaks: [(Amount, Amount)]) -> Layout {
     baths,
     unload_mm: 1000 * (soaks.size + 1),
   }
+}
+
+// Gives the first so many baths these extra tanks.
+pub fn with_tanks(take layout: Layout, extra_tanks: [ExtraTanks]) -> Layout {
+  for index, positions in extra_tanks { layout.baths[index].extra_tanks_mm = positions }
+  layout
 }
 
 // The stations are in no order along the track, and the soaks are short enough for the arm to
