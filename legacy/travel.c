@@ -25,6 +25,10 @@ int64_t wb_travel_time(const wb_bench *bench, size_t from, size_t to) {
   return divide_up(distance * acceleration + speed * speed, speed * acceleration);
 }
 
+int64_t wb_carry_time_between(const wb_bench *bench, size_t from, size_t to) {
+  return bench->lift + wb_travel_time(bench, from, to) + bench->lower;
+}
+
 int64_t wb_carry_time(const wb_bench *bench, size_t from) {
-  return bench->lift + wb_travel_time(bench, from, from + 1) + bench->lower;
+  return wb_carry_time_between(bench, from, from + 1);
 }

@@ -1,4 +1,4 @@
-import ./samples { plan_of, row_of }
+import ./samples { plan_of, row_of, steady }
 
 fn compared() -> Comparison { Comparison.run(row_of([(10, 20), (30, 40)]), 1_000_000) }
 
@@ -7,9 +7,9 @@ test "both plans are measured by the old checker" {
   expect comparison.old_trial.cycle.plan.period == 56
   expect comparison.new_trial.cycle.plan.period == 41 and comparison.is_shortest
   expect comparison.old_trial.measured
-    == Measurements { soaks: [10, 30], most_batches: 1, finished: 1, arm_busy: 16 }
+    == Measurements { soaks: steady([10, 30]), most_batches: 1, finished: 1, arm_busy: 16 }
   expect comparison.new_trial.measured
-    == Measurements { soaks: [10, 30], most_batches: 2, finished: 1, arm_busy: 20 }
+    == Measurements { soaks: steady([10, 30]), most_batches: 2, finished: 1, arm_busy: 20 }
 }
 
 test "an old plan that its own checker refuses stops the comparison" {
@@ -20,7 +20,7 @@ test "an old plan that its own checker refuses stops the comparison" {
 test "an unsafe old plan stops the comparison, even if its checker passes it" {
   OldModule.plan.answer_next(plan_of(56, [(0, 0), (1, 13), (2, 48)]))
   OldModule.check.answer_next(Measurements {
-    soaks: [9, 31],
+    soaks: steady([9, 31]),
     most_batches: 1,
     finished: 1,
     arm_busy: 16,

@@ -24,11 +24,12 @@ fn is_safe(line: Line, plan: Plan) -> Bool {
 
 fn makes_each_move_once(line: Line, plan: Plan) -> Bool {
   moves = plan.moves
-  moves.all(move => move.station < line.move_count() and 0 <= move.start < plan.period)
-    and (every station in 0..line.move_count() { moves.any(move => move.station == station) })
+  moves.all(move => move.route.station < line.move_count() and 0 <= move.start < plan.period)
+    and (every station in 0..line.move_count() { moves.any(move => move.route.station == station) })
     and every later in 0..moves.size {
       every earlier in 0..later {
-        moves[earlier].start < moves[later].start and moves[earlier].station != moves[later].station
+        moves[earlier].start < moves[later].start
+          and moves[earlier].route.station != moves[later].route.station
       }
     }
 }
@@ -43,13 +44,13 @@ fn time_between(period: Int, first: Move, second: Move) -> Int {
 }
 
 fn arm_has_time(line: Line, period: Int, first: Move, second: Move) -> Bool {
-  time_between(period, first, second) >= line.changeover(first.station, second.station)
+  time_between(period, first, second) >= line.changeover(first.route.station, second.route.station)
 }
 
 // This only asks something of a move that fills a bath and the one that empties it.
 fn soak_is_in_limits(line: Line, period: Int, first: Move, second: Move) -> Bool {
-  if second.station != first.station + 1 { return true }
-  bath = line.bath(second.station)
-  soak = time_between(period, first, second) - line.carry(first.station)
+  if second.route.station != first.route.station + 1 { return true }
+  bath = line.bath(second.route.station)
+  soak = time_between(period, first, second) - line.carry(first.route.station)
   bath.shortest_s <= soak <= bath.longest_s
 }

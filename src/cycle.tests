@@ -1,6 +1,6 @@
 import ./layout { Amount, Bath, Layout }
 import ./old_module { Fault, OldModule }
-import ./samples { busy_layout, passes_old_checker, plan_of, row_of }
+import ./samples { busy_layout, passes_old_checker, plan_of, row_of, steady }
 
 fn is_accepted(layout: Layout, plan: Plan) -> Bool {
   Cycle.checked(Frozen.of(Line.timed(layout)), plan) is not none
@@ -59,13 +59,13 @@ fn each_tight_plan(layout: Layout) -> Plan {
   first = each(0..6)
   stations = order[first..] + order[..first]
   times = OldModule.arm_times(layout)
-  var moves = List<Move>(), now = 0
+  var moves = List<(Size, Int)>(), now = 0
   for place, station in stations {
-    moves.push(Move { station, start: now })
+    moves.push((station, now))
     now += times.carry[station] + times.empty[station + 1][stations[(place + 1) % 6]]
   }
 
-  Plan { period: now, moves }
+  plan_of(now, moves)
 }
 
 fn with_limits(take layout: Layout, index: Int, shortest: Int, longest: Int) -> Layout {
@@ -81,14 +81,14 @@ fn with_limits(take layout: Layout, index: Int, shortest: Int, longest: Int) -> 
 test "both checks hold each soak on a longer line to the second, whichever move is first" {
   var layout = busy_layout(each(0..3), 5)
   plan = each_tight_plan(layout)
-  starts = plan.moves.sorted_by(move => move.station).map(move => move.start)
+  starts = plan.moves.sorted_by(move => move.route.station).map(move => move.start)
   carry = OldModule.arm_times(layout).carry
   soaks = List.filled_by(
     5,
     fill => (starts[fill + 1] - starts[fill] - carry[fill]).floor_mod(plan.period),
   )
   for index, soak in soaks { layout = with_limits(layout, index, soak, soak) }
-  expect is_accepted(layout, plan) and OldModule.check(layout, plan).soaks == soaks
+  expect is_accepted(layout, plan) and OldModule.check(layout, plan).soaks == steady(soaks)
 
   for index, soak in soaks {
     station = Size(index + 1)
@@ -113,7 +113,7 @@ test "both checks refuse a longer line's plan if any one trip is a second short"
     var hurried = copy plan
     hurried.period -= 1
     for edit move in hurried.moves[place..] { move.start -= 1 }
-    station = plan.moves[place % 6].station
+    station = plan.moves[place % 6].route.station
     expect not is_accepted(layout, hurried)
     expect OldModule.check(layout, hurried) fails Fault { problem: :arm_late, station }
   }

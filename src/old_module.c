@@ -64,7 +64,13 @@ static Plan old_module_plan(Layout layout) {
   wb_move *moves = stet_allocate(count * sizeof *moves);
   Plan plan = {.period = wb_plan(&bench, moves)};
   for (size_t i = 0; i < count; i++) {
-    stet_push(&plan.moves, (Move){.station = moves[i].station, .start = moves[i].start});
+    Route route = {
+      .station = moves[i].station,
+      .lag = moves[i].lag,
+      .from_tanks = moves[i].from_extras + 1,
+      .to_tanks = moves[i].to_extras + 1,
+    };
+    stet_push(&plan.moves, (Move){.route = route, .start = moves[i].start});
   }
   return plan;
 }
@@ -85,7 +91,14 @@ static StetOutcome old_module_check(Layout layout, Plan plan, StetOutcome ok(Mea
   wb_bench bench = bench_of(layout);
   wb_move *moves = stet_allocate(plan.moves.size * sizeof *moves);
   for (size_t i = 0; i < plan.moves.size; i++) {
-    moves[i] = (wb_move){.station = plan.moves.data[i].station, .start = plan.moves.data[i].start};
+    Move move = plan.moves.data[i];
+    moves[i] = (wb_move){
+      .station = move.route.station,
+      .start = move.start,
+      .lag = move.route.lag,
+      .from_extras = move.route.from_tanks - 1,
+      .to_extras = move.route.to_tanks - 1,
+    };
   }
 
   wb_report report = {.soaks = stet_allocate(layout.baths.size * sizeof *report.soaks)};
@@ -94,8 +107,13 @@ static StetOutcome old_module_check(Layout layout, Plan plan, StetOutcome ok(Mea
     return fail_with_Fault((Fault){.problem = problem_of(verdict), .station = report.station});
   }
 
+  SoaksList soaks = {0};
+  for (size_t i = 0; i < layout.baths.size; i++) {
+    stet_push(&soaks, (Soaks){.least = report.soaks[i].least, .most = report.soaks[i].most});
+  }
+
   return ok((Measurements){
-    .soaks = {report.soaks, layout.baths.size},
+    .soaks = soaks,
     .most_batches = report.most_batches,
     .finished = report.finished,
     .arm_busy = report.arm_busy,

@@ -13,12 +13,15 @@ pub data ArmTimes {
   extra_tanks: List<List<Size>>,  // extra_tanks[s] has the places of station s's tanks b, c and d.
 }
 
+// Soaks can differ between batches that take different tanks.
+pub data Soaks { least: Int, most: Int }
+
 // What the checker saw once the line had filled.
 pub data Measurements {
-  soaks: List<Int>,    // for each bath
+  soaks: List<Soaks>,  // for each bath
   most_batches: Size,  // in the line at once
   finished: Size,      // batches in a cycle
-  arm_busy: Int,       // seconds of a cycle
+  arm_busy: Int,       // seconds of a mean cycle, rounded up
 }
 
 pub table Problem | message: LogLine {
@@ -26,7 +29,7 @@ pub table Problem | message: LogLine {
   arm_late        | "the arm is late"
   soak_short      | "a soak is too short"
   soak_long       | "a soak is too long"
-  bath_full       | "a bath is given a second batch"
+  bath_full       | "a tank is given a second batch"
 }
 
 // A malformed plan has no station at fault, and gives 0.
@@ -60,7 +63,8 @@ pub port OldModule {
   // Finishes one batch before it starts another.
   plan(layout: Layout) readonly -> Plan
 
-  // The timing checker, which replays a plan from an empty line until the line has filled.
+  // The timing checker, which replays a plan from an empty line until the line has filled, and
+  // follows each batch through its tanks.
   check(layout: Layout, plan: Plan) readonly -> Measurements fails Fault
     guarded claim if succeeds { result.soaks.size == layout.baths.size }
 }

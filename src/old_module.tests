@@ -1,6 +1,6 @@
 // These tests call the real C code.
 import ./layout { Amount, Arm, Bath, PositiveAmount }
-import ./samples { plan_of, row_of, with_tanks }
+import ./samples { plan_of, row_of, steady, with_tanks }
 
 // The arm's times between three stations at these positions.
 fn times_between(arm: Arm, first: Amount, second: Amount, third: Amount) -> ArmTimes {
@@ -61,7 +61,7 @@ test "the old planner and the checker allow for both the lift and the lowering" 
   moves: List<(Size, Int)> = [(0, 0), (1, 17 + 50), (2, 67 + 23 + 70)]
   expect OldModule.plan(layout) == plan_of(180, moves)
   expect OldModule.check(layout, plan_of(180, moves))
-    == Measurements { soaks: [50, 70], most_batches: 1, finished: 1, arm_busy: 60 }
+    == Measurements { soaks: steady([50, 70]), most_batches: 1, finished: 1, arm_busy: 60 }
   expect OldModule.check(layout, plan_of(179, moves)) fails Fault { problem: :arm_late, station: 0 }
 }
 
@@ -136,12 +136,12 @@ test "the old plan waits out each shortest soak, and then goes back" {
 test "the checker measures the old plan" {
   layout = row_of([(10, 20), (30, 40)])
   expect OldModule.check(layout, OldModule.plan(layout))
-    == Measurements { soaks: [10, 30], most_batches: 1, finished: 1, arm_busy: 16 }
+    == Measurements { soaks: steady([10, 30]), most_batches: 1, finished: 1, arm_busy: 16 }
 }
 
 test "the checker passes every plan of the old planner" (layout: Layout) {
   expect OldModule.check(layout, OldModule.plan(layout)).soaks
-    == layout.baths.map(bath => Int(bath.shortest_s))
+    == steady(layout.baths.map(bath => Int(bath.shortest_s)))
 }
 
 // Bath 1 is filled at 4 and emptied at 14. Bath 2 is filled at 18, and emptied at 6 in the next
@@ -151,8 +151,8 @@ fn overlapping(period: Int) -> Plan { plan_of(period, [(0, 0), (2, 6), (1, 14)])
 test "the checker follows a soak from one cycle into the next" {
   layout = row_of([(10, 20), (30, 40)])
   expect OldModule.check(layout, overlapping(42))
-    == Measurements { soaks: [10, 30], most_batches: 2, finished: 1, arm_busy: 20 }
-  expect OldModule.check(layout, overlapping(52)).soaks == [10, 40]
+    == Measurements { soaks: steady([10, 30]), most_batches: 2, finished: 1, arm_busy: 20 }
+  expect OldModule.check(layout, overlapping(52)).soaks == steady([10, 40])
   expect OldModule.check(layout, overlapping(41)) fails Fault { problem: :soak_short, station: 2 }
   expect OldModule.check(layout, overlapping(53)) fails Fault { problem: :soak_long, station: 2 }
 }
@@ -189,4 +189,52 @@ test "the checker refuses moves that are outside the line or the cycle" {
     plan_of(Int.max_value(), [(0, 0), (1, 9)]),
   )
   expect OldModule.check(row_of([(0, 50)]), plan) fails Fault { problem: :malformed, .. }
+}
+
+// The bath's tanks are at 1 m and 5 m, and unloading is at 2 m. So a batch takes 4 s to carry into
+// tank a and 4 s to carry out, and for tank b those take 8 s and 6 s.
+fn twin_bath(shortest: Amount, longest: Amount) -> Layout {
+  with_tanks(row_of([(shortest, longest)]), [[5000]])
+}
+
+test "the checker follows each batch through its own tank" {
+  plan = plan_of(40, [(0, 0), (1, 20)], [2])
+
+  // The arm moves for 4 + 5 + 6 + 3 s in one cycle, and for 8 + 5 + 4 + 3 s in the other.
+  expect OldModule.check(twin_bath(52, 56), plan) == Measurements {
+    soaks: [Soaks { least: 52, most: 56 }],
+    most_batches: 2,
+    finished: 1,
+    arm_busy: 19,
+  }
+
+  expect OldModule.check(twin_bath(53, 56), plan) fails Fault { problem: :soak_short, station: 1 }
+  expect OldModule.check(twin_bath(52, 55), plan) fails Fault { problem: :soak_long, station: 1 }
+}
+
+test "the checker times each empty trip between the tanks that it really joins" {
+  layout = twin_bath(0, 99)
+  expect OldModule.check(layout, plan_of(22, [(0, 0), (1, 13)], [2])).finished == 1
+  expect OldModule.check(layout, plan_of(22, [(0, 0), (1, 12)], [2])) fails Fault {
+    problem: :arm_late,
+    station: 1,
+  }
+
+  expect OldModule.check(layout, plan_of(21, [(0, 0), (1, 13)], [2])) fails Fault {
+    problem: :arm_late,
+    station: 0,
+  }
+}
+
+test "the checker sees a second batch in a tank that's never emptied" {
+  var plan = plan_of(40, [(0, 0), (1, 20)], [2])
+  plan.moves[1].route.from_tanks = 1
+  expect OldModule.check(twin_bath(0, 999), plan) fails Fault { problem: :bath_full, station: 1 }
+}
+
+test "the checker refuses tanks that a station doesn't have" {
+  var plan = plan_of(40, [(0, 0), (1, 20)], [2])
+  edit route = plan.moves[each(0, 1)].route
+  if each(true, false) { route.from_tanks += 1 } else { route.to_tanks += 1 }
+  expect OldModule.check(twin_bath(0, 999), plan) fails Fault { problem: :malformed, .. }
 }

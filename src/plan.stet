@@ -2,10 +2,21 @@
 //
 // Station 0 is where batches are loaded, stations 1 to n are the baths, and station n + 1 is where
 // batches are unloaded. All times are in whole seconds.
+//
+// Cycles and batches are numbered alike, so batch b is loaded in cycle b. Batches take the tanks
+// that a bath has in use in turn, and batch 0 takes tank a.
+import ./layout { TankCount }
 
-// The arm starts to lift the batch out of `station`, to carry it to the next one. `start` counts
-// from the beginning of the cycle.
-pub data Move { station: Size, start: Int }
+// What a move does: it lifts a batch out of `station`, and carries it to the next one.
+pub data Route {
+  station: Size,
+  lag: Size = 0,              // The batch was loaded this many cycles before.
+  from_tanks: TankCount = 1,  // in use at this station
+  to_tanks: TankCount = 1,    // in use at the next
+}
+
+// The arm starts to lift the batch at `start`, which counts from the beginning of the cycle.
+pub data Move { route: Route, start: Int }
 
 // The arm makes the moves in this order, and begins again every `period` seconds.
 pub data Plan { period: Int, moves: List<Move> }

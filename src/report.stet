@@ -3,6 +3,7 @@ import unicode
 import ./comparison { Comparison, Trial }
 import ./cycle { Cycle }
 import ./line { Line }
+import ./old_module { Soaks }
 import ./safety
 
 pub fn text(compared: Comparison) -> Text {
@@ -53,17 +54,17 @@ fn move_rows(cycle: Cycle) -> List<List<Text>> {
     row.size == 4
       and row[0] == "{safety.lifted_at(cycle, move, 0)}"
       and row[1] == "{safety.lowered_at(cycle, move, 0)}"
-      and row[2] == station_name(cycle.line, move.station)
-      and row[3] == station_name(cycle.line, move.station + 1)
+      and row[2] == station_name(cycle.line, move.route.station)
+      and row[3] == station_name(cycle.line, move.route.station + 1)
   }
 
   var rows: List<List<Text>> = [["Start (s)", "End (s)", "From", "To"]]
   for move in cycle.plan.moves {
     rows.push([
       "{move.start}",
-      "{move.start + cycle.line.carry(move.station)}",
-      station_name(cycle.line, move.station),
-      station_name(cycle.line, move.station + 1),
+      "{move.start + cycle.line.carry(move.route.station)}",
+      station_name(cycle.line, move.route.station),
+      station_name(cycle.line, move.route.station + 1),
     ])
   }
 
@@ -71,9 +72,14 @@ fn move_rows(cycle: Cycle) -> List<List<Text>> {
 }
 
 fn is_emptied_before_filled(cycle: Cycle, station: Size) -> Bool {
-  first =
-    cycle.plan.moves.first_where(move => move.station == station or move.station + 1 == station)
-  first?.station == station
+  first = cycle.plan.moves.first_where(
+    move => move.route.station == station or move.route.station + 1 == station
+  )
+  first?.route.station == station
+}
+
+fn soaks_text(soaks: Soaks) -> Text {
+  if soaks.least == soaks.most { "{soaks.least}" } else { "{soaks.least}-{soaks.most}" }
 }
 
 fn soaks_table(old_trial: Trial, new_trial: Trial) -> Text {
@@ -84,8 +90,8 @@ fn soaks_table(old_trial: Trial, new_trial: Trial) -> Text {
       station_name(cycle.line, index + 1),
       "{bath.shortest_s}",
       "{bath.longest_s}",
-      "{old_trial.measured.soaks[index]}",
-      "{new_trial.measured.soaks[index]}",
+      soaks_text(old_trial.measured.soaks[index]),
+      soaks_text(new_trial.measured.soaks[index]),
     ]
 
     if is_emptied_before_filled(cycle, index + 1) { row.push("crosses into the next cycle") }

@@ -1,7 +1,7 @@
 import ./layout { Layout }
 import ./old_module { OldModule }
-import ./plan { Move, Plan }
-import ./samples { example, passes_old_checker, random_layout, row_of }
+import ./plan { Plan }
+import ./samples { example, passes_old_checker, plan_of, random_layout, row_of }
 
 fn report_on(layout: Layout, budget: Int = 100_000) -> Text { text(Comparison.run(layout, budget)) }
 
@@ -9,14 +9,14 @@ fn report_on(layout: Layout, budget: Int = 100_000) -> Text { text(Comparison.ru
 fn printed_plan(report: Str) -> Plan? {
   lines = report.lines()
   period = try (try lines[0].words().get(4)).to_int()
-  var moves = List<Move>()
+  var moves = List<(Size, Int)>()
   for row in lines[3..] {
     [start, _, from, ..] = row.words().list() else break
     station = if from == "load" { 0 } else { try from.to_int() }
-    moves.push(Move { station: Size(station), start: try start.to_int() })
+    moves.push((Size(station), try start.to_int()))
   }
 
-  Plan { period, moves }
+  plan_of(period, moves)
 }
 
 test "the cycle as it's printed passes the old checker" (any_layout: Layout) {
@@ -33,7 +33,7 @@ test "the soaks that are printed follow from the moves that are printed" {
   layout = random_layout(each(0..30), 5)
   report = report_on(layout)
   plan = printed_plan(report) else panic("the report has a cycle")
-  starts = plan.moves.sorted_by(move => move.station).map(move => move.start)
+  starts = plan.moves.sorted_by(move => move.route.station).map(move => move.start)
   carry = OldModule.arm_times(layout).carry
   rows = (report.cut_text("Soak (s)").1 else panic("the report has soaks")).lines()[1..]
   for fill, bath in layout.baths {

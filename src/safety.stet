@@ -12,7 +12,7 @@ pub spec fn lifted_at(cycle: Cycle, move: Move, round: Int) -> Int {
 // When it has lifted the batch, taken it to the next station and lowered it there.
 pub spec fn lowered_at(cycle: Cycle, move: Move, round: Int) -> Int {
   arm = cycle.line.layout.arm
-  travel = cycle.line.travel(move.station, move.station + 1)
+  travel = cycle.line.travel(move.route.station, move.route.station + 1)
   lifted_at(cycle, move, round) + arm.lift_s + travel + arm.lower_s
 }
 
@@ -20,7 +20,7 @@ pub spec fn lowered_at(cycle: Cycle, move: Move, round: Int) -> Int {
 pub proof fn every_station_is_served(cycle: Cycle, station: Size) {
   require station <= cycle.line.layout.baths.size
 
-  claim any move in cycle.plan.moves { move.station == station }
+  claim any move in cycle.plan.moves { move.route.station == station }
 }
 
 // A batch that `fill` lowers into a bath is lifted out by the first `drain` that follows, in
@@ -32,11 +32,13 @@ pub proof fn every_soak_is_in_limits(
   drain: Move,
   drain_round: Int,
 ) {
-  require cycle.plan.moves.has(fill), cycle.plan.moves.has(drain), drain.station == fill.station + 1
+  require cycle.plan.moves.has(fill),
+    cycle.plan.moves.has(drain),
+    drain.route.station == fill.route.station + 1
   require lifted_at(cycle, drain, drain_round - 1) < lowered_at(cycle, fill, fill_round)
   require lowered_at(cycle, fill, fill_round) <= lifted_at(cycle, drain, drain_round)
 
-  spec bath = cycle.line.layout.baths[fill.station]
+  spec bath = cycle.line.layout.baths[fill.route.station]
   spec soak = lifted_at(cycle, drain, drain_round) - lowered_at(cycle, fill, fill_round)
   claim bath.shortest_s <= soak <= bath.longest_s
 }
@@ -50,12 +52,13 @@ pub proof fn no_bath_holds_two_batches(
   second_round: Int,
 ) {
   require cycle.plan.moves.has(first), cycle.plan.moves.has(second)
-  require first.station == second.station, first.station < cycle.line.layout.baths.size
+  require first.route.station == second.route.station,
+    first.route.station < cycle.line.layout.baths.size
   require first != second or first_round != second_round
   require lifted_at(cycle, first, first_round) <= lifted_at(cycle, second, second_round)
 
   claim any drain in cycle.plan.moves {
-    drain.station == first.station + 1 and any round in first_round..=first_round + 1 {
+    drain.route.station == first.route.station + 1 and any round in first_round..=first_round + 1 {
       lowered_at(cycle, first, first_round) <= lifted_at(cycle, drain, round)
         and lowered_at(cycle, drain, round) <= lifted_at(cycle, second, second_round)
     }
@@ -74,6 +77,6 @@ pub proof fn arm_always_has_time(
   require first != second or first_round != second_round
   require lifted_at(cycle, first, first_round) <= lifted_at(cycle, second, second_round)
 
-  spec travel = cycle.line.travel(first.station + 1, second.station)
+  spec travel = cycle.line.travel(first.route.station + 1, second.route.station)
   claim lowered_at(cycle, first, first_round) + travel <= lifted_at(cycle, second, second_round)
 }

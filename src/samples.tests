@@ -1,8 +1,8 @@
 // Lines and plans that several modules' tests use.
 import random
-import ./layout { Amount, Arm, Bath, ExtraTanks, Layout }
-import ./old_module { OldModule }
-import ./plan { Move, Plan }
+import ./layout { Amount, Arm, Bath, ExtraTanks, Layout, TankCount }
+import ./old_module { OldModule, Soaks }
+import ./plan { Move, Plan, Route }
 
 pub const example: [u8] = embed "../examples/rca-clean.json"
 
@@ -71,10 +71,33 @@ pub fn busy_layout(seed: Int, bath_count: Size) -> Layout {
   layout
 }
 
-// Each move is a station and a start.
-pub fn plan_of(period: Int, moves: [(Size, Int)]) -> Plan {
-  Plan { period, moves: moves.map(((station, start)) => Move { station, start }) }
+// Each move is a station and a start. `tanks` says how many the first so many baths have in use.
+pub fn plan_of(period: Int, moves: [(Size, Int)], tanks: [TankCount] = []) -> Plan {
+  station_count = (moves.map(move => move.0).max() else 0) + 2
+  in_use: List<TankCount> = List.filled_by(station_count, station => tanks.get(station - 1) else 1)
+  var lags = List.filled(in_use.size, 0)
+  for station in 1..lags.size {
+    (_, fill) = moves.first_where(move => move.0 == station - 1) else break
+    (_, drain) = moves.first_where(move => move.0 == station) else break
+    lags[station] = lags[station - 1] + in_use[station] - Int(fill < drain)
+  }
+
+  Plan {
+    period,
+    moves: moves.map(((station, start)) => Move {
+      route: Route {
+        station,
+        lag: lags[station],
+        from_tanks: in_use[station],
+        to_tanks: in_use[station + 1],
+      },
+      start,
+    }),
+  }
 }
+
+// The same soaks for every batch.
+pub fn steady(soaks: [Int]) -> List<Soaks> { soaks.map(soak => Soaks { least: soak, most: soak }) }
 
 pub fn passes_old_checker(layout: Layout, plan: Plan) -> Bool {
   _ = OldModule.check(layout, plan) catch _ { return false }

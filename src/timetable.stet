@@ -3,7 +3,7 @@
 // none of the search's functions, or the check's.
 import ./cycle { Cycle }
 import ./line { Line }
-import ./plan { Move }
+import ./plan { Move, Route }
 
 // starts[s] is when the arm starts the move out of station s, in each period.
 pub spec data Timetable { period: Int, starts: List<Int> }
@@ -65,7 +65,8 @@ pub spec fn is_unbeaten(line: Line, period: Int) -> Bool {
 }
 
 spec fn move_from(cycle: Cycle, station: Int) -> Move {
-  cycle.plan.moves.first_where(move => move.station == station) else Move { station: 0, start: 0 }
+  cycle.plan.moves.first_where(move => move.route.station == station)
+    else Move { route: Route { station: 0 }, start: 0 }
 }
 
 spec fn time_since_loading(cycle: Cycle, station: Int) -> Int {

@@ -6,7 +6,7 @@
 part proofs/timing
 
 import ./line { Line }
-import ./plan { Move, Plan }
+import ./plan { Move, Plan, Route }
 import ./timetable { Timetable }
 
 // The stations that the arm lifts from in a cycle, beginning with 0. It has each of the first so
@@ -46,7 +46,16 @@ pub fn shortest_plan(
 
     match settle(bounds, order.size, period, edit bounds_tested) {
       :settled(starts) => {
-        moves = order.map(station => Move { station, start: starts[station] - starts[0] })
+        var lags = List.filled(order.size, 0)
+        for station in 1..order.size {
+          lags[station] = lags[station - 1] + Int(starts[station] < starts[station - 1])
+        }
+
+        moves = order.map(station => Move {
+          route: Route { station, lag: lags[station] },
+          start: starts[station] - starts[0],
+        })
+
         return Plan { period, moves }
       }
       :endless(unmet) => {
