@@ -24,7 +24,8 @@ fn is_safe(line: Line, plan: Plan) -> Bool {
 
 fn makes_each_move_once(line: Line, plan: Plan) -> Bool {
   moves = plan.moves
-  moves.all(move => move.route.station < line.move_count() and 0 <= move.start < plan.period)
+  moves.all(move => line.has_route(move.route) and 0 <= move.start < plan.period)
+    and moves.all(move => move.route.station > 0 or move.route.lag == 0)
     and (every station in 0..line.move_count() { moves.any(move => move.route.station == station) })
     and every later in 0..moves.size {
       every earlier in 0..later {
@@ -43,14 +44,27 @@ fn time_between(period: Int, first: Move, second: Move) -> Int {
   }
 }
 
+// The second move comes to each of its tanks in turn, and the arm has to be in time for them all.
 fn arm_has_time(line: Line, period: Int, first: Move, second: Move) -> Bool {
-  time_between(period, first, second) >= line.changeover(first.route.station, second.route.station)
+  ahead = first.route.lag - second.route.lag + Int(second.start <= first.start)
+  every later in 0..second.route.from_tanks {
+    time_between(period, first, second) + later * period
+      >= line.changeover(first.route, second.route, ahead + later)
+  }
 }
 
-// This only asks something of a move that fills a bath and the one that empties it.
+// This only asks something of a move that fills a bath and the one that empties it. Each extra tank
+// that's in use keeps a batch there for one more cycle.
 fn soak_is_in_limits(line: Line, period: Int, first: Move, second: Move) -> Bool {
   if second.route.station != first.route.station + 1 { return true }
+  extras = first.route.to_tanks - 1
+  if second.route.from_tanks != first.route.to_tanks { return false }
+  if second.route.lag != first.route.lag + extras + Int(second.start <= first.start) {
+    return false
+  }
+
   bath = line.bath(second.route.station)
-  soak = time_between(period, first, second) - line.carry(first.route.station)
-  bath.shortest_s <= soak <= bath.longest_s
+  between_lifts = time_between(period, first, second) + extras * period
+  (quickest, slowest) = line.carry_range(first.route)
+  bath.shortest_s <= between_lifts - slowest and between_lifts - quickest <= bath.longest_s
 }

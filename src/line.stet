@@ -1,7 +1,8 @@
 // A layout together with the old module's times for its arm. plan.stet says how the stations are
 // numbered.
-import ./layout { Bath, Layout }
+import ./layout { Bath, Layout, TankCount }
 import ./old_module { ArmTimes, OldModule }
+import ./plan { Route }
 
 pub type Line { pub readonly layout: Layout, pub readonly times: ArmTimes }
   claim @times.carry.size == @layout.baths.size + 1
@@ -37,25 +38,105 @@ pub fn Line.bath(self, station: Size) -> read Bath {
   @layout.baths[station - 1]
 }
 
-// The time to take a batch from this station to the next.
-pub fn Line.carry(self, station: Size) -> Int {
-  require station < @move_count()
-
-  @times.carry[station]
+// Whether the line has this move, and all the tanks that it uses.
+pub fn Line.has_route(self, route: Route) -> Bool {
+  route.station < @move_count()
+    and route.from_tanks <= @layout.tank_count(route.station)
+    and route.to_tanks <= @layout.tank_count(route.station + 1)
 }
 
-// The least time from the start of the move out of `first` to the start of the one out of `second`.
-// The arm has to finish carrying, and then travel empty.
-pub fn Line.changeover(self, first: Size, second: Size) -> Int {
-  require first < @move_count(), second < @move_count()
+// Where this batch goes at a station that has so many tanks in use.
+fn Line.place(self, station: Size, in_use: TankCount, batch: Int) -> Size {
+  claim result == @place_of(station, in_use, batch)
 
-  @times.carry[first] + @times.empty[first + 1][second]
+  tank = plan.tank_in_turn(batch, in_use)
+  if tank == 0 { station } else { @times.extra_tanks[station][tank - 1] }
+}
+
+// The time to take this batch from its tank to the next.
+pub fn Line.carry(self, route: Route, batch: Int) -> Int {
+  claim result == @carrying(route, batch)
+
+  from = @place(route.station, route.from_tanks, batch)
+  to = @place(route.station + 1, route.to_tanks, batch)
+  @layout.arm.lift_s + @times.empty[from][to] + @layout.arm.lower_s
+}
+
+// The least and the most that it takes to carry a batch on this route.
+pub fn Line.carry_range(self, route: Route) -> (Int, Int) {
+  claim every batch: Int { result.0 <= @carrying(route, batch) <= result.1 }
+  claim any batch in 0..12 { result.0 == @carrying(route, batch) }
+  claim any batch in 0..12 { result.1 == @carrying(route, batch) }
+
+  var least = @times.carry[route.station], most = least
+  for batch in 1..batches_until_repeat(route.from_tanks, route.to_tanks, 1) {
+    time = @carry(route, batch)
+    least = min(least, time)
+    most = max(most, time)
+  }
+
+  (least, most)
+}
+
+// The least time from the start of one move to the start of another, whose batch was loaded `ahead`
+// cycles later. The arm has to finish carrying, and then travel empty. A move starts at the same
+// second in every cycle, so this allows for whichever batch takes longest.
+pub inline fn Line.changeover(self, first: Route, second: Route, ahead: Int) -> Int {
+  claim every batch: Int { @reaching(first, batch, second, batch + ahead) <= result }
+  claim any batch in 0..12 { @reaching(first, batch, second, batch + ahead) == result }
+
+  // The search spends much of its time here, and most moves have no choice of tank.
+  if first.from_tanks == 1 and first.to_tanks == 1 and second.from_tanks == 1 {
+    return @times.carry[first.station] + @times.empty[first.station + 1][second.station]
+  }
+
+  var longest = 0
+  for batch in 0..batches_until_repeat(first.from_tanks, first.to_tanks, second.from_tanks) {
+    from = @place(first.station + 1, first.to_tanks, batch)
+    to = @place(second.station, second.from_tanks, batch + ahead)
+    longest = max(longest, @carry(first, batch) + @times.empty[from][to])
+  }
+
+  longest
+}
+
+// The least common multiple of three numbers of tanks.
+fn batches_until_repeat(a: TankCount, b: TankCount, c: TankCount) -> Int {
+  twos = if a == 4 or b == 4 or c == 4 { 4 } else if a == 2 or b == 2 or c == 2 { 2 } else { 1 }
+  if a == 3 or b == 3 or c == 3 { 3 * twos } else { twos }
 }
 
 // The old module's time for a trip between two places, for claims to use.
 pub spec fn Line.travel(self, from: Int, to: Int) -> Int {
   row = @times.empty.get(from) else return 0
   row.get(to) else 0
+}
+
+// Batches take the tanks that are in use in turn, from the front of the list.
+pub spec fn Line.place_of(self, station: Int, in_use: TankCount, batch: Int) -> Int {
+  tank = batch.floor_mod(in_use)
+  if tank == 0 { return station }
+  places = @times.extra_tanks.get(station) else return 0
+  places.get(tank - 1) else 0
+}
+
+pub spec fn Line.source(self, route: Route, batch: Int) -> Int {
+  @place_of(route.station, route.from_tanks, batch)
+}
+
+pub spec fn Line.destination(self, route: Route, batch: Int) -> Int {
+  @place_of(route.station + 1, route.to_tanks, batch)
+}
+
+// The time to lift this batch from its tank, take it to the next and lower it.
+pub spec fn Line.carrying(self, route: Route, batch: Int) -> Int {
+  trip = @travel(@source(route, batch), @destination(route, batch))
+  @layout.arm.lift_s + trip + @layout.arm.lower_s
+}
+
+// The time to carry one batch, and then travel empty to another.
+pub spec fn Line.reaching(self, first: Route, batch: Int, second: Route, next_batch: Int) -> Int {
+  @carrying(first, batch) + @travel(@destination(first, batch), @source(second, next_batch))
 }
 
 // The search relies on this to rule out orders. Its steps are the cube of the places.

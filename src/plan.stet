@@ -20,3 +20,16 @@ pub data Move { route: Route, start: Int }
 
 // The arm makes the moves in this order, and begins again every `period` seconds.
 pub data Plan { period: Int, moves: List<Move> }
+
+// Tank a is 0.
+pub fn tank_in_turn(batch: Int, in_use: TankCount) -> Int {
+  claim result == batch.floor_mod(in_use)
+
+  // Dividing by a constant is several times quicker.
+  match in_use {
+    1 => 0
+    2 => batch.floor_mod(2)
+    3 => batch.floor_mod(3)
+    else => batch.floor_mod(4)
+  }
+}

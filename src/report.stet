@@ -62,7 +62,7 @@ fn move_rows(cycle: Cycle) -> List<List<Text>> {
   for move in cycle.plan.moves {
     rows.push([
       "{move.start}",
-      "{move.start + cycle.line.carry(move.route.station)}",
+      "{move.start + cycle.line.carry(move.route, -move.route.lag)}",
       station_name(cycle.line, move.route.station),
       station_name(cycle.line, move.route.station + 1),
     ])

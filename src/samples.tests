@@ -71,6 +71,18 @@ pub fn busy_layout(seed: Int, bath_count: Size) -> Layout {
   layout
 }
 
+// Gives each bath up to `most` extra tanks, in free places among the stations or beyond them.
+pub fn with_random_tanks(take layout: Layout, seed: Int, most: Int = 3) -> Layout {
+  var rng = random.new(u64(seed) + 2000)
+  var free = List.filled_by(3 * layout.baths.size + 3, slot => Amount(300 * slot + 50))
+  rng.shuffle(edit free)
+  for edit bath in layout.baths {
+    bath.extra_tanks_mm = free.split_off(free.size - rng.below(most + 1))
+  }
+
+  layout
+}
+
 // Each move is a station and a start. `tanks` says how many the first so many baths have in use.
 pub fn plan_of(period: Int, moves: [(Size, Int)], tanks: [TankCount] = []) -> Plan {
   station_count = (moves.map(move => move.0).max() else 0) + 2

@@ -11,7 +11,7 @@ part proofs/search
 
 import ./cycle { Cycle }
 import ./line { Line }
-import ./plan { Plan }
+import ./plan { Plan, Route }
 import ./timetable { Timetable, is_unbeaten, reaching }
 import ./timing { Order }
 
@@ -165,8 +165,9 @@ fn slowest_bath_time(line: Line) -> Int {
 
   var slowest = 0
   for station in 1..line.move_count() {
-    filled_and_soaked = line.carry(station - 1) + line.bath(station).shortest_s
-    slowest = max(slowest, filled_and_soaked + line.changeover(station, station - 1))
+    (fill, drain) = (Route { station: station - 1 }, Route { station })
+    filled_and_soaked = line.carry(fill, 0) + line.bath(station).shortest_s
+    slowest = max(slowest, filled_and_soaked + line.changeover(drain, fill, 1))
   }
 
   slowest
@@ -188,7 +189,11 @@ fn least_arm_time(line: Line, order: Order) -> Int {
   for place, station in order {
     invariant time == handling_left(line, order) + tour_time(line, order, place)
 
-    time += line.changeover(station, order[(place + 1) % order.size])
+    time += line.changeover(
+      Route { station },
+      Route { station: order[(place + 1) % order.size] },
+      0,
+    )
   }
 
   time

@@ -100,7 +100,7 @@ fn bounds_of(line: Line, order: Order) -> List<Bound> {
       fill = station - 1
       crossings = Int(place < places[fill])
       bath = line.bath(station)
-      carry = line.carry(fill)
+      carry = line.carry(Route { station: fill }, 0)
       bounds.push(Bound {
         from: fill,
         to: station,
@@ -121,7 +121,7 @@ fn bounds_of(line: Line, order: Order) -> List<Bound> {
     bounds.push(Bound {
       from: station,
       to: next,
-      seconds: line.changeover(station, next),
+      seconds: line.changeover(Route { station }, Route { station: next }, 0),
       periods: -Int(is_last),
     })
   }
