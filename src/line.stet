@@ -82,8 +82,7 @@ pub fn Line.carry_range(self, route: Route) -> (Int, Int) {
 // cycles later. The arm has to finish carrying, and then travel empty. A move starts at the same
 // second in every cycle, so this allows for whichever batch takes longest.
 pub inline fn Line.changeover(self, first: Route, second: Route, ahead: Int) -> Int {
-  claim every batch: Int { @reaching(first, batch, second, batch + ahead) <= result }
-  claim any batch in 0..12 { @reaching(first, batch, second, batch + ahead) == result }
+  claim result == @longest_reach(first, second, ahead)
 
   // The search spends much of its time here, and most moves have no choice of tank.
   if first.from_tanks == 1 and first.to_tanks == 1 and second.from_tanks == 1 {
@@ -137,6 +136,14 @@ pub spec fn Line.carrying(self, route: Route, batch: Int) -> Int {
 // The time to carry one batch, and then travel empty to another.
 pub spec fn Line.reaching(self, first: Route, batch: Int, second: Route, next_batch: Int) -> Int {
   @carrying(first, batch) + @travel(@destination(first, batch), @source(second, next_batch))
+}
+
+// The longest that takes for any batch, if the second move's was loaded `ahead` cycles later.
+pub spec fn Line.longest_reach(self, first: Route, second: Route, ahead: Int) -> Int {
+  claim every batch: Int { @reaching(first, batch, second, batch + ahead) <= result }
+  claim any batch in 0..12 { @reaching(first, batch, second, batch + ahead) == result }
+
+  range_list(0, 12).map(batch => @reaching(first, batch, second, batch + ahead)).max() else 0
 }
 
 // The search relies on this to rule out orders. Its steps are the cube of the places.

@@ -108,6 +108,12 @@ pub fn plan_of(period: Int, moves: [(Size, Int)], tanks: [TankCount] = []) -> Pl
   }
 }
 
+// The moves out of these stations, in this order.
+pub fn order_of(stations: [Size], tanks: [TankCount] = []) -> List<Route> {
+  moves = List.filled_by(stations.size, place => (stations[place], place))
+  plan_of(0, moves, tanks).moves.map(move => move.route)
+}
+
 // The same soaks for every batch.
 pub fn steady(soaks: [Int]) -> List<Soaks> { soaks.map(soak => Soaks { least: soak, most: soak }) }
 

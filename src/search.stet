@@ -12,7 +12,7 @@ part proofs/search
 import ./cycle { Cycle }
 import ./line { Line }
 import ./plan { Plan, Route }
-import ./timetable { Timetable, is_unbeaten, reaching }
+import ./timetable { Timetable, is_unbeaten }
 import ./timing { Order }
 
 pub data Found {
@@ -51,7 +51,7 @@ fn first_candidate(line: Line) -> Candidate {
     if rival.suits(line) { result.leads_to(rival) }
   }
 
-  Candidate { order: [0], period: slowest_bath_time(line), arm_time: 0 }
+  Candidate { order: [Route { station: 0 }], period: slowest_bath_time(line), arm_time: 0 }
 }
 
 fn Search.is_out_of_budget(self) -> Bool { @bounds_tested >= @budget }
@@ -145,7 +145,7 @@ fn Search.extend(edit self, parent: Candidate, place: Size) -> Candidate? {
   }
 
   var order = copy parent.order
-  order.insert(place, order.size)
+  order.insert(place, next_route(order, place))
   arm_time = least_arm_time(@line, order)
   @bounds_tested += order.size
 
@@ -155,6 +155,15 @@ fn Search.extend(edit self, parent: Candidate, place: Size) -> Candidate? {
 
   @best = plan
   none
+}
+
+// The next station's move, if it's put at this place in the order.
+fn next_route(order: Order, place: Size) -> Route {
+  fill_place = order.find_where(route => route.station == order.size - 1)
+    else panic("an order has every station so far")
+
+  // A bath that's emptied before it's filled holds its batch into the next cycle.
+  Route { station: order.size, lag: order[fill_place].lag + Int(place <= fill_place) }
 }
 
 // In each cycle, every bath has to be filled, soak and be emptied, and the arm has to come back.
@@ -186,14 +195,10 @@ fn least_arm_time(line: Line, order: Order) -> Int {
 
   arm = line.layout.arm
   var time = (line.move_count() - order.size) * (arm.lift_s + arm.lower_s)
-  for place, station in order {
+  for place in 0..order.size {
     invariant time == handling_left(line, order) + tour_time(line, order, place)
 
-    time += line.changeover(
-      Route { station },
-      Route { station: order[(place + 1) % order.size] },
-      0,
-    )
+    time += timing.time_to_next(line, order, place)
   }
 
   time

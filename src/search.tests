@@ -1,6 +1,6 @@
 import ./layout { Layout }
 import ./old_module { OldModule }
-import ./samples { busy_layout, example, passes_old_checker, random_layout, row_of }
+import ./samples { busy_layout, example, order_of, passes_old_checker, random_layout, row_of }
 
 fn searched(layout: Layout, budget: Int = 100_000_000, widest_sweep: Int = 8192) -> Found {
   old_cycle = Cycle.checked(Frozen.of(Line.timed(layout)), OldModule.plan(layout))
@@ -42,8 +42,8 @@ test "any line gets a safe cycle" (any_layout: Layout) {
   expect searched(any_layout, 100_000).cycle.plan.period <= OldModule.plan(any_layout).period
 }
 
-fn every_order(move_count: Size) -> List<Order> {
-  var orders: List<Order> = [[0]]
+fn every_order(move_count: Size) -> List<List<Size>> {
+  var orders: List<List<Size>> = [[0]]
   for station in 1..move_count {
     orders = orders.flat_map(
       order => List.filled_by(station, i => order[..=i] + [Size(station)] + order[i + 1..])
@@ -55,7 +55,7 @@ fn every_order(move_count: Size) -> List<Order> {
 
 // A slow model of whether the moves can be made in this order and period. gaps[a][b] is the least
 // time from the start of move a to that of move b, and no move can have to start after itself.
-fn is_possible(layout: Layout, times: old_module.ArmTimes, order: Order, period: Int) -> Bool {
+fn is_possible(layout: Layout, times: old_module.ArmTimes, order: [Size], period: Int) -> Bool {
   var gaps = List.filled(order.size, List.filled(order.size, 0))
   for a_place, a in order {
     for b_place, b in order {
@@ -111,7 +111,7 @@ test "dropping orders early loses no better one, among all 5,040 for seven baths
   for order in every_order(8) {
     expect timing.shortest_plan(
       found.cycle.line,
-      order,
+      order_of(order),
       1,
       found.cycle.plan.period,
       edit bounds_tested,
@@ -123,10 +123,12 @@ test "no bound that drops an order is above the period of a cycle that's built o
   line = Line.timed(busy_layout(each(0..20), 4))
   var bounds_tested = 0
   for order in every_order(5) {
-    plan = timing.shortest_plan(line, order, 1, Int.max_value(), edit bounds_tested) else continue
+    plan = timing.shortest_plan(line, order_of(order), 1, Int.max_value(), edit bounds_tested)
+      else continue
     expect slowest_bath_time(line) <= plan.period
     for size in 1..=5 {
-      expect least_arm_time(line, order.filter(station => station < size)) <= plan.period
+      expect least_arm_time(line, order_of(order).filter(route => route.station < size))
+        <= plan.period
     }
   }
 }

@@ -2,56 +2,93 @@
 // is what a cycle is compared with when it's called the shortest. It's only for claims, and uses
 // none of the search's functions, or the check's.
 import ./cycle { Cycle }
+import ./layout { Bath }
 import ./line { Line }
 import ./plan { Move, Route }
 
-// starts[s] is when the arm starts the move out of station s, in each period.
-pub spec data Timetable { period: Int, starts: List<Int> }
+// starts[s] is when the arm starts the move out of station s, in each period. routes[s] says which
+// batch that move carries, and how many tanks are in use at its two ends.
+pub spec data Timetable { period: Int, starts: List<Int>, routes: List<Route> }
 
 pub spec fn Timetable.start(self, station: Int) -> Int { @starts.get(station) else 0 }
+
+pub spec fn Timetable.route(self, station: Int) -> Route {
+  @routes.get(station) else Route { station: 0 }
+}
 
 // The time from the start of one move until another next starts.
 pub spec fn Timetable.gap(self, first: Int, second: Int) -> Int {
   @start(second) - @start(first) + if @start(first) < @start(second) { 0 } else { @period }
 }
 
-// The time to lift a batch from this station, take it to the next and lower it.
-pub spec fn carrying(line: Line, station: Int) -> Int {
-  line.layout.arm.lift_s + line.travel(station, station + 1) + line.layout.arm.lower_s
+// How many cycles later that second move's batch was loaded than the first one's.
+pub spec fn Timetable.ahead(self, first: Int, second: Int) -> Int {
+  @route(first).lag - @route(second).lag + if @start(first) < @start(second) { 0 } else { 1 }
 }
 
-// The time to make the move out of `first`, and then travel empty to `second`.
-pub spec fn reaching(line: Line, first: Int, second: Int) -> Int {
-  carrying(line, first) + line.travel(first + 1, second)
+// The time from a batch's lift out of this station to its lift out of the next.
+pub spec fn Timetable.between_lifts(self, fill: Int) -> Int {
+  @start(fill + 1) - @start(fill) + (@route(fill + 1).lag - @route(fill).lag) * @period
 }
 
-// The period begins with loading, the arm has time for its moves, and each soak is in its limits.
+// The bath after this station uses that time in cycles, rounded up, as its number of tanks.
+pub spec fn Timetable.has_tanks_needed(self, fill: Int) -> Bool {
+  @route(fill + 1).from_tanks == @route(fill).to_tanks
+    and @route(fill).to_tanks == 1 - @ahead(fill, fill + 1)
+}
+
+// After one move, the arm is in time for the other, whichever batch it carried.
+pub spec fn Timetable.has_time(self, line: Line, first: Int, second: Int) -> Bool {
+  every batch: Int {
+    line.reaching(@route(first), batch, @route(second), batch + @ahead(first, second))
+      <= @gap(first, second)
+  }
+}
+
+// Every batch's soak in the bath after this station is in its limits.
+pub spec fn Timetable.soaks_within(self, line: Line, fill: Int, bath: Bath) -> Bool {
+  every batch: Int {
+    bath.shortest_s <= @between_lifts(fill) - line.carrying(@route(fill), batch) <= bath.longest_s
+  }
+}
+
+// The period begins with loading, the line has the tanks that are used, the arm has time for its
+// moves, and each soak is in its limits.
 pub spec fn Timetable.suits(self, line: Line) -> Bool {
   stations = line.layout.baths.size + 1
   @starts.size == stations
     and @start(0) == 0
-    and (every station in 0..stations { 0 <= @start(station) < @period })
+    and @route(0).lag == 0
+    and @route(0).from_tanks == 1
+    and (every station in 0..stations {
+      0 <= @start(station) < @period
+        and @route(station).station == station
+        and @route(station).to_tanks <= line.layout.tank_count(station + 1)
+    })
     and (every first in 0..stations {
       every second in 0..stations {
-        @gap(first, second) >= reaching(line, first, second)
-          and (first == second or @start(first) != @start(second))
+        @has_time(line, first, second) and (first == second or @start(first) != @start(second))
       }
     })
     and every fill, bath in line.layout.baths {
-      bath.shortest_s <= @gap(fill, fill + 1) - carrying(line, fill) <= bath.longest_s
+      @has_tanks_needed(fill) and @soaks_within(line, fill, bath)
     }
 }
 
-// `order` lists the first so many stations, in the order that this timetable lifts from them.
-pub spec fn Timetable.follows(self, order: [Size]) -> Bool {
+// `order` lists the moves out of the first so many stations, as this timetable makes them.
+pub spec fn Timetable.follows(self, order: [Route]) -> Bool {
   0 < order.size <= @starts.size
-    and order[0] == 0
-    and (every station in order { station < order.size })
+    and order[0].station == 0
+    and (every route in order {
+      route.station < order.size and route == @route(route.station)
+    })
     and (every station in 0..order.size {
-      any listed in order { listed == station }
+      any route in order { route.station == station }
     })
     and every later in 0..order.size {
-      every earlier in 0..later { @start(order[earlier]) < @start(order[later]) }
+      every earlier in 0..later {
+        @start(order[earlier].station) < @start(order[later].station)
+      }
     }
 }
 
@@ -74,11 +111,22 @@ spec fn time_since_loading(cycle: Cycle, station: Int) -> Int {
   if time < 0 { time + cycle.plan.period } else { time }
 }
 
+// A move that comes before the loading in its cycle belongs to the period before.
+spec fn route_since_loading(cycle: Cycle, station: Int) -> Route {
+  move = move_from(cycle, station)
+  if move.start < move_from(cycle, 0).start and move.route.lag > 0 {
+    Route { ..move.route, lag: move.route.lag - 1 }
+  } else {
+    move.route
+  }
+}
+
 pub spec fn timetable_of(cycle: Cycle) -> Timetable {
   stations = range_list(0, cycle.line.layout.baths.size + 1)
   Timetable {
     period: cycle.plan.period,
     starts: stations.map(station => time_since_loading(cycle, station)),
+    routes: stations.map(station => route_since_loading(cycle, station)),
   }
 }
 

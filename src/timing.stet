@@ -9,9 +9,9 @@ import ./line { Line }
 import ./plan { Move, Plan, Route }
 import ./timetable { Timetable }
 
-// The stations that the arm lifts from in a cycle, beginning with 0. It has each of the first so
-// many stations once, and the rest of the line is ignored.
-pub type Order = List<Size>
+// The moves that the arm makes in a cycle, beginning with the one out of station 0. It has each of
+// the first so many stations once, and the rest of the line is ignored.
+pub type Order = List<Route>
 
 // The move out of `to` starts at least `seconds`, plus `periods` periods, after the one out of
 // `from`. Either number may be negative.
@@ -46,16 +46,7 @@ pub fn shortest_plan(
 
     match settle(bounds, order.size, period, edit bounds_tested) {
       :settled(starts) => {
-        var lags = List.filled(order.size, 0)
-        for station in 1..order.size {
-          lags[station] = lags[station - 1] + Int(starts[station] < starts[station - 1])
-        }
-
-        moves = order.map(station => Move {
-          route: Route { station, lag: lags[station] },
-          start: starts[station] - starts[0],
-        })
-
+        moves = order.map(route => Move { route, start: starts[route.station] - starts[0] })
         return Plan { period, moves }
       }
       :endless(unmet) => {
@@ -79,54 +70,63 @@ fn bounds_of(line: Line, order: Order) -> List<Bound> {
   }
 
   var places = List.filled(order.size, 0), bounds = List<Bound>()
-  for place, station in order {
+  for place, route in order {
     invariant places.size == order.size
     invariant every listed in order[..place] {
-      listed < order.size and 0 <= places[listed] < place and order[places[listed]] == listed
+      listed.station < order.size
+        and 0 <= places[listed.station] < place
+        and order[places[listed.station]].station == listed.station
     }
 
-    places[station] = place
+    places[route.station] = place
   }
 
   bounds.reserve(3 * order.size)
 
-  for place, station in order {
+  for place, route in order {
     invariant every rival: Timetable {
       if rival.suits(line) and rival.follows(order) { meets_all(rival, bounds) }
     }
 
-    if station > 0 {
-      // A bath that's emptied before it's filled holds its batch into the next cycle.
-      fill = station - 1
-      crossings = Int(place < places[fill])
-      bath = line.bath(station)
-      carry = line.carry(Route { station: fill }, 0)
+    if route.station > 0 {
+      // The batch that's slowest to arrive gets the shortest soak, and the quickest the longest.
+      fill = order[places[route.station - 1]]
+      crossings = route.lag - fill.lag
+      bath = line.bath(route.station)
+      (quickest, slowest) = line.carry_range(fill)
       bounds.push(Bound {
-        from: fill,
-        to: station,
-        seconds: carry + bath.shortest_s,
+        from: fill.station,
+        to: route.station,
+        seconds: slowest + bath.shortest_s,
         periods: -crossings,
       })
 
       bounds.push(Bound {
-        from: station,
-        to: fill,
-        seconds: -carry - bath.longest_s,
+        from: route.station,
+        to: fill.station,
+        seconds: -quickest - bath.longest_s,
         periods: crossings,
       })
     }
 
     is_last = place == order.size - 1
-    next = if is_last { order[0] } else { order[place + 1] }
     bounds.push(Bound {
-      from: station,
-      to: next,
-      seconds: line.changeover(Route { station }, Route { station: next }, 0),
+      from: route.station,
+      to: if is_last { order[0].station } else { order[place + 1].station },
+      seconds: time_to_next(line, order, place),
       periods: -Int(is_last),
     })
   }
 
   bounds
+}
+
+// The least time from the start of the move at this place to the start of the next one. After its
+// last move, the arm goes back to its first, in the next cycle.
+pub inline fn time_to_next(line: Line, order: Order, place: Size) -> Int {
+  is_last = place == order.size - 1
+  next = if is_last { order[0] } else { order[place + 1] }
+  line.changeover(order[place], next, order[place].lag - next.lag + Int(is_last))
 }
 
 type Outcome = settled(starts: List<Int>) | endless(Loop)

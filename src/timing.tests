@@ -1,15 +1,21 @@
 import ./cycle { Cycle }
-import ./layout { Layout }
+import ./layout { Amount, Layout, TankCount }
 import ./old_module { OldModule }
-import ./samples { passes_old_checker, plan_of, row_of }
+import ./samples { order_of, passes_old_checker, plan_of, row_of, with_tanks }
 
-fn timed(layout: Layout, order: Order, at_least: Int = 1, below: Int = Int.max_value()) -> Plan? {
+fn timed(
+  layout: Layout,
+  stations: [Size],
+  at_least: Int = 1,
+  below: Int = Int.max_value(),
+  tanks: [TankCount] = [],
+) -> Plan? {
   var bounds_tested = 0
-  shortest_plan(Line.timed(layout), order, at_least, below, edit bounds_tested)
+  shortest_plan(Line.timed(layout), order_of(stations, tanks), at_least, below, edit bounds_tested)
 }
 
 test "moves in process order give the old plan" (layout: Layout) {
-  order: Order = List.filled_by(layout.baths.size + 1, station => station)
+  order: List<Size> = List.filled_by(layout.baths.size + 1, station => station)
   expect timed(layout, order) == OldModule.plan(layout)
 }
 
@@ -35,12 +41,17 @@ test "an order may leave out the end of the line" {
 }
 
 // Tries every timing of three moves, with the shortest periods first.
-fn shortest_period_by_trial(layout: Layout, order: Order, below: Int) -> Int? {
+fn shortest_period_by_trial(
+  layout: Layout,
+  order: [Size],
+  below: Int,
+  tanks: [TankCount] = [],
+) -> Int? {
   timed_line = Frozen.of(Line.timed(layout))
   for period in 1..below {
     for third in 0..period {
       for second in 0..third {
-        plan = plan_of(period, [(0, 0), (order[1], second), (order[2], third)])
+        plan = plan_of(period, [(0, 0), (order[1], second), (order[2], third)], tanks)
         if Cycle.checked(timed_line, plan) is not none { return period }
       }
     }
@@ -52,8 +63,27 @@ fn shortest_period_by_trial(layout: Layout, order: Order, below: Int) -> Int? {
 test "it finds the same period as trying every timing" {
   layout =
     row_of([each((0, 8), (0, 9), (12, 12), (15, 20)), each((0, 8), (0, 9), (11, 11), (18, 25))])
-  order: Order = each([0, 1, 2], [0, 2, 1])
+  order: List<Size> = each([0, 1, 2], [0, 2, 1])
   plan = timed(layout, order, below: 50)
   expect plan?.period == shortest_period_by_trial(layout, order, 50)
+  if plan is some(found) { expect passes_old_checker(layout, found) }
+}
+
+test "a soak may last several cycles, and every batch's has to be in its limits" {
+  // A batch takes 4 s to reach tank a, and 7 s to reach tank b. It's 8 s from a lift out of tank b
+  // until the arm is back at loading.
+  expect timed(with_tanks(row_of([(91, 94)]), [[4000]]), [0, 1], tanks: [2])
+    == plan_of(53, [(0, 0), (1, 45)], [2])
+  expect timed(with_tanks(row_of([(91, 93)]), [[4000]]), [0, 1], tanks: [2]) is none
+}
+
+test "it finds the same period as trying every timing, with any numbers of tanks" {
+  tanks: List<TankCount> = [each(1, 2, 3, 4), each(1, 2, 3, 4)]
+  slack = each(3, 20)
+  soaks = tanks.map(count => (Amount(36 * count - 25), Amount(36 * count - 25 + slack)))
+  layout = with_tanks(row_of(soaks), [[1500, 4000, 500], [200, 2500, 5000]])
+  order: List<Size> = each([0, 1, 2], [0, 2, 1])
+  plan = timed(layout, order, below: 50, tanks: tanks)
+  expect plan?.period == shortest_period_by_trial(layout, order, 50, tanks)
   if plan is some(found) { expect passes_old_checker(layout, found) }
 }

@@ -14,74 +14,82 @@ spec fn any_leads_to(candidates: [Candidate], rival: Timetable) -> Bool {
   any candidate in candidates { candidate.leads_to(rival) }
 }
 
-// The order with the next station's move put at this place.
-spec fn with_next(order: [Size], place: Int) -> [Size] {
-  if not 0 <= place <= order.size < 1 << 56 { return order }
-  order[..place] + [Size(order.size)] + order[place..]
+// The order with the next station's move put where this timetable has it.
+spec fn with_next(order: [Route], rival: Timetable) -> [Route] {
+  place = place_in(rival, order)
+  if not 0 <= place <= order.size { return order }
+  order[..place] + [rival.route(order.size)] + order[place..]
 }
 
 // Where this timetable has the next station's move.
-spec fn place_in(rival: Timetable, order: [Size]) -> Int {
-  order.find_where(station => rival.start(station) > rival.start(order.size)) else order.size
+spec fn place_in(rival: Timetable, order: [Route]) -> Int {
+  order.find_where(route => rival.start(route.station) > rival.start(order.size)) else order.size
 }
 
-proof fn next_move_has_a_place(line: Line, order: [Size], rival: Timetable) {
+proof fn next_move_has_a_place(line: Line, order: [Route], rival: Timetable) {
   require rival.suits(line), rival.follows(order), order.size < line.move_count()
 
   claim 1 <= place_in(rival, order) <= order.size
-  claim rival.follows(with_next(order, place_in(rival, order)))
+  claim rival.follows(with_next(order, rival))
 }
 
-// The station at this place in an order. After its last move, the arm goes back to its first.
-spec fn station_at(order: [Size], place: Int) -> Int { order.get(place) else order.first() else 0 }
+// The move at this place in an order. After its last move, the arm goes back to its first.
+spec fn route_at(order: [Route], place: Int) -> Route {
+  order.get(place) else order.first() else Route { station: 0 }
+}
+
+// The time that the arm needs from the move at this place to the next.
+spec fn leg_time(line: Line, order: [Route], place: Int) -> Int {
+  (first, second) = (route_at(order, place), route_at(order, place + 1))
+  line.longest_reach(first, second, first.lag - second.lag + Int(place + 1 == order.size))
+}
 
 // The time that the arm needs from the start of the order until the move at this place.
-spec fn tour_time(line: Line, order: [Size], place: Int) -> Int {
+spec fn tour_time(line: Line, order: [Route], place: Int) -> Int {
   if place <= 0 { return 0 }
-  tour_time(line, order, place - 1)
-    + reaching(line, station_at(order, place - 1), station_at(order, place))
+  tour_time(line, order, place - 1) + leg_time(line, order, place - 1)
 }
 
-spec fn handling_left(line: Line, order: [Size]) -> Int {
+spec fn handling_left(line: Line, order: [Route]) -> Int {
   (line.layout.baths.size + 1 - order.size) * (line.layout.arm.lift_s + line.layout.arm.lower_s)
 }
 
-proof fn tour_fits(line: Line, order: [Size], rival: Timetable, place: Int) {
+proof fn tour_fits(line: Line, order: [Route], rival: Timetable, place: Int) {
   require rival.suits(line), rival.follows(order), 0 <= place <= order.size
 
   claim tour_time(line, order, place)
-    <= if place < order.size { rival.start(order[place]) } else { rival.period }
+    <= if place < order.size { rival.start(order[place].station) } else { rival.period }
 
   if place > 0 { tour_fits(line, order, rival, place - 1) }
 }
 
 // A new move leaves the tour before it alone, and puts off the rest by a lift and a lowering or
 // more.
-proof fn new_move_lengthens_tour(line: Line, order: [Size], new_place: Int, place: Int) {
-  require line.has_no_quicker_detour(), every station in order { station < order.size }
-  require 1 <= new_place <= order.size < line.move_count(), 0 <= place <= order.size
+proof fn new_move_lengthens_tour(line: Line, order: [Route], rival: Timetable, place: Int) {
+  require line.has_no_quicker_detour(), rival.suits(line), rival.follows(order)
+  require order.size < line.move_count(), 0 <= place <= order.size
 
-  spec longer = with_next(order, new_place)
+  spec longer = with_next(order, rival)
   spec handling = line.layout.arm.lift_s + line.layout.arm.lower_s
-  claim if place < new_place {
+  claim if place < place_in(rival, order) {
     tour_time(line, longer, place) == tour_time(line, order, place)
   } else {
     tour_time(line, longer, place + 1) >= tour_time(line, order, place) + handling
   }
 
-  if place > 0 { new_move_lengthens_tour(line, order, new_place, place - 1) }
+  if place > 0 { new_move_lengthens_tour(line, order, rival, place - 1) }
 }
 
 // Add the missing moves one at a time, each where the timetable has it.
-proof fn arm_time_fits(line: Line, order: [Size], rival: Timetable) {
+proof fn arm_time_fits(line: Line, order: [Route], rival: Timetable) {
   require line.has_no_quicker_detour(), rival.suits(line), rival.follows(order)
   decreases line.layout.baths.size + 1 - order.size
 
   claim handling_left(line, order) + tour_time(line, order, order.size) <= rival.period
 
   if order.size < line.move_count() {
-    new_move_lengthens_tour(line, order, place_in(rival, order), order.size)
-    arm_time_fits(line, with_next(order, place_in(rival, order)), rival)
+    new_move_lengthens_tour(line, order, rival, order.size)
+    arm_time_fits(line, with_next(order, rival), rival)
   } else {
     tour_fits(line, order, rival, order.size)
   }
