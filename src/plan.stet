@@ -33,3 +33,20 @@ pub fn tank_in_turn(batch: Int, in_use: TankCount) -> Int {
     else => batch.floor_mod(4)
   }
 }
+
+// Every move is back at the same tanks after so many cycles.
+pub fn Plan.repeats_after(self, cycles: Int) -> Bool {
+  @moves.all(move => cycles % move.route.from_tanks == 0 and cycles % move.route.to_tanks == 0)
+}
+
+// The least common multiple of the numbers of tanks in use. It's 1 if no extra tank is used.
+pub fn Plan.pattern_cycles(self) -> Int {
+  claim 1 <= result <= 12 and @repeats_after(result)
+  claim every fewer in 1..result { not @repeats_after(fewer) }
+
+  for cycles in 1..12 {
+    if @repeats_after(cycles) { return cycles }
+  }
+
+  12
+}

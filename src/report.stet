@@ -4,6 +4,7 @@ import ./comparison { Comparison, Trial }
 import ./cycle { Cycle }
 import ./line { Line }
 import ./old_module { Soaks }
+import ./plan { Move, Plan, tank_in_turn }
 import ./safety
 
 pub fn text(compared: Comparison) -> Text {
@@ -34,7 +35,14 @@ fn headline(compared: Comparison) -> Text {
     "The search was cut short, so a higher --effort may find a shorter one."
   }
 
-  "The cycle repeats every {compared.new_trial.cycle.plan.period} s. {verdict}\n"
+  plan = compared.new_trial.cycle.plan
+  "The cycle repeats every {plan.period} s. {verdict}\n{turns_note(plan)}"
+}
+
+fn turns_note(plan: Plan) -> Text {
+  cycles = plan.pattern_cycles()
+  if cycles == 1 { return "" }
+  "Tanks are used in turn, so the moves below cover {cycles} cycles ({cycles * plan.period} s).\n"
 }
 
 // Baths are numbered, since two may have the same name.
@@ -44,31 +52,49 @@ fn station_name(line: Line, station: Size) -> Text {
   "{station} {line.bath(station).name}"
 }
 
+const tank_letters = ["a", "b", "c", "d"]
+
+// Only a bath that has extra tanks shows a letter.
+fn tank_name(line: Line, station: Size, tank: Int) -> Text {
+  if line.layout.tank_count(station) == 1 { return station_name(line, station) }
+  "{station}{tank_letters[tank]} {line.bath(station).name}"
+}
+
 fn moves_table(cycle: Cycle) -> Text { unicode.format_table(move_rows(cycle), [:right, :right]) }
 
 fn move_rows(cycle: Cycle) -> List<List<Text>> {
-  // Below the heading, each move has a row, with the times that safety.stet's claims are about.
-  claim result.size == 1 + cycle.plan.moves.size
-  claim every place, move in cycle.plan.moves {
-    row = result[1 + place]
-    row.size == 4
-      and row[0] == "{safety.lifted_at(cycle, move, 0)}"
-      and row[1] == "{safety.lowered_at(cycle, move, 0)}"
-      and row[2] == station_name(cycle.line, move.route.station)
-      and row[3] == station_name(cycle.line, move.route.station + 1)
+  // Below the heading, each move has a row in each cycle of the pattern.
+  claim result.size == 1 + cycle.plan.pattern_cycles() * cycle.plan.moves.size
+  claim every round in 0..cycle.plan.pattern_cycles() {
+    every place, move in cycle.plan.moves {
+      result[1 + round * cycle.plan.moves.size + place] == move_row(cycle, move, round)
+    }
   }
 
   var rows: List<List<Text>> = [["Start (s)", "End (s)", "From", "To"]]
-  for move in cycle.plan.moves {
-    rows.push([
-      "{move.start}",
-      "{move.start + cycle.line.carry(move.route, -move.route.lag)}",
-      station_name(cycle.line, move.route.station),
-      station_name(cycle.line, move.route.station + 1),
-    ])
+  for round in 0..cycle.plan.pattern_cycles() {
+    for move in cycle.plan.moves { rows.push(move_row(cycle, move, round)) }
   }
 
   rows
+}
+
+fn move_row(cycle: Cycle, move: Move, round: Int) -> List<Text> {
+  // It has the times and tanks that safety.stet's claims are about.
+  claim result.size == 4
+    and result[0] == "{safety.lifted_at(cycle, move, round)}"
+    and result[1] == "{safety.lowered_at(cycle, move, round)}"
+    and result[2] == tank_name(cycle.line, move.route.station, safety.from_tank(move, round))
+    and result[3] == tank_name(cycle.line, move.route.station + 1, safety.to_tank(move, round))
+
+  route = move.route
+  (start, batch) = (round * cycle.plan.period + move.start, round - route.lag)
+  [
+    "{start}",
+    "{start + cycle.line.carry(route, batch)}",
+    tank_name(cycle.line, route.station, tank_in_turn(batch, route.from_tanks)),
+    tank_name(cycle.line, route.station + 1, tank_in_turn(batch, route.to_tanks)),
+  ]
 }
 
 fn is_emptied_before_filled(cycle: Cycle, station: Size) -> Bool {
@@ -76,6 +102,13 @@ fn is_emptied_before_filled(cycle: Cycle, station: Size) -> Bool {
     move => move.route.station == station or move.route.station + 1 == station
   )
   first?.route.station == station
+}
+
+fn tanks_in_use(cycle: Cycle, station: Size) -> Int {
+  drain = cycle.plan.moves.first_where(move => move.route.station == station)
+    else panic("a cycle empties every bath")
+
+  drain.route.from_tanks
 }
 
 fn soaks_text(soaks: Soaks) -> Text {
@@ -94,7 +127,13 @@ fn soaks_table(old_trial: Trial, new_trial: Trial) -> Text {
       soaks_text(new_trial.measured.soaks[index]),
     ]
 
-    if is_emptied_before_filled(cycle, index + 1) { row.push("crosses into the next cycle") }
+    if not bath.extra_tanks_mm.is_empty() {
+      tank_count = cycle.line.layout.tank_count(index + 1)
+      row.push("uses {tanks_in_use(cycle, index + 1)} of {tank_count} tanks")
+    } else if is_emptied_before_filled(cycle, index + 1) {
+      row.push("crosses into the next cycle")
+    }
+
     rows.push(row)
   }
 

@@ -1,23 +1,33 @@
-import ./layout { Layout }
+import ./layout { Layout, TankCount }
 import ./old_module { OldModule }
 import ./plan { Plan }
-import ./samples { example, passes_old_checker, plan_of, random_layout, row_of }
+import ./samples { example, passes_old_checker, plan_of, random_layout, row_of, with_tanks }
 
 fn report_on(layout: Layout, budget: Int = 100_000) -> Text { text(Comparison.run(layout, budget)) }
 
 // Reads the cycle back from a report, as the person who programs the arm would.
 fn printed_plan(report: Str) -> Plan? {
-  lines = report.lines()
-  period = try (try lines[0].words().get(4)).to_int()
+  sections = report.split_text("\n\n").list()
+  period = try (try sections[0].words().get(4)).to_int()
   var moves = List<(Size, Int)>()
-  for row in lines[3..] {
-    [start, _, from, ..] = row.words().list() else break
-    station = if from == "load" { 0 } else { try from.to_int() }
-    moves.push((Size(station), try start.to_int()))
+  for row in sections[1].lines()[1..] {
+    [start_text, _, from, ..] = row.words().list() else return none
+    station = if from == "load" { 0 } else { try from.trim_chars(letters).to_int() }
+    start = try start_text.to_int()
+    if start < period { moves.push((Size(station), start)) }
   }
 
-  plan_of(period, moves)
+  var tanks = List<TankCount>()
+  for row in sections[3].lines()[1..] {
+    words = row.words().list()
+    in_use = if row.ends_with(" tanks") { try words[words.size - 4].to_int() } else { 1 }
+    tanks.push(TankCount(in_use))
+  }
+
+  plan_of(period, moves, tanks)
 }
+
+const letters = ascii_set("abcd")
 
 test "the cycle as it's printed passes the old checker" (any_layout: Layout) {
   expect printed_plan(report_on(any_layout)) is some(printed)
@@ -68,4 +78,31 @@ test "it says so when the search was cut short" {
 test "a bath's name can't add a line or a terminal code" {
   report = report_on(layout.parse(example.replace("HF dip", `HF\n\u001b[2J`)))
   expect report.contains("5 HF\u{fffd}\u{fffd}[2J") and not report.has(0x1b)
+}
+
+test "the moves are listed with their tanks, until every tank's turn has come round" {
+  layout = with_tanks(row_of([(0, 999), (0, 999)]), [[4000, 5000], [6000]])
+  plan = plan_of(50, [(0, 0), (1, 20), (2, 35)], [2, 1])
+  cycle = Cycle.checked(Frozen.of(Line.timed(layout)), plan) else panic("the plan is safe")
+  expect turns_note(plan) == "Tanks are used in turn, so the moves below cover 2 cycles (100 s).\n"
+  expect move_rows(cycle)[1..].map(row => row.join(", ")) == [
+    "0, 4, load, 1a bath 1",
+    "20, 25, 1b bath 1, 2a bath 2",
+    "35, 39, 2a bath 2, unload",
+    "50, 57, load, 1b bath 1",
+    "70, 74, 1a bath 1, 2a bath 2",
+    "85, 89, 2a bath 2, unload",
+  ]
+
+  trial = Trial { cycle, measured: OldModule.check(layout, plan) }
+  expect soaks_table(trial, trial).lines()[1..] == [
+    "1 bath 1         0      999  63-66  63-66  uses 2 of 3 tanks",
+    "2 bath 2         0      999  10-11  10-11  uses 1 of 2 tanks",
+  ]
+}
+
+test "the cycles that are listed are the least common multiple of the tanks in use" {
+  (first, second): (TankCount, TankCount) = (each(1, 2, 3, 4), each(1, 2, 3, 4))
+  expect plan_of(50, [(0, 0), (1, 20), (2, 35)], [first, second]).pattern_cycles()
+    == first * second / first.gcd(second)
 }

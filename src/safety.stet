@@ -42,6 +42,15 @@ pub proof fn every_tank_is_real(cycle: Cycle, move: Move, round: Int) {
   claim if move.route.station == 0 { batch_of(move, round) == round }
 }
 
+// The cycles that the report lists can be repeated without end.
+pub proof fn tanks_repeat(cycle: Cycle, move: Move, round: Int) {
+  require cycle.plan.moves.has(move)
+
+  spec again = round + cycle.plan.pattern_cycles()
+  claim from_tank(move, again) == from_tank(move, round)
+  claim to_tank(move, again) == to_tank(move, round)
+}
+
 // A batch that `fill` lowers into a tank is lifted out by the first `drain` from that tank that
 // follows, in whichever round that is. Its soak is within the bath's limits.
 pub proof fn every_soak_is_in_limits(
