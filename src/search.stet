@@ -1,8 +1,9 @@
 // Searches the orders of the arm's moves for the one with the shortest period.
 //
 // Orders are built a station at a time, by putting the next station's move at each place in an
-// order for the stations before it. Adding a move never shortens the period, so an order that can't
-// beat the best plan so far is dropped, and with it all that would be built on it.
+// order for the stations before it, with each number of tanks for the bath that it fills. Adding a
+// move never shortens the period, so an order that can't beat the best plan so far is dropped, and
+// with it all that would be built on it.
 //
 // That can still leave too many, so a sweep along the line keeps only so many orders at each
 // station (a beam search). The sweeps grow wider until one keeps them all. Wide sweeps take a lot
@@ -10,6 +11,7 @@
 part proofs/search
 
 import ./cycle { Cycle }
+import ./layout { TankCount }
 import ./line { Line }
 import ./plan { Plan, Route }
 import ./timetable { Timetable, is_unbeaten }
@@ -46,12 +48,17 @@ data Candidate { order: Order, period: Int, arm_time: Int }
 // Sorts the most promising first.
 fn Candidate.rank(self) -> (Int, Int) { (@period, @arm_time) }
 
-fn first_candidate(line: Line) -> Candidate {
+fn first_candidates(line: Line) -> List<Candidate> {
   claim every rival: Timetable {
-    if rival.suits(line) { result.leads_to(rival) }
+    if rival.suits(line) { any_leads_to(result, rival) }
   }
 
-  Candidate { order: [Route { station: 0 }], period: slowest_bath_time(line), arm_time: 0 }
+  period = slowest_bath_time(line)
+  List.filled_by(line.layout.tank_count(1), extras => Candidate {
+    order: [Route { station: 0, to_tanks: 1 + extras }],
+    period,
+    arm_time: 0,
+  })
 }
 
 fn Search.is_out_of_budget(self) -> Bool { @bounds_tested >= @budget }
@@ -61,7 +68,7 @@ fn Search.sweep(edit self, width: Int) -> Bool {
   claim @best.period <= old @best.period
   claim if result { is_unbeaten(@line, @best.period) }
 
-  var beam: List<Candidate> = [first_candidate(@line)], has_kept_all = true
+  var beam = first_candidates(@line), has_kept_all = true
   while not beam.is_empty() {
     // Until one is thinned out, some candidate leads to each timetable that would beat the best
     // plan.
@@ -92,7 +99,7 @@ fn Search.go_depth_first(edit self) -> Bool {
   claim @best.period <= old @best.period
   claim if result { is_unbeaten(@line, @best.period) }
 
-  var waiting: List<Candidate> = [first_candidate(@line)]
+  var waiting = first_candidates(@line)
   while waiting.pop() is some(parent) {
     invariant every rival: Timetable {
       if @is_beaten_by(rival) { any_leads_to(waiting, rival) }
@@ -106,7 +113,8 @@ fn Search.go_depth_first(edit self) -> Bool {
   true
 }
 
-// Tries the next station's move at each place. Returns none if the budget runs out first.
+// Tries the next station's move at each place, and with each number of tanks for the bath that it
+// fills. Returns none if the budget runs out first.
 fn Search.extensions(edit self, parent: Candidate) -> List<Candidate>? {
   claim @best.period <= old @best.period
   claim every rival: Timetable {
@@ -116,17 +124,28 @@ fn Search.extensions(edit self, parent: Candidate) -> List<Candidate>? {
   }
 
   var extended = List<Candidate>()
-  for place in 1..=parent.order.size {
+  for tanks in 1..@line.layout.tank_count(parent.order.size + 1) + 1 {
     invariant every rival: Timetable {
       if @is_beaten_by(rival)
           and parent.leads_to(rival)
-          and 1 <= place_in(rival, parent.order) < place {
+          and rival.route(parent.order.size).to_tanks < tanks {
         any_leads_to(extended, rival)
       }
     }
 
-    if @is_out_of_budget() { return none }
-    if @extend(parent, place) is some(candidate) { extended.push(candidate) }
+    for place in 1..parent.order.size + 1 {
+      invariant every rival: Timetable {
+        if @is_beaten_by(rival)
+            and parent.leads_to(rival)
+            and (rival.route(parent.order.size).to_tanks, place_in(rival, parent.order))
+              < (tanks, place) {
+          any_leads_to(extended, rival)
+        }
+      }
+
+      if @is_out_of_budget() { return none }
+      if @extend(parent, place, tanks) is some(candidate) { extended.push(candidate) }
+    }
   }
 
   extended
@@ -134,23 +153,36 @@ fn Search.extensions(edit self, parent: Candidate) -> List<Candidate>? {
 
 // Puts the next station's move at this place in the order. If that completes a better plan, it's
 // kept as the best. Returns the longer order if it's still worth building on.
-fn Search.extend(edit self, parent: Candidate, place: Size) -> Candidate? {
+fn Search.extend(edit self, parent: Candidate, place: Size, tanks: TankCount) -> Candidate? {
   claim @best.period <= old @best.period
   claim every rival: Timetable {
-    if @is_beaten_by(rival) and parent.leads_to(rival) and place == place_in(rival, parent.order) {
+    if @is_beaten_by(rival)
+        and parent.leads_to(rival)
+        and place == place_in(rival, parent.order)
+        and tanks == rival.route(parent.order.size).to_tanks {
       result is some(child) and child.leads_to(rival)
     }
   } by {
     next_move_has_a_place(@line, parent.order, rival)
   }
 
+  route = next_route(parent.order, place, tanks)
   var order = copy parent.order
-  order.insert(place, next_route(order, place))
+  order.insert(place, route)
   arm_time = least_arm_time(@line, order)
   @bounds_tested += order.size
 
-  at_least = max(parent.period, arm_time)
-  plan = try timing.shortest_plan(@line, order, at_least, @best.period, edit @bounds_tested)
+  var at_least = max(parent.period, arm_time), below = @best.period
+  if @line.layout.tank_count(order.size) > 1 {
+    // The order doesn't empty the next bath yet, but too few tanks there would hold the cycle up,
+    // and each extra one keeps a batch there for a whole cycle.
+    at_least = max(at_least, bath_time(@line, route))
+    if tanks > 1 {
+      below = min(below, @line.bath(order.size).longest_s / (tanks - 1) + 1)
+    }
+  }
+
+  plan = try timing.shortest_plan(@line, order, at_least, below, edit @bounds_tested)
   if order.size < @line.move_count() { return Candidate { order, period: plan.period, arm_time } }
 
   @best = plan
@@ -158,28 +190,75 @@ fn Search.extend(edit self, parent: Candidate, place: Size) -> Candidate? {
 }
 
 // The next station's move, if it's put at this place in the order.
-fn next_route(order: Order, place: Size) -> Route {
+fn next_route(order: Order, place: Size, to_tanks: TankCount) -> Route {
+  claim every line: Line {
+    every rival: Timetable {
+      if rival.suits(line)
+          and rival.follows(order)
+          and order.size < line.move_count()
+          and place == place_in(rival, order)
+          and to_tanks == rival.route(order.size).to_tanks {
+        result == rival.route(order.size)
+      }
+    }
+  }
+
   fill_place = order.find_where(route => route.station == order.size - 1)
     else panic("an order has every station so far")
 
-  // A bath that's emptied before it's filled holds its batch into the next cycle.
-  Route { station: order.size, lag: order[fill_place].lag + Int(place <= fill_place) }
+  // A batch stays a cycle longer for each extra tank, and if the bath is emptied before it's
+  // filled.
+  fill = order[fill_place]
+  lag = fill.lag + fill.to_tanks - 1 + Int(place <= fill_place)
+  Route { station: order.size, lag, from_tanks: fill.to_tanks, to_tanks }
 }
 
-// In each cycle, every bath has to be filled, soak and be emptied, and the arm has to come back.
+// No cycle is shorter than any one bath allows, with the numbers of tanks that suit it best.
 fn slowest_bath_time(line: Line) -> Int {
   claim every rival: Timetable {
     if rival.suits(line) { result <= rival.period }
   }
 
   var slowest = 0
-  for station in 1..line.move_count() {
-    (fill, drain) = (Route { station: station - 1 }, Route { station })
-    filled_and_soaked = line.carry(fill, 0) + line.bath(station).shortest_s
-    slowest = max(slowest, filled_and_soaked + line.changeover(drain, fill, 1))
+  for station in 0..line.layout.baths.size {
+    time = least_for_tanks(line, station, from_tanks => {
+      least_for_tanks(line, station + 1, to_tanks => {
+        bath_time(line, Route { station, from_tanks, to_tanks })
+      })
+    })
+
+    slowest = max(slowest, time)
   }
 
   slowest
+}
+
+// The least period for the bath that this move fills. Before a tank's turn comes again, it has to
+// be filled, soak and be emptied, and the arm has to come back.
+fn bath_time(line: Line, fill: Route) -> Int {
+  claim every rival: Timetable {
+    if rival.suits(line)
+        and fill.station < line.layout.baths.size
+        and fill.from_tanks == rival.route(fill.station).from_tanks
+        and fill.to_tanks == rival.route(fill.station).to_tanks {
+      result <= rival.period
+    }
+  }
+
+  (station, tanks) = (fill.station + 1, fill.to_tanks)
+  filled_and_soaked = line.carry_range(fill).1 + line.bath(station).shortest_s
+  emptied_and_back = least_for_tanks(line, station + 1, to_tanks => {
+    line.changeover(Route { station, from_tanks: tanks, to_tanks }, fill, tanks)
+  })
+
+  (filled_and_soaked + emptied_and_back).ceil_div(tanks)
+}
+
+// The least that this time comes to, for any number of tanks that the station could use.
+fn least_for_tanks(line: Line, station: Size, time: fn(TankCount) -> Int) -> Int {
+  var least = time(1)
+  for extras in 1..line.layout.tank_count(station) { least = min(least, time(1 + extras)) }
+  least
 }
 
 // The time that the arm needs for these moves if it never waits. Each move that the order still

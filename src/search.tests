@@ -1,6 +1,8 @@
-import ./layout { Layout }
+import ./layout { Amount, Bath, Layout, TankCount }
 import ./old_module { OldModule }
-import ./samples { busy_layout, example, order_of, passes_old_checker, random_layout, row_of }
+import ./samples {
+  busy_layout, example, order_of, passes_old_checker, random_layout, row_of, with_random_tanks,
+}
 
 fn searched(layout: Layout, budget: Int = 100_000_000, widest_sweep: Int = 8192) -> Found {
   old_cycle = Cycle.checked(Frozen.of(Line.timed(layout)), OldModule.plan(layout))
@@ -140,4 +142,152 @@ test "going depth first finds the same period as sweeping, where a move has many
   depth_first = searched(ten, widest_sweep: 0)
   expect found.is_shortest and depth_first.is_shortest
   expect depth_first.cycle.plan.period == found.cycle.plan.period
+}
+
+// Extra tanks stand anywhere, and the baths that have them are the slow ones.
+fn layout_with_tanks(seed: Int, bath_count: Size, most_extras: Int) -> Layout {
+  plain = if seed % 2 == 0 {
+    random_layout(seed, bath_count)
+  } else {
+    busy_layout(seed, bath_count)
+  }
+
+  var layout = with_random_tanks(plain, seed, most_extras)
+  for edit bath in layout.baths {
+    more = (seed % 5 + 1) * 8 * bath_count * bath.extra_tanks_mm.size
+    bath = Bath {
+      ..bath,
+      shortest_s: Amount(bath.shortest_s + more),
+      longest_s: Amount(bath.longest_s + more),
+    }
+  }
+
+  layout
+}
+
+fn every_use_of_tanks(layout: Layout) -> List<List<TankCount>> {
+  var uses: List<List<TankCount>> = [[]]
+  for bath in layout.baths {
+    uses = uses.flat_map(
+      counts => List.filled_by(bath.extra_tanks_mm.size + 1, i => counts + [TankCount(i + 1)])
+    )
+  }
+
+  uses
+}
+
+// A slow model of the least time from the start of the move out of station a to that of the move
+// out of b, which is `rounds` cycles later. It's the worst of twelve cycles, which cover every
+// turn.
+fn worst_changeover(
+  line: Line,
+  tanks: [TankCount],
+  lags: [Int],
+  a: Int,
+  b: Int,
+  rounds: Int,
+) -> Int {
+  times = List.filled_by(12, cycle => {
+    from = model_place(line, tanks, a + 1, cycle - lags[a])
+    to = model_place(line, tanks, b, cycle + rounds - lags[b])
+    model_carry(line, tanks, a, cycle - lags[a]) + line.times.empty[from][to]
+  })
+
+  times.max() else panic("there are twelve")
+}
+
+fn model_place(line: Line, tanks: [TankCount], station: Int, batch: Int) -> Int {
+  places = [Size(station)] + line.times.extra_tanks[station]
+  places[batch.floor_mod(tanks.get(station - 1) else 1)]
+}
+
+fn model_carry(line: Line, tanks: [TankCount], station: Int, batch: Int) -> Int {
+  (from, to) =
+    (model_place(line, tanks, station, batch), model_place(line, tanks, station + 1, batch))
+  line.layout.arm.lift_s + line.times.empty[from][to] + line.layout.arm.lower_s
+}
+
+// Like `is_possible`, with so many tanks in use in each bath. Returns the least period that works.
+fn least_period_by_model(line: Line, order: [Size], tanks: [TankCount], most: Int) -> Int? {
+  places = List.filled_by(order.size, station => order.find(station) else panic("it has them all"))
+  var lags = List.filled(order.size, 0)
+  for fill, count in tanks {
+    lags[fill + 1] = lags[fill] + count - Int(places[fill] < places[fill + 1])
+  }
+
+  changeovers = List.filled_by(order.size, a => {
+    List.filled_by(
+      order.size,
+      b => worst_changeover(line, tanks, lags, a, b, Int(places[a] >= places[b])),
+    )
+  })
+
+  carries = List.filled_by(
+    tanks.size,
+    fill => List.filled_by(12, batch => model_carry(line, tanks, fill, batch)),
+  )
+  for period in 1..=most {
+    var gaps = copy changeovers
+    for a in order {
+      for b in order { gaps[a][b] -= Int(places[a] >= places[b]) * period }
+    }
+
+    for fill, bath in line.layout.baths {
+      wait = (lags[fill + 1] - lags[fill]) * period
+      for carry in carries[fill] {
+        gaps[fill][fill + 1] = max(gaps[fill][fill + 1], carry + bath.shortest_s - wait)
+        gaps[fill + 1][fill] = max(gaps[fill + 1][fill], wait - carry - bath.longest_s)
+      }
+    }
+
+    for via in order {
+      for a in order {
+        for b in order { gaps[a][b] = max(gaps[a][b], gaps[a][via] + gaps[via][b]) }
+      }
+    }
+
+    if order.all(a => gaps[a][a] <= 0) { return period }
+  }
+
+  none
+}
+
+test "no order works with any shorter period and any numbers of tanks, by a slow model" {
+  small = layout_with_tanks(each(0..50), each(1..4), 3)
+  found = searched(small)
+  period = found.cycle.plan.period
+  periods = every_order(small.baths.size + 1).flat_map(order => {
+    every_use_of_tanks(small)
+      .filter_map(tanks => least_period_by_model(found.cycle.line, order, tanks, period))
+  })
+
+  expect found.is_shortest and periods.min() == period
+}
+
+test "dropping orders early loses no better one, among all for five baths with extra tanks" {
+  five = layout_with_tanks(each(0..50), 5, each(1, 3))
+  found = searched(five)
+  depth_first = searched(five, widest_sweep: 0)
+  expect found.is_shortest and depth_first.is_shortest
+  expect depth_first.cycle.plan.period == found.cycle.plan.period
+
+  var bounds_tested = 0
+  for tanks in every_use_of_tanks(five) {
+    for stations in every_order(6) {
+      (line, order) = (found.cycle.line, order_of(stations, tanks))
+      expect timing.shortest_plan(line, order, 1, found.cycle.plan.period, edit bounds_tested)
+        is none
+    }
+  }
+}
+
+test "the lines in those tests need every number of tanks" {
+  var counts = Set<Int>()
+  for seed in 0..50 {
+    for move in searched(layout_with_tanks(seed, 3, 3)).cycle.plan.moves {
+      counts.add(move.route.to_tanks)
+    }
+  }
+
+  expect counts.size == 4
 }
