@@ -3,7 +3,7 @@ import ./cycle { Cycle }
 import ./layout { Layout }
 import ./line { Line }
 import ./old_module { Fault, Measurements, OldModule }
-import ./search
+import ./search { Found }
 import ./timetable { every_cycle_has_a_timetable, is_unbeaten }
 
 pub data Trial { cycle: Cycle, measured: Measurements }
@@ -43,6 +43,19 @@ pub spec fn was_checked(trial: Trial) -> Bool {
   }
 }
 
+// The line was searched without its extra tanks, with the whole budget. The new cycle is the one
+// that this found, unless it's strictly shorter and uses an extra tank.
+spec fn is_no_worse_for_tanks(old_cycle: Cycle, new_cycle: Cycle, budget: Int) -> Bool {
+  any search.improve(start, given, _) returned plain {
+    start.line.layout == old_cycle.line.layout.without_extra_tanks()
+      and start.plan == old_cycle.plan
+      and given == budget
+      and (new_cycle.plan == plain.cycle.plan
+        or (new_cycle.plan.period < plain.cycle.plan.period
+          and new_cycle.plan.pattern_cycles() > 1))
+  }
+}
+
 pub fn Comparison.run(layout: Layout, budget: Int) -> Comparison {
   // Both cycles are for this layout, with the old module's times for it.
   claim if succeeds { result.old_trial.cycle.line.layout == layout }
@@ -63,6 +76,10 @@ pub fn Comparison.run(layout: Layout, budget: Int) -> Comparison {
     was_checked(result.old_trial) and was_checked(result.new_trial)
   }
 
+  claim if succeeds {
+    is_no_worse_for_tanks(result.old_trial.cycle, result.new_trial.cycle, budget)
+  }
+
   old_plan = OldModule.plan(layout)
   old_measured = OldModule.check(layout, old_plan) catch fault {
     fail Disagreement.old_plan_refused(fault)
@@ -71,7 +88,12 @@ pub fn Comparison.run(layout: Layout, budget: Int) -> Comparison {
   old_cycle =
     Cycle.checked(Frozen.of(Line.timed(layout)), old_plan) else fail Disagreement.old_plan_unsafe
 
-  found = search.improve(old_cycle, budget)
+  found = if layout.has_extra_tanks() {
+    improve_with_tanks(old_cycle, budget)
+  } else {
+    search.improve(old_cycle, budget)
+  }
+
   new_measured = OldModule.check(layout, found.cycle.plan) catch fault {
     fail Disagreement.new_plan_refused(fault)
   }
@@ -86,4 +108,27 @@ pub fn Comparison.run(layout: Layout, budget: Int) -> Comparison {
     new_trial: Trial { cycle: found.cycle, measured: new_measured },
     is_shortest: found.is_shortest,
   }
+}
+
+// Extra tanks give a search more to try, so one that's cut short could do worse with them. So the
+// line is first searched as if it had none, and then a second search has to beat that cycle.
+fn improve_with_tanks(old_cycle: Cycle, budget: Int) -> Found {
+  claim if succeeds {
+    result.cycle.line == old_cycle.line
+      and result.cycle.plan.period <= old_cycle.plan.period
+      and is_no_worse_for_tanks(old_cycle, result.cycle, budget)
+      and if result.is_shortest { is_unbeaten(result.cycle.line, result.cycle.plan.period) }
+  }
+
+  plain_line = Frozen.of(Line.timed(old_cycle.line.layout.without_extra_tanks()))
+  plain_start = Cycle.checked(plain_line, old_cycle.plan) else fail Disagreement.old_plan_unsafe
+  plain = Cycle.checked(old_cycle.line, search.improve(plain_start, budget).cycle.plan)
+    else panic("tanks that aren't used don't change a cycle")
+
+  found = search.improve(plain, budget)
+  is_shorter = found.cycle.plan.period < plain.plan.period
+  if is_shorter and found.cycle.plan.pattern_cycles() > 1 { return found }
+
+  // If the first search was cut short, the second may have got further with only the a tanks.
+  Found { cycle: plain, is_shortest: found.is_shortest and not is_shorter }
 }

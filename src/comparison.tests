@@ -1,4 +1,4 @@
-import ./samples { plan_of, row_of, steady }
+import ./samples { busy_layout, plan_of, row_of, steady, with_random_tanks, with_tanks }
 
 fn compared() -> Comparison { Comparison.run(row_of([(10, 20), (30, 40)]), 1_000_000) }
 
@@ -52,4 +52,30 @@ test "a quicker detour doesn't get a cycle called the shortest when another is s
 
   OldModule.arm_times.answer_next(times)
   expect Comparison.run(layout, 1_000_000) fails :quicker_detour
+}
+
+test "extra tanks change the cycle only to shorten it, wherever the search is cut short" {
+  seed = each(0..12)
+  plain = busy_layout(seed, 7)
+  for budget in [0, 100, 300, 1000, 3000, 10_000, 30_000, 100_000, 300_000] {
+    without = Comparison.run(plain, budget).new_trial.cycle.plan
+    plan = Comparison.run(with_random_tanks(plain, seed), budget).new_trial.cycle.plan
+    if plan.moves.any(move => move.route.to_tanks > 1) {
+      expect plan.period < without.period
+    } else {
+      expect plan == without
+    }
+  }
+}
+
+test "a cycle isn't called the shortest if the second search beat it with only the a tanks" {
+  // The extra tank is too far away to be of use.
+  plain = busy_layout(each(0..6), 6)
+  layout = with_tanks(plain, [[], [], [], [], [], [9_000_000]])
+  shortest = Comparison.run(plain, 100_000_000).new_trial.cycle.plan.period
+  for budget in 0..40_000 by 500 {
+    comparison = Comparison.run(layout, budget)
+    expect comparison.new_trial.cycle.plan == Comparison.run(plain, budget).new_trial.cycle.plan
+    expect comparison.new_trial.cycle.plan.period == shortest or not comparison.is_shortest
+  }
 }

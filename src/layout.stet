@@ -39,6 +39,14 @@ pub fn Layout.tank_count(self, station: Int) -> TankCount {
   if 1 <= station <= @baths.size { 1 + @baths[station - 1].extra_tanks_mm.size } else { 1 }
 }
 
+pub fn Layout.has_extra_tanks(self) -> Bool {
+  @baths.any(bath => not bath.extra_tanks_mm.is_empty())
+}
+
+pub fn Layout.without_extra_tanks(self) -> Layout {
+  Layout { ..self, baths: @baths.map(bath => Bath { ..bath, extra_tanks_mm: [] }) }
+}
+
 pub data SharedPosition { position_mm: Int }
 
 // A tank that was listed twice would be planned as two, and could then be given two batches. So no
