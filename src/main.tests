@@ -18,6 +18,14 @@ const example_report: [u8] = embed "../examples/rca-clean.txt"
 
 test "the example is planned" { expect run_on(example) == 0 and Stdout.out == example_report }
 
+const twins: [u8] = embed "../examples/rca-clean-twins.json"
+const twins_report: [u8] = embed "../examples/rca-clean-twins.txt"
+
+test "the example with twin tanks is planned" {
+  expect run_on(twins) == 0 and Stdout.out == twins_report
+  expect Stdout.out.starts_with("The cycle repeats every 202 s. No order of these moves gives a")
+}
+
 test "a missing file is reported" {
   Env.arguments = ["line.json"]
   expect main() == 2

@@ -25,6 +25,9 @@ diff "$example.txt" out
 expect_exit 0 "$PROGRAM" - < "$example.json"
 diff "$example.txt" out
 
+expect_exit 0 "$PROGRAM" "$example-twins.json"
+diff "$example-twins.txt" out
+
 expect_exit 3 sh -c '"$PROGRAM" "$1" > /dev/full' sh "$example.json"
 expect_text err 'the output is incomplete'
 
