@@ -97,8 +97,8 @@ static size_t pattern_cycles(const wb_move *moves, size_t count) {
   return cycles;
 }
 
-static wb_verdict run_pattern(replay *r, int64_t period, const wb_move *moves, size_t count) {
-  int64_t cycles = pattern_cycles(moves, count);
+static wb_verdict run_pattern(replay *r, int64_t cycles, int64_t period, const wb_move *moves,
+                              size_t count) {
   r->report->finished = 0;
   r->report->arm_busy = 0;
   for (int64_t cycle = 0; cycle < cycles; cycle++) {
@@ -134,9 +134,10 @@ wb_verdict wb_check(const wb_bench *bench, int64_t period, const wb_move *moves,
   if (!r.tanks) abort();
 
   /* A batch advances at least one station in each pattern, so the bench is full before the last. */
+  size_t cycles = pattern_cycles(moves, count);
   wb_verdict verdict = WB_PASSED;
   for (size_t pattern = 0; pattern < bench->station_count && verdict == WB_PASSED; pattern++)
-    verdict = run_pattern(&r, period, moves, count);
+    verdict = run_pattern(&r, cycles, period, moves, count);
 
   free(r.tanks);
   return verdict;

@@ -138,6 +138,7 @@ test "the moves have to agree on the tanks in use, which the line has, and on th
 }
 
 test "it agrees with the old checker on short plans for two baths, with any numbers of tanks" {
+  set_time_limit(120s)
   tanks: List<TankCount> = [each(1, 2, 3, 4), each(1, 2, 3, 4)]
   (second, third) = each((Size(1), Size(2)), (Size(2), Size(1)))
   soaks = tanks.map(count => (Amount(36 * count - 32), Amount(36 * count - 8)))

@@ -1,5 +1,6 @@
 // A layout together with the old module's times for its arm. plan.stet says how the stations are
 // numbered.
+import hint
 import ./layout { Bath, Layout, TankCount }
 import ./old_module { ArmTimes, OldModule }
 import ./plan { Route }
@@ -63,12 +64,18 @@ pub fn Line.carry(self, route: Route, batch: Int) -> Int {
 }
 
 // The least and the most that it takes to carry a batch on this route.
-pub fn Line.carry_range(self, route: Route) -> (Int, Int) {
-  claim every batch: Int { result.0 <= @carrying(route, batch) <= result.1 }
-  claim any batch in 0..12 { result.0 == @carrying(route, batch) }
-  claim any batch in 0..12 { result.1 == @carrying(route, batch) }
+pub inline fn Line.carry_range(self, route: Route) -> (Int, Int) {
+  claim @is_carry_range(route, result.0, result.1)
 
-  var least = @times.carry[route.station], most = least
+  if route.from_tanks > 1 or route.to_tanks > 1 { return @carry_range_in_turns(route) }
+  (@times.carry[route.station], @times.carry[route.station])
+}
+
+fn Line.carry_range_in_turns(self, route: Route) -> (Int, Int) {
+  claim @is_carry_range(route, result.0, result.1)
+
+  hint.no_inline()  // It would slow the search's loops down, even on a line with no extra tanks.
+  var least = @carry(route, 0), most = least
   for batch in 1..batches_until_repeat(route.from_tanks, route.to_tanks, 1) {
     time = @carry(route, batch)
     least = min(least, time)
@@ -84,11 +91,17 @@ pub fn Line.carry_range(self, route: Route) -> (Int, Int) {
 pub inline fn Line.changeover(self, first: Route, second: Route, ahead: Int) -> Int {
   claim result == @longest_reach(first, second, ahead)
 
-  // The search spends much of its time here, and most moves have no choice of tank.
-  if first.from_tanks == 1 and first.to_tanks == 1 and second.from_tanks == 1 {
-    return @times.carry[first.station] + @times.empty[first.station + 1][second.station]
+  if first.from_tanks > 1 or first.to_tanks > 1 or second.from_tanks > 1 {
+    return @changeover_in_turns(first, second, ahead)
   }
 
+  @times.carry[first.station] + @times.empty[first.station + 1][second.station]
+}
+
+fn Line.changeover_in_turns(self, first: Route, second: Route, ahead: Int) -> Int {
+  claim result == @longest_reach(first, second, ahead)
+
+  hint.no_inline()
   var longest = 0
   for batch in 0..batches_until_repeat(first.from_tanks, first.to_tanks, second.from_tanks) {
     from = @place(first.station + 1, first.to_tanks, batch)
@@ -131,6 +144,12 @@ pub spec fn Line.destination(self, route: Route, batch: Int) -> Int {
 pub spec fn Line.carrying(self, route: Route, batch: Int) -> Int {
   trip = @travel(@source(route, batch), @destination(route, batch))
   @layout.arm.lift_s + trip + @layout.arm.lower_s
+}
+
+pub spec fn Line.is_carry_range(self, route: Route, least: Int, most: Int) -> Bool {
+  (every batch: Int { least <= @carrying(route, batch) <= most })
+    and (any batch in 0..12 { @carrying(route, batch) == least })
+    and any batch in 0..12 { @carrying(route, batch) == most }
 }
 
 // The time to carry one batch, and then travel empty to another.

@@ -50,14 +50,13 @@ fn Candidate.rank(self) -> (Int, Int) { (@period, @arm_time) }
 
 fn first_candidates(line: Line) -> List<Candidate> {
   claim every rival: Timetable {
-    if rival.suits(line) { any_leads_to(result, rival) }
+    if rival.suits(line) { any_leads_to(line, result, rival) }
   }
 
   period = slowest_bath_time(line)
-  List.filled_by(line.layout.tank_count(1), extras => Candidate {
-    order: [Route { station: 0, to_tanks: 1 + extras }],
-    period,
-    arm_time: 0,
+  List.filled_by(line.layout.tank_count(1), extras => {
+    order: Order = [Route { station: 0, to_tanks: 1 + extras }]
+    Candidate { order, period, arm_time: least_arm_time(line, order) }
   })
 }
 
@@ -73,14 +72,14 @@ fn Search.sweep(edit self, width: Int) -> Bool {
     // Until one is thinned out, some candidate leads to each timetable that would beat the best
     // plan.
     invariant every rival: Timetable {
-      if has_kept_all and @is_beaten_by(rival) { any_leads_to(beam, rival) }
+      if has_kept_all and @is_beaten_by(rival) { any_leads_to(@line, beam, rival) }
     }
 
     var extended = List<Candidate>()
     for done, parent in beam {
       invariant every rival: Timetable {
         if has_kept_all and @is_beaten_by(rival) {
-          any_leads_to(extended, rival) or any_leads_to(beam[done..], rival)
+          any_leads_to(@line, extended, rival) or any_leads_to(@line, beam[done..], rival)
         }
       }
 
@@ -102,7 +101,7 @@ fn Search.go_depth_first(edit self) -> Bool {
   var waiting = first_candidates(@line)
   while waiting.pop() is some(parent) {
     invariant every rival: Timetable {
-      if @is_beaten_by(rival) { any_leads_to(waiting, rival) }
+      if @is_beaten_by(rival) { any_leads_to(@line, waiting, rival) }
     }
 
     var extended = @extensions(parent) else return false
@@ -118,8 +117,8 @@ fn Search.go_depth_first(edit self) -> Bool {
 fn Search.extensions(edit self, parent: Candidate) -> List<Candidate>? {
   claim @best.period <= old @best.period
   claim every rival: Timetable {
-    if result is some(children) and @is_beaten_by(rival) and parent.leads_to(rival) {
-      any_leads_to(children, rival)
+    if result is some(children) and @is_beaten_by(rival) and parent.leads_to(@line, rival) {
+      any_leads_to(@line, children, rival)
     }
   }
 
@@ -127,19 +126,19 @@ fn Search.extensions(edit self, parent: Candidate) -> List<Candidate>? {
   for tanks in 1..@line.layout.tank_count(parent.order.size + 1) + 1 {
     invariant every rival: Timetable {
       if @is_beaten_by(rival)
-          and parent.leads_to(rival)
+          and parent.leads_to(@line, rival)
           and rival.route(parent.order.size).to_tanks < tanks {
-        any_leads_to(extended, rival)
+        any_leads_to(@line, extended, rival)
       }
     }
 
     for place in 1..parent.order.size + 1 {
       invariant every rival: Timetable {
         if @is_beaten_by(rival)
-            and parent.leads_to(rival)
+            and parent.leads_to(@line, rival)
             and (rival.route(parent.order.size).to_tanks, place_in(rival, parent.order))
               < (tanks, place) {
-          any_leads_to(extended, rival)
+          any_leads_to(@line, extended, rival)
         }
       }
 
@@ -157,19 +156,43 @@ fn Search.extend(edit self, parent: Candidate, place: Size, tanks: TankCount) ->
   claim @best.period <= old @best.period
   claim every rival: Timetable {
     if @is_beaten_by(rival)
-        and parent.leads_to(rival)
+        and parent.leads_to(@line, rival)
         and place == place_in(rival, parent.order)
         and tanks == rival.route(parent.order.size).to_tanks {
-      result is some(child) and child.leads_to(rival)
+      result is some(child) and child.leads_to(@line, rival)
     }
   } by {
     next_move_has_a_place(@line, parent.order, rival)
   }
 
   route = next_route(parent.order, place, tanks)
-  var order = copy parent.order
-  order.insert(place, route)
-  arm_time = least_arm_time(@line, order)
+  var order = Order()
+  order.reserve(parent.order.size + 1)
+  order.extend(parent.order[..place])
+  order.push(route)
+  order.extend(parent.order[place..])
+
+  // This is the order's least_arm_time, since only the trips before and after the new move change.
+  arm_time = parent.arm_time
+    - (@line.layout.arm.lift_s + @line.layout.arm.lower_s)
+    - timing.time_to_next(@line, parent.order, place - 1)
+    + timing.time_to_next(@line, order, place - 1)
+    + timing.time_to_next(@line, order, place)
+
+  prove every rival: Timetable {
+    if @is_beaten_by(rival)
+        and parent.leads_to(@line, rival)
+        and place == place_in(rival, parent.order)
+        and tanks == rival.route(parent.order.size).to_tanks {
+      rival.follows(order) and arm_time == whole_tour(@line, order) and arm_time <= rival.period
+    }
+  } by {
+    next_move_has_a_place(@line, parent.order, rival)
+    prove order == with_next(parent.order, rival)
+    new_move_changes_tour(@line, parent.order, rival, parent.order.size)
+    arm_time_fits(@line, order, rival)
+  }
+
   @bounds_tested += order.size
 
   var at_least = max(parent.period, arm_time), below = @best.period
@@ -264,6 +287,7 @@ fn least_for_tanks(line: Line, station: Size, time: fn(TankCount) -> Int) -> Int
 // The time that the arm needs for these moves if it never waits. Each move that the order still
 // lacks will add at least a lift and a lowering.
 fn least_arm_time(line: Line, order: Order) -> Int {
+  claim result == whole_tour(line, order)
   claim every rival: Timetable {
     if line.has_no_quicker_detour() and rival.suits(line) and rival.follows(order) {
       result <= rival.period

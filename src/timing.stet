@@ -37,6 +37,7 @@ pub fn shortest_plan(
     }
   }
 
+  if at_least >= below { return none }
   bounds = bounds_of(line, order)
   var period = at_least
   while period < below {
@@ -125,8 +126,8 @@ fn bounds_of(line: Line, order: Order) -> List<Bound> {
 // last move, the arm goes back to its first, in the next cycle.
 pub inline fn time_to_next(line: Line, order: Order, place: Size) -> Int {
   is_last = place == order.size - 1
-  next = if is_last { order[0] } else { order[place + 1] }
-  line.changeover(order[place], next, order[place].lag - next.lag + Int(is_last))
+  next = if is_last { 0 } else { place + 1 }
+  line.changeover(order[place], order[next], order[place].lag - order[next].lag + Int(is_last))
 }
 
 type Outcome = settled(starts: List<Int>) | endless(Loop)
@@ -170,10 +171,13 @@ fn loop_behind(
   proved require delays.explain(bounds, causes)
   claim if result is some(unmet) { unmet.rules_out(bounds, delays.period) }
 
-  var station = delayed
-  for _ in 0..causes.size { station = bounds[try causes[station]].from }
+  var station = delayed, is_visited = List.filled(causes.size, false)
+  while not is_visited[station] {
+    is_visited[station] = true
+    station = bounds[try causes[station]].from
+  }
 
-  // After as many steps as there are moves, the walk has to be on a loop.
+  // The walk has been here before, so it's on a loop.
   first = station
   var sum = Loop { seconds: 0, periods: 0 }
   loop {

@@ -6,12 +6,15 @@ spec fn Search.is_beaten_by(self, rival: Timetable) -> Bool {
 }
 
 // The timetable has this candidate's moves in the same order, and more besides.
-spec fn Candidate.leads_to(self, rival: Timetable) -> Bool {
-  rival.follows(@order) and @order.size < rival.starts.size and @period <= rival.period
+spec fn Candidate.leads_to(self, line: Line, rival: Timetable) -> Bool {
+  rival.follows(@order)
+    and @order.size < rival.starts.size
+    and @period <= rival.period
+    and @arm_time == whole_tour(line, @order)
 }
 
-spec fn any_leads_to(candidates: [Candidate], rival: Timetable) -> Bool {
-  any candidate in candidates { candidate.leads_to(rival) }
+spec fn any_leads_to(line: Line, candidates: [Candidate], rival: Timetable) -> Bool {
+  any candidate in candidates { candidate.leads_to(line, rival) }
 }
 
 // The order with the next station's move put where this timetable has it.
@@ -54,6 +57,10 @@ spec fn handling_left(line: Line, order: [Route]) -> Int {
   (line.layout.baths.size + 1 - order.size) * (line.layout.arm.lift_s + line.layout.arm.lower_s)
 }
 
+spec fn whole_tour(line: Line, order: [Route]) -> Int {
+  handling_left(line, order) + tour_time(line, order, order.size)
+}
+
 proof fn tour_fits(line: Line, order: [Route], rival: Timetable, place: Int) {
   require rival.suits(line), rival.follows(order), 0 <= place <= order.size
 
@@ -63,21 +70,35 @@ proof fn tour_fits(line: Line, order: [Route], rival: Timetable, place: Int) {
   if place > 0 { tour_fits(line, order, rival, place - 1) }
 }
 
-// A new move leaves the tour before it alone, and puts off the rest by a lift and a lowering or
-// more.
-proof fn new_move_lengthens_tour(line: Line, order: [Route], rival: Timetable, place: Int) {
-  require line.has_no_quicker_detour(), rival.suits(line), rival.follows(order)
-  require order.size < line.move_count(), 0 <= place <= order.size
+// What the next station's move adds to the tour.
+spec fn added_time(line: Line, order: [Route], rival: Timetable) -> Int {
+  (longer, place) = (with_next(order, rival), place_in(rival, order))
+  leg_time(line, longer, place - 1)
+    + leg_time(line, longer, place)
+    - leg_time(line, order, place - 1)
+}
+
+// A new move leaves the tour before it alone, and puts off the rest.
+proof fn new_move_changes_tour(line: Line, order: [Route], rival: Timetable, place: Int) {
+  require 1 <= place_in(rival, order) <= order.size, 0 <= place <= order.size
 
   spec longer = with_next(order, rival)
-  spec handling = line.layout.arm.lift_s + line.layout.arm.lower_s
   claim if place < place_in(rival, order) {
     tour_time(line, longer, place) == tour_time(line, order, place)
   } else {
-    tour_time(line, longer, place + 1) >= tour_time(line, order, place) + handling
+    tour_time(line, longer, place + 1)
+      == tour_time(line, order, place) + added_time(line, order, rival)
   }
 
-  if place > 0 { new_move_lengthens_tour(line, order, rival, place - 1) }
+  if place > 0 { new_move_changes_tour(line, order, rival, place - 1) }
+}
+
+// It adds a lift and a lowering or more.
+proof fn new_move_adds_handling(line: Line, order: [Route], rival: Timetable) {
+  require line.has_no_quicker_detour(), rival.suits(line), rival.follows(order)
+  require order.size < line.move_count()
+
+  claim added_time(line, order, rival) >= line.layout.arm.lift_s + line.layout.arm.lower_s
 }
 
 // Add the missing moves one at a time, each where the timetable has it.
@@ -85,10 +106,11 @@ proof fn arm_time_fits(line: Line, order: [Route], rival: Timetable) {
   require line.has_no_quicker_detour(), rival.suits(line), rival.follows(order)
   decreases line.layout.baths.size + 1 - order.size
 
-  claim handling_left(line, order) + tour_time(line, order, order.size) <= rival.period
+  claim whole_tour(line, order) <= rival.period
 
   if order.size < line.move_count() {
-    new_move_lengthens_tour(line, order, rival, order.size)
+    new_move_changes_tour(line, order, rival, order.size)
+    new_move_adds_handling(line, order, rival)
     arm_time_fits(line, with_next(order, rival), rival)
   } else {
     tour_fits(line, order, rival, order.size)
