@@ -24,8 +24,6 @@ pub data Bath {
   longest_s: Amount,
 } where shortest_s <= longest_s, "has a shortest soak that's above its longest"
 
-fn Bath.tanks_mm(self) -> List<Amount> { [@position_mm] + @extra_tanks_mm }
-
 pub type Baths = List<Bath> where it.size > 0, "needs at least one bath"
 
 pub data Layout { arm: Arm, load_mm: Amount, baths: Baths, unload_mm: Amount }
@@ -52,11 +50,37 @@ pub data SharedPosition { position_mm: Int }
 // A tank that was listed twice would be planned as two, and could then be given two batches. So no
 // tank may share its position, though loading and unloading may.
 fn Layout.shared_position(self) -> Int? {
+  claim (result is none) == @has_tanks_apart()
+
   var taken = Set<Int>.of([@load_mm, @unload_mm])
-  for bath in @baths {
-    for position_mm in bath.tanks_mm() {
-      if not taken.add(position_mm) { return position_mm }
+  for index, bath in @baths {
+    invariant every position_mm: Int { taken.has(position_mm) == @is_taken(position_mm, index) }
+    invariant every earlier in 0..index { @stands_apart(earlier) }
+
+    prove if @stands_apart(index) { not @is_taken(bath.position_mm, index) }
+    if not taken.add(bath.position_mm) { return bath.position_mm }
+    for done, extra in bath.extra_tanks_mm {
+      invariant every position_mm: Int {
+        taken.has(position_mm)
+          == (@is_taken(position_mm, index)
+            or position_mm == bath.position_mm
+            or any earlier in 0..done { bath.extra_tanks_mm[earlier] == position_mm })
+      }
+
+      invariant every later in 0..done {
+        position_mm = bath.extra_tanks_mm[later]
+        not @is_taken(position_mm, index)
+          and position_mm != bath.position_mm
+          and every earlier in 0..later { bath.extra_tanks_mm[earlier] != position_mm }
+      }
+
+      if not taken.add(extra) {
+        prove not @stands_apart(index)
+        return extra
+      }
     }
+
+    prove @stands_apart(index)
   }
 
   none
@@ -79,13 +103,17 @@ spec fn Layout.is_taken(self, position_mm: Int, bath_count: Int) -> Bool {
     or any index, bath in @baths { index < bath_count and bath.has_tank_at(position_mm) }
 }
 
+// This bath's tanks are apart from each other, and from all that's listed before it.
+spec fn Layout.stands_apart(self, index: Int) -> Bool {
+  @baths.get(index) is some(bath)
+    and bath.has_tanks_apart()
+    and not @is_taken(bath.position_mm, index)
+    and every extra in bath.extra_tanks_mm { not @is_taken(extra, index) }
+}
+
 // No tank stands where another tank does, or where batches are loaded or unloaded.
 pub spec fn Layout.has_tanks_apart(self) -> Bool {
-  every index, bath in @baths {
-    bath.has_tanks_apart()
-      and not @is_taken(bath.position_mm, index)
-      and every extra in bath.extra_tanks_mm { not @is_taken(extra, index) }
-  }
+  every index in 0..@baths.size { @stands_apart(index) }
 }
 
 pub fn parse(source: [u8]) -> Layout {

@@ -1,5 +1,7 @@
 // A layout together with the old module's times for its arm. plan.stet says how the stations are
 // numbered.
+part proofs/line
+
 import hint
 import ./layout { Bath, Layout, TankCount }
 import ./old_module { ArmTimes, OldModule }
@@ -75,11 +77,20 @@ fn Line.carry_range_in_turns(self, route: Route) -> (Int, Int) {
   claim @is_carry_range(route, result.0, result.1)
 
   hint.no_inline()  // It would slow the search's loops down, even on a line with no extra tanks.
+  count = batches_until_repeat(route.from_tanks, route.to_tanks, 1)
   var least = @carry(route, 0), most = least
-  for batch in 1..batches_until_repeat(route.from_tanks, route.to_tanks, 1) {
+  for batch in 1..count {
+    invariant every done in 0..batch { least <= @carrying(route, done) <= most }
+    invariant any done in 0..batch { @carrying(route, done) == least }
+    invariant any done in 0..batch { @carrying(route, done) == most }
+
     time = @carry(route, batch)
     least = min(least, time)
     most = max(most, time)
+  }
+
+  prove every batch in 0..12 { least <= @carrying(route, batch) <= most } by {
+    reach_repeats(self, route, route, 0, batch, count)
   }
 
   (least, most)
@@ -102,11 +113,22 @@ fn Line.changeover_in_turns(self, first: Route, second: Route, ahead: Int) -> In
   claim result == @longest_reach(first, second, ahead)
 
   hint.no_inline()
+  count = batches_until_repeat(first.from_tanks, first.to_tanks, second.from_tanks)
   var longest = 0
-  for batch in 0..batches_until_repeat(first.from_tanks, first.to_tanks, second.from_tanks) {
+  for batch in 0..count {
+    invariant every done in 0..batch { @reaching(first, done, second, done + ahead) <= longest }
+    invariant (batch == 0 and longest == 0)
+      or any done in 0..batch { @reaching(first, done, second, done + ahead) == longest }
+
     from = @place(first.station + 1, first.to_tanks, batch)
     to = @place(second.station, second.from_tanks, batch + ahead)
     longest = max(longest, @carry(first, batch) + @times.empty[from][to])
+    prove @reaching(first, batch, second, batch + ahead)
+      == @carry(first, batch) + @times.empty[from][to]
+  }
+
+  prove every batch in 0..12 { @reaching(first, batch, second, batch + ahead) <= longest } by {
+    reach_repeats(self, first, second, ahead, batch, count)
   }
 
   longest
@@ -114,6 +136,8 @@ fn Line.changeover_in_turns(self, first: Route, second: Route, ahead: Int) -> In
 
 // The least common multiple of three numbers of tanks.
 fn batches_until_repeat(a: TankCount, b: TankCount, c: TankCount) -> Int {
+  claim 1 <= result <= 12 and result % a == 0 and result % b == 0 and result % c == 0
+
   twos = if a == 4 or b == 4 or c == 4 { 4 } else if a == 2 or b == 2 or c == 2 { 2 } else { 1 }
   if a == 3 or b == 3 or c == 3 { 3 * twos } else { twos }
 }
@@ -147,7 +171,7 @@ pub spec fn Line.carrying(self, route: Route, batch: Int) -> Int {
 }
 
 pub spec fn Line.is_carry_range(self, route: Route, least: Int, most: Int) -> Bool {
-  (every batch: Int { least <= @carrying(route, batch) <= most })
+  (every batch in 0..12 { least <= @carrying(route, batch) <= most })
     and (any batch in 0..12 { @carrying(route, batch) == least })
     and any batch in 0..12 { @carrying(route, batch) == most }
 }
@@ -159,10 +183,64 @@ pub spec fn Line.reaching(self, first: Route, batch: Int, second: Route, next_ba
 
 // The longest that takes for any batch, if the second move's was loaded `ahead` cycles later.
 pub spec fn Line.longest_reach(self, first: Route, second: Route, ahead: Int) -> Int {
-  claim every batch: Int { @reaching(first, batch, second, batch + ahead) <= result }
+  opaque
+
+  claim every batch in 0..12 { @reaching(first, batch, second, batch + ahead) <= result }
   claim any batch in 0..12 { @reaching(first, batch, second, batch + ahead) == result }
 
   range_list(0, 12).map(batch => @reaching(first, batch, second, batch + ahead)).max() else 0
+}
+
+// Twelve batches take every turn that there is.
+pub proof fn no_batch_takes_longer(
+  line: Line,
+  first: Route,
+  batch: Int,
+  second: Route,
+  ahead: Int,
+) {
+  claim line.reaching(first, batch, second, batch + ahead)
+    <= line.longest_reach(first, second, ahead)
+
+  reach_repeats(line, first, second, ahead, batch, 12)
+}
+
+pub proof fn every_carry_is_in_range(line: Line, route: Route, least: Int, most: Int, batch: Int) {
+  require line.is_carry_range(route, least, most)
+
+  claim least <= line.carrying(route, batch) <= most
+
+  reach_repeats(line, route, route, 0, batch, 12)
+}
+
+// Making another move on the way adds a lift and a lowering or more.
+pub proof fn detour_takes_longer(
+  line: Line,
+  first: Route,
+  via: Route,
+  second: Route,
+  ahead: Int,
+  further: Int,
+) {
+  require line.has_no_quicker_detour()
+  require first.station < line.move_count(),
+    via.station < line.move_count(),
+    second.station < line.move_count()
+
+  spec handling = line.layout.arm.lift_s + line.layout.arm.lower_s
+  spec detour = line.longest_reach(first, via, ahead) + line.longest_reach(via, second, further)
+  claim line.longest_reach(first, second, ahead + further) + handling <= detour
+
+  prove every batch in 0..12 {
+    line.reaching(first, batch, second, batch + (ahead + further)) + handling <= detour
+  } by {
+    no_batch_takes_longer(line, first, batch, via, ahead)
+    no_batch_takes_longer(line, via, batch + ahead, second, further)
+    spec (from, to) = (line.destination(first, batch), line.source(second, batch + ahead + further))
+    spec (lift, lower) = (line.source(via, batch + ahead), line.destination(via, batch + ahead))
+    direct_is_quickest(line, from, lift, to)
+    direct_is_quickest(line, lift, lower, to)
+  }
 }
 
 // The search relies on this to rule out orders. Its steps are the cube of the places.

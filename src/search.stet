@@ -12,9 +12,11 @@ part proofs/search
 
 import ./cycle { Cycle }
 import ./layout { TankCount }
-import ./line { Line }
+import ./line { Line, detour_takes_longer }
 import ./plan { Plan, Route }
-import ./timetable { Timetable, is_unbeaten }
+import ./timetable {
+  Timetable, carry_range_fits, is_unbeaten, leg_fits, leg_time, longest_reach_fits, route_at,
+}
 import ./timing { Order }
 
 pub data Found {
@@ -54,10 +56,26 @@ fn first_candidates(line: Line) -> List<Candidate> {
   }
 
   period = slowest_bath_time(line)
-  List.filled_by(line.layout.tank_count(1), extras => {
-    order: Order = [Route { station: 0, to_tanks: 1 + extras }]
-    Candidate { order, period, arm_time: least_arm_time(line, order) }
-  })
+  var candidates = List<Candidate>()
+  for to_tanks in 1..line.layout.tank_count(1) + 1 {
+    invariant every rival: Timetable {
+      if rival.suits(line) and rival.route(0).to_tanks < to_tanks {
+        any_leads_to(line, candidates, rival)
+      }
+    }
+
+    order: Order = [Route { station: 0, to_tanks }]
+    candidate = Candidate { order, period, arm_time: least_arm_time(line, order) }
+    prove every rival: Timetable {
+      if rival.suits(line) and rival.route(0).to_tanks == to_tanks {
+        candidate.leads_to(line, rival)
+      }
+    }
+
+    candidates.push(candidate)
+  }
+
+  candidates
 }
 
 fn Search.is_out_of_budget(self) -> Bool { @bounds_tested >= @budget }
@@ -205,6 +223,19 @@ fn Search.extend(edit self, parent: Candidate, place: Size, tanks: TankCount) ->
     }
   }
 
+  prove every rival: Timetable {
+    if @is_beaten_by(rival)
+        and parent.leads_to(@line, rival)
+        and place == place_in(rival, parent.order)
+        and tanks == rival.route(parent.order.size).to_tanks {
+      at_least <= rival.period < below
+    }
+  } by {
+    prove route == rival.route(parent.order.size) and route.station == parent.order.size
+    if order.size < @line.move_count() { extra_tanks_fit(@line, rival, parent.order.size) }
+    cases tanks
+  }
+
   plan = try timing.shortest_plan(@line, order, at_least, below, edit @bounds_tested)
   if order.size < @line.move_count() { return Candidate { order, period: plan.period, arm_time } }
 
@@ -244,13 +275,38 @@ fn slowest_bath_time(line: Line) -> Int {
 
   var slowest = 0
   for station in 0..line.layout.baths.size {
-    time = least_for_tanks(line, station, from_tanks => {
-      least_for_tanks(line, station + 1, to_tanks => {
-        bath_time(line, Route { station, from_tanks, to_tanks })
-      })
-    })
+    invariant every rival: Timetable {
+      if rival.suits(line) { slowest <= rival.period }
+    }
 
-    slowest = max(slowest, time)
+    var least = Int.max_value()
+    for from_tanks in 1..line.layout.tank_count(station) + 1 {
+      invariant every rival: Timetable {
+        if rival.suits(line) and rival.route(station).from_tanks < from_tanks {
+          least <= rival.period
+        }
+      }
+
+      for to_tanks in 1..line.layout.tank_count(station + 1) + 1 {
+        invariant every rival: Timetable {
+          route = rival.route(station)
+          if rival.suits(line) and (route.from_tanks, route.to_tanks) < (from_tanks, to_tanks) {
+            least <= rival.period
+          }
+        }
+
+        least = min(least, bath_time(line, Route { station, from_tanks, to_tanks }))
+      }
+    }
+
+    prove every rival: Timetable {
+      if rival.suits(line) { least <= rival.period }
+    } by {
+      if station > 0 { stay_spans_cycles(line, rival, station - 1) }
+      prove rival.route(station).from_tanks <= line.layout.tank_count(station)
+    }
+
+    slowest = max(slowest, least)
   }
 
   slowest
@@ -259,28 +315,40 @@ fn slowest_bath_time(line: Line) -> Int {
 // The least period for the bath that this move fills. Before a tank's turn comes again, it has to
 // be filled, soak and be emptied, and the arm has to come back.
 fn bath_time(line: Line, fill: Route) -> Int {
+  require fill.station < line.layout.baths.size
   claim every rival: Timetable {
-    if rival.suits(line)
-        and fill.station < line.layout.baths.size
-        and fill.from_tanks == rival.route(fill.station).from_tanks
-        and fill.to_tanks == rival.route(fill.station).to_tanks {
-      result <= rival.period
-    }
+    if rival.suits(line) and has_same_tanks(rival, fill) { result <= rival.period }
   }
 
   (station, tanks) = (fill.station + 1, fill.to_tanks)
-  filled_and_soaked = line.carry_range(fill).1 + line.bath(station).shortest_s
-  emptied_and_back = least_for_tanks(line, station + 1, to_tanks => {
-    line.changeover(Route { station, from_tanks: tanks, to_tanks }, fill, tanks)
-  })
+  (quickest, slowest) = line.carry_range(fill)
+  var least = Int.max_value()
+  for to_tanks in 1..line.layout.tank_count(station + 1) + 1 {
+    invariant every rival: Timetable {
+      if rival.suits(line)
+          and has_same_tanks(rival, fill)
+          and rival.route(station).to_tanks < to_tanks {
+        least <= rival.period
+      }
+    }
 
-  (filled_and_soaked + emptied_and_back).ceil_div(tanks)
-}
+    drain = Route { station, from_tanks: tanks, to_tanks }
+    turn = slowest + line.bath(station).shortest_s + line.changeover(drain, fill, tanks)
+    prove every rival: Timetable {
+      if rival.suits(line)
+          and has_same_tanks(rival, fill)
+          and rival.route(station).to_tanks == to_tanks {
+        turn.ceil_div(tanks) <= rival.period
+      }
+    } by {
+      stay_spans_cycles(line, rival, fill.station)
+      turn_of_tank_fits(line, rival, fill, drain, quickest, slowest)
+      cases tanks
+    }
 
-// The least that this time comes to, for any number of tanks that the station could use.
-fn least_for_tanks(line: Line, station: Size, time: fn(TankCount) -> Int) -> Int {
-  var least = time(1)
-  for extras in 1..line.layout.tank_count(station) { least = min(least, time(1 + extras)) }
+    least = min(least, turn.ceil_div(tanks))
+  }
+
   least
 }
 

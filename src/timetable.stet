@@ -1,10 +1,13 @@
 // Every way in which the arm could serve a line, whether or not the search would think of it. This
 // is what a cycle is compared with when it's called the shortest. It's only for claims, and uses
 // none of the search's functions, or the check's.
+part proofs/timetable
+
 import ./cycle { Cycle }
 import ./layout { Bath }
 import ./line { Line }
 import ./plan { Move, Route }
+import ./safety { arm_has_time_for_first_turns, every_batch_soaks }
 
 // starts[s] is when the arm starts the move out of station s, in each period. routes[s] says which
 // batch that move carries, and how many tanks are in use at its two ends.
@@ -92,6 +95,50 @@ pub spec fn Timetable.follows(self, order: [Route]) -> Bool {
     }
 }
 
+// A move has to allow for whichever batch takes longest to get to the next.
+pub proof fn longest_reach_fits(line: Line, rival: Timetable, first: Int, second: Int) {
+  require rival.suits(line), 0 <= first < rival.starts.size, 0 <= second < rival.starts.size
+
+  claim line.longest_reach(rival.route(first), rival.route(second), rival.ahead(first, second))
+    <= rival.gap(first, second)
+
+  prove rival.has_time(line, first, second)
+}
+
+// The move at this place in an order. After its last move, the arm goes back to its first.
+pub spec fn route_at(order: [Route], place: Int) -> Route {
+  order.get(place) else order.first() else Route { station: 0 }
+}
+
+// The time that the arm needs from the move at this place to the next.
+pub spec fn leg_time(line: Line, order: [Route], place: Int) -> Int {
+  (first, second) = (route_at(order, place), route_at(order, place + 1))
+  line.longest_reach(first, second, first.lag - second.lag + Int(place + 1 == order.size))
+}
+
+pub proof fn leg_fits(line: Line, order: [Route], rival: Timetable, place: Int) {
+  require rival.suits(line), rival.follows(order), 0 <= place < order.size
+
+  claim rival.start(order[place].station) + leg_time(line, order, place)
+    <= if place + 1 < order.size { rival.start(order[place + 1].station) } else { rival.period }
+
+  spec (first, second) = (order[place], route_at(order, place + 1))
+  prove first == rival.route(first.station) and second == rival.route(second.station)
+  prove (rival.start(first.station) < rival.start(second.station)) == (place + 1 < order.size)
+  longest_reach_fits(line, rival, first.station, second.station)
+}
+
+// A soak has to allow for the batches that are quickest and slowest to arrive.
+pub proof fn carry_range_fits(line: Line, rival: Timetable, fill: Int, least: Int, most: Int) {
+  require rival.suits(line), 0 <= fill < line.layout.baths.size
+  require line.is_carry_range(rival.route(fill), least, most)
+
+  spec bath = line.layout.baths[fill]
+  claim most + bath.shortest_s <= rival.between_lifts(fill) <= least + bath.longest_s
+
+  prove rival.soaks_within(line, fill, bath)
+}
+
 // No timetable for the line has a shorter period, as long as no detour is quicker.
 pub spec fn is_unbeaten(line: Line, period: Int) -> Bool {
   if line.has_no_quicker_detour() {
@@ -133,4 +180,25 @@ pub spec fn timetable_of(cycle: Cycle) -> Timetable {
 // So `suits` leaves out no cycle that's safe, whichever move it begins with.
 pub proof fn every_cycle_has_a_timetable(cycle: Cycle) {
   claim timetable_of(cycle).suits(cycle.line)
+
+  spec (rival, line, stations) = (timetable_of(cycle), cycle.line, cycle.line.layout.baths.size + 1)
+  prove every station in 0..stations { is_copied(cycle, rival, station) } by {
+    move_is_copied(cycle, station)
+  }
+
+  prove is_copied(cycle, rival, 0)
+  prove every first in 0..stations {
+    every second in 0..stations {
+      rival.has_time(line, first, second)
+        and (first == second or rival.start(first) != rival.start(second))
+    }
+  } by {
+    copy_has_time(cycle, rival, first, second)
+  }
+
+  prove every fill, bath in line.layout.baths {
+    rival.has_tanks_needed(fill) and rival.soaks_within(line, fill, bath)
+  } by {
+    copy_soaks_within(cycle, rival, fill)
+  }
 }

@@ -7,7 +7,7 @@ part proofs/timing
 
 import ./line { Line }
 import ./plan { Move, Plan, Route }
-import ./timetable { Timetable }
+import ./timetable { Timetable, carry_range_fits, leg_fits, leg_time }
 
 // The moves that the arm makes in a cycle, beginning with the one out of station 0. It has each of
 // the first so many stations once, and the rest of the line is ignored.
@@ -95,6 +95,17 @@ fn bounds_of(line: Line, order: Order) -> List<Bound> {
       crossings = route.lag - fill.lag
       bath = line.bath(route.station)
       (quickest, slowest) = line.carry_range(fill)
+      prove every rival: Timetable {
+        if rival.suits(line) and rival.follows(order) {
+          gap = rival.start(route.station) - rival.start(fill.station) + crossings * rival.period
+          slowest + bath.shortest_s <= gap <= quickest + bath.longest_s
+        }
+      } by {
+        prove fill.station == route.station - 1
+        prove fill == rival.route(fill.station) and route == rival.route(fill.station + 1)
+        carry_range_fits(line, rival, fill.station, quickest, slowest)
+      }
+
       bounds.push(Bound {
         from: fill.station,
         to: route.station,
@@ -111,12 +122,20 @@ fn bounds_of(line: Line, order: Order) -> List<Bound> {
     }
 
     is_last = place == order.size - 1
-    bounds.push(Bound {
+    arm_bound = Bound {
       from: route.station,
       to: if is_last { order[0].station } else { order[place + 1].station },
       seconds: time_to_next(line, order, place),
       periods: -Int(is_last),
-    })
+    }
+
+    prove every rival: Timetable {
+      if rival.suits(line) and rival.follows(order) { arm_bound.is_met_by(rival) }
+    } by {
+      leg_fits(line, order, rival, place)
+    }
+
+    bounds.push(arm_bound)
   }
 
   bounds
@@ -125,6 +144,8 @@ fn bounds_of(line: Line, order: Order) -> List<Bound> {
 // The least time from the start of the move at this place to the start of the next one. After its
 // last move, the arm goes back to its first, in the next cycle.
 pub inline fn time_to_next(line: Line, order: Order, place: Size) -> Int {
+  claim result == leg_time(line, order, place)
+
   is_last = place == order.size - 1
   next = if is_last { 0 } else { place + 1 }
   line.changeover(order[place], order[next], order[place].lag - order[next].lag + Int(is_last))

@@ -36,17 +36,6 @@ proof fn next_move_has_a_place(line: Line, order: [Route], rival: Timetable) {
   claim rival.follows(with_next(order, rival))
 }
 
-// The move at this place in an order. After its last move, the arm goes back to its first.
-spec fn route_at(order: [Route], place: Int) -> Route {
-  order.get(place) else order.first() else Route { station: 0 }
-}
-
-// The time that the arm needs from the move at this place to the next.
-spec fn leg_time(line: Line, order: [Route], place: Int) -> Int {
-  (first, second) = (route_at(order, place), route_at(order, place + 1))
-  line.longest_reach(first, second, first.lag - second.lag + Int(place + 1 == order.size))
-}
-
 // The time that the arm needs from the start of the order until the move at this place.
 spec fn tour_time(line: Line, order: [Route], place: Int) -> Int {
   if place <= 0 { return 0 }
@@ -67,7 +56,10 @@ proof fn tour_fits(line: Line, order: [Route], rival: Timetable, place: Int) {
   claim tour_time(line, order, place)
     <= if place < order.size { rival.start(order[place].station) } else { rival.period }
 
-  if place > 0 { tour_fits(line, order, rival, place - 1) }
+  if place > 0 {
+    tour_fits(line, order, rival, place - 1)
+    leg_fits(line, order, rival, place - 1)
+  }
 }
 
 // What the next station's move adds to the tour.
@@ -99,6 +91,22 @@ proof fn new_move_adds_handling(line: Line, order: [Route], rival: Timetable) {
   require order.size < line.move_count()
 
   claim added_time(line, order, rival) >= line.layout.arm.lift_s + line.layout.arm.lower_s
+
+  next_move_has_a_place(line, order, rival)
+  spec (longer, place) = (with_next(order, rival), place_in(rival, order))
+  spec (first, via, second) = (order[place - 1], rival.route(order.size), route_at(order, place))
+  prove route_at(longer, place - 1) == first
+    and route_at(longer, place) == via
+    and route_at(longer, place + 1) == second
+  prove first.station < order.size and second.station < order.size and via.station == order.size
+  detour_takes_longer(
+    line,
+    first,
+    via,
+    second,
+    first.lag - via.lag,
+    via.lag - second.lag + Int(place == order.size),
+  )
 }
 
 // Add the missing moves one at a time, each where the timetable has it.
@@ -115,4 +123,71 @@ proof fn arm_time_fits(line: Line, order: [Route], rival: Timetable) {
   } else {
     tour_fits(line, order, rival, order.size)
   }
+}
+
+// The timetable has so many tanks in use at the two ends of this move.
+spec fn has_same_tanks(rival: Timetable, route: Route) -> Bool {
+  route.from_tanks == rival.route(route.station).from_tanks
+    and route.to_tanks == rival.route(route.station).to_tanks
+}
+
+// A batch spends a whole cycle in the bath for each extra tank, and then the time between the
+// moves.
+proof fn stay_spans_cycles(line: Line, rival: Timetable, fill: Int) {
+  require rival.suits(line), 0 <= fill < line.layout.baths.size
+
+  spec tanks = rival.route(fill).to_tanks
+  claim rival.between_lifts(fill) == rival.gap(fill, fill + 1) + (tanks - 1) * rival.period
+  claim rival.gap(fill, fill + 1) + rival.gap(fill + 1, fill) == rival.period
+  claim rival.ahead(fill + 1, fill) == tanks and rival.route(fill + 1).from_tanks == tanks
+
+  prove rival.has_tanks_needed(fill) and rival.start(fill) != rival.start(fill + 1)
+}
+
+proof fn extra_tanks_fit(line: Line, rival: Timetable, fill: Int) {
+  require rival.suits(line), 0 <= fill < line.layout.baths.size
+
+  claim (rival.route(fill).to_tanks - 1) * rival.period <= line.layout.baths[fill].longest_s
+
+  stay_spans_cycles(line, rival, fill)
+  prove rival.has_time(line, fill, fill + 1)
+    and rival.soaks_within(line, fill, line.layout.baths[fill])
+  prove line.reaching(rival.route(fill), 0, rival.route(fill + 1), 0 + rival.ahead(fill, fill + 1))
+    <= rival.gap(fill, fill + 1)
+  prove line.carrying(rival.route(fill), 0) <= rival.gap(fill, fill + 1)
+}
+
+proof fn turn_of_tank_fits(
+  line: Line,
+  rival: Timetable,
+  fill: Route,
+  drain: Route,
+  least: Int,
+  most: Int,
+) {
+  require rival.suits(line),
+    fill.station < line.layout.baths.size,
+    drain.station == fill.station + 1
+  require has_same_tanks(rival, fill),
+    has_same_tanks(rival, drain),
+    line.is_carry_range(fill, least, most)
+
+  claim most
+      + line.layout.baths[fill.station].shortest_s
+      + line.longest_reach(drain, fill, fill.to_tanks)
+    <= fill.to_tanks * rival.period
+
+  spec (own_fill, own_drain) = (rival.route(fill.station), rival.route(drain.station))
+  prove own_fill.station == fill.station and own_drain.station == drain.station
+  prove every batch in 0..12 { line.carrying(own_fill, batch) == line.carrying(fill, batch) }
+  prove every batch in 0..12 {
+    line.reaching(own_drain, batch, own_fill, batch + fill.to_tanks)
+      == line.reaching(drain, batch, fill, batch + fill.to_tanks)
+  }
+
+  prove line.longest_reach(drain, fill, fill.to_tanks)
+    <= line.longest_reach(own_drain, own_fill, fill.to_tanks)
+  stay_spans_cycles(line, rival, fill.station)
+  carry_range_fits(line, rival, fill.station, least, most)
+  longest_reach_fits(line, rival, drain.station, fill.station)
 }

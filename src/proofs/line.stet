@@ -1,0 +1,41 @@
+// Lemmas for the proof that line.stet needn't look at more than a few batches.
+part of line
+
+proof fn turns_repeat(batch: Int, ahead: Int, in_use: TankCount, count: Int) {
+  require 1 <= count <= 12, count % in_use == 0
+
+  claim (batch + ahead).floor_mod(in_use) == (batch.floor_mod(count) + ahead).floor_mod(in_use) by {
+    cases in_use
+    cases count
+  }
+}
+
+proof fn reach_repeats(
+  line: Line,
+  first: Route,
+  second: Route,
+  ahead: Int,
+  batch: Int,
+  count: Int,
+) {
+  require 1 <= count <= 12
+  require count % first.from_tanks == 0, count % first.to_tanks == 0, count % second.from_tanks == 0
+
+  spec early = batch.floor_mod(count)
+  claim 0 <= early < count
+  claim line.carrying(first, batch) == line.carrying(first, early)
+  claim line.reaching(first, batch, second, batch + ahead)
+    == line.reaching(first, early, second, early + ahead)
+
+  turns_repeat(batch, 0, first.from_tanks, count)
+  turns_repeat(batch, 0, first.to_tanks, count)
+  turns_repeat(batch, ahead, second.from_tanks, count)
+}
+
+proof fn direct_is_quickest(line: Line, from: Int, via: Int, to: Int) {
+  spec places = line.times.empty.size
+
+  require line.has_no_quicker_detour(), 0 <= from < places, 0 <= via < places, 0 <= to < places
+
+  claim line.travel(from, to) <= line.travel(from, via) + line.travel(via, to)
+}

@@ -1,0 +1,93 @@
+// Terms and lemmas for the proof that every cycle has a timetable.
+part of timetable
+
+// The timetable has the cycle's move out of this station, timed from the loading.
+spec fn is_copied(cycle: Cycle, rival: Timetable, station: Int) -> Bool {
+  (move, loading, route) = (move_from(cycle, station), move_from(cycle, 0), rival.route(station))
+  cycle.plan.moves.has(move)
+    and move.route.station == station
+    and 0 <= move.start < cycle.plan.period
+    and 0 <= loading.start < cycle.plan.period
+    and rival.period == cycle.plan.period
+    and rival.start(station) == time_since_loading(cycle, station)
+    and route.station == station
+    and route.lag == move.route.lag - Int(move.start < loading.start)
+    and route.from_tanks == move.route.from_tanks
+    and route.to_tanks == move.route.to_tanks
+}
+
+proof fn move_is_found(cycle: Cycle, station: Int) {
+  require 0 <= station <= cycle.line.layout.baths.size
+
+  claim cycle.plan.moves.has(move_from(cycle, station))
+    and move_from(cycle, station).route.station == station
+}
+
+proof fn early_move_lags(cycle: Cycle, station: Int) {
+  require 0 <= station <= cycle.line.layout.baths.size
+
+  claim move_from(cycle, station).start >= move_from(cycle, 0).start
+    or move_from(cycle, station).route.lag > 0
+
+  if station > 0 {
+    move_is_found(cycle, station)
+    move_is_found(cycle, station - 1)
+    early_move_lags(cycle, station - 1)
+  }
+}
+
+proof fn move_is_copied(cycle: Cycle, station: Int) {
+  require 0 <= station <= cycle.line.layout.baths.size
+
+  claim is_copied(cycle, timetable_of(cycle), station)
+
+  move_is_found(cycle, 0)
+  move_is_found(cycle, station)
+  early_move_lags(cycle, station)
+}
+
+proof fn copy_has_time(cycle: Cycle, rival: Timetable, first: Int, second: Int) {
+  require is_copied(cycle, rival, first), is_copied(cycle, rival, second)
+
+  claim rival.has_time(cycle.line, first, second)
+  claim first == second or rival.start(first) != rival.start(second)
+
+  spec (earlier, later) = (move_from(cycle, first), move_from(cycle, second))
+  spec wrap = Int(later.start <= earlier.start)
+  prove first == second or earlier.start != later.start
+  prove rival.gap(first, second) == later.start - earlier.start + wrap * rival.period
+  prove rival.ahead(first, second) == earlier.route.lag - later.route.lag + wrap
+  prove every batch: Int {
+    cycle.line.reaching(
+      rival.route(first),
+      batch,
+      rival.route(second),
+      batch + rival.ahead(first, second),
+    ) <= rival.gap(first, second)
+  } by {
+    arm_has_time_for_first_turns(cycle, earlier, later, batch, 0)
+  }
+}
+
+proof fn copy_soaks_within(cycle: Cycle, rival: Timetable, fill: Int) {
+  require 0 <= fill < cycle.line.layout.baths.size
+  require is_copied(cycle, rival, fill), is_copied(cycle, rival, fill + 1)
+
+  spec bath = cycle.line.layout.baths[fill]
+  claim rival.has_tanks_needed(fill)
+  claim rival.soaks_within(cycle.line, fill, bath)
+
+  spec (earlier, later) = (move_from(cycle, fill), move_from(cycle, fill + 1))
+  prove earlier.start != later.start
+  prove later.route.lag
+    == earlier.route.lag + earlier.route.to_tanks - 1 + Int(later.start <= earlier.start)
+  prove rival.between_lifts(fill)
+    == later.start - earlier.start + (later.route.lag - earlier.route.lag) * rival.period
+  prove every batch: Int {
+    bath.shortest_s
+      <= rival.between_lifts(fill) - cycle.line.carrying(rival.route(fill), batch)
+      <= bath.longest_s
+  } by {
+    every_batch_soaks(cycle, earlier, later, batch)
+  }
+}
