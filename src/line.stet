@@ -117,14 +117,10 @@ fn Line.changeover_in_turns(self, first: Route, second: Route, ahead: Int) -> In
   var longest = 0
   for batch in 0..count {
     invariant every done in 0..batch { @reaching(first, done, second, done + ahead) <= longest }
-    invariant (batch == 0 and longest == 0)
-      or any done in 0..batch { @reaching(first, done, second, done + ahead) == longest }
 
     from = @place(first.station + 1, first.to_tanks, batch)
     to = @place(second.station, second.from_tanks, batch + ahead)
     longest = max(longest, @carry(first, batch) + @times.empty[from][to])
-    prove @reaching(first, batch, second, batch + ahead)
-      == @carry(first, batch) + @times.empty[from][to]
   }
 
   prove every batch in 0..12 { @reaching(first, batch, second, batch + ahead) <= longest } by {
@@ -234,7 +230,6 @@ pub proof fn detour_takes_longer(
   prove every batch in 0..12 {
     line.reaching(first, batch, second, batch + (ahead + further)) + handling <= detour
   } by {
-    no_batch_takes_longer(line, first, batch, via, ahead)
     no_batch_takes_longer(line, via, batch + ahead, second, further)
     spec (from, to) = (line.destination(first, batch), line.source(second, batch + ahead + further))
     spec (lift, lower) = (line.source(via, batch + ahead), line.destination(via, batch + ahead))

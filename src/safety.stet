@@ -79,15 +79,9 @@ pub proof fn every_soak_is_in_limits(
   claim bath.shortest_s <= soak <= bath.longest_s
 
   spec (batch, tanks) = (batch_of(fill, fill_round), fill.route.to_tanks)
-  spec own_round = batch + drain.route.lag
   every_batch_soaks(cycle, fill, drain, batch)
   no_tank_is_used_needlessly(cycle, fill, drain, batch)
   turns_are_apart(batch, batch_of(drain, drain_round), tanks)
-  later_rounds_are_later(cycle, drain, own_round, drain_round - tanks)
-  later_rounds_are_later(cycle, drain, drain_round, own_round - tanks)
-  prove lifted_at(cycle, drain, own_round - tanks)
-    == lifted_at(cycle, drain, own_round) - tanks * cycle.plan.period
-  prove drain_round == own_round
 }
 
 // The tanks that a bath uses are the time from a batch's lift toward it to its lift out, in cycles,
@@ -128,23 +122,15 @@ pub proof fn no_tank_holds_two_batches(
 
   prove first == second
 
-  every_station_is_served(cycle, first.route.station + 1)
-  later_rounds_are_later(cycle, first, second_round + 1, first_round)
-  prove first_round < second_round
   spec (batch, tanks) = (batch_of(first, first_round), first.route.to_tanks)
   turns_are_apart(batch, batch_of(second, second_round), tanks)
   later_rounds_are_later(cycle, first, first_round + tanks, second_round)
-  prove lifted_at(cycle, first, first_round) + tanks * cycle.plan.period
-    <= lifted_at(cycle, second, second_round)
   if cycle.plan.moves.first_where(move => move.route.station == first.route.station + 1)
       is some(drain) {
     spec round = batch + drain.route.lag
     every_batch_soaks(cycle, first, drain, batch)
     no_tank_is_used_needlessly(cycle, first, drain, batch)
     arm_always_has_time(cycle, drain, round, second, second_round)
-    prove from_tank(drain, round) == to_tank(first, first_round)
-    prove lowered_at(cycle, first, first_round) <= lifted_at(cycle, drain, round)
-    prove lowered_at(cycle, drain, round) <= lifted_at(cycle, second, second_round)
   }
 }
 
@@ -171,16 +157,6 @@ pub proof fn arm_always_has_time(
   spec wrap = Int(second.start <= first.start)
   spec (rounds, tanks) = (second_round - first_round - wrap, second.route.from_tanks)
   spec (ahead, later) = (first.route.lag - second.route.lag + wrap, rounds.floor_mod(tanks))
-  prove 0 <= first.start < period and 0 <= second.start < period
-  prove first == second or first.start != second.start
-  later_rounds_are_later(cycle, second, second_round, first_round)
-  later_rounds_are_later(cycle, second, second_round, first_round - 1)
-  prove rounds >= 0
   turns_come_round(batch + ahead, rounds, tanks)
-  prove cycle.line.source(second.route, batch_of(second, second_round))
-    == cycle.line.source(second.route, batch + (ahead + later))
   arm_has_time_for_first_turns(cycle, first, second, batch, later)
-  later_rounds_are_later(cycle, second, first_round + wrap + later, second_round)
-  prove lifted_at(cycle, second, first_round + wrap + later) - lifted_at(cycle, first, first_round)
-    == second.start - first.start + wrap * period + later * period
 }

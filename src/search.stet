@@ -142,14 +142,6 @@ fn Search.extensions(edit self, parent: Candidate) -> List<Candidate>? {
 
   var extended = List<Candidate>()
   for tanks in 1..@line.layout.tank_count(parent.order.size + 1) + 1 {
-    invariant every rival: Timetable {
-      if @is_beaten_by(rival)
-          and parent.leads_to(@line, rival)
-          and rival.route(parent.order.size).to_tanks < tanks {
-        any_leads_to(@line, extended, rival)
-      }
-    }
-
     for place in 1..parent.order.size + 1 {
       invariant every rival: Timetable {
         if @is_beaten_by(rival)
@@ -179,8 +171,6 @@ fn Search.extend(edit self, parent: Candidate, place: Size, tanks: TankCount) ->
         and tanks == rival.route(parent.order.size).to_tanks {
       result is some(child) and child.leads_to(@line, rival)
     }
-  } by {
-    next_move_has_a_place(@line, parent.order, rival)
   }
 
   route = next_route(parent.order, place, tanks)
@@ -206,7 +196,6 @@ fn Search.extend(edit self, parent: Candidate, place: Size, tanks: TankCount) ->
     }
   } by {
     next_move_has_a_place(@line, parent.order, rival)
-    prove order == with_next(parent.order, rival)
     new_move_changes_tour(@line, parent.order, rival, parent.order.size)
     arm_time_fits(@line, order, rival)
   }
@@ -231,7 +220,6 @@ fn Search.extend(edit self, parent: Candidate, place: Size, tanks: TankCount) ->
       at_least <= rival.period < below
     }
   } by {
-    prove route == rival.route(parent.order.size) and route.station == parent.order.size
     if order.size < @line.move_count() { extra_tanks_fit(@line, rival, parent.order.size) }
     cases tanks
   }
@@ -275,18 +263,8 @@ fn slowest_bath_time(line: Line) -> Int {
 
   var slowest = 0
   for station in 0..line.layout.baths.size {
-    invariant every rival: Timetable {
-      if rival.suits(line) { slowest <= rival.period }
-    }
-
     var least = Int.max_value()
     for from_tanks in 1..line.layout.tank_count(station) + 1 {
-      invariant every rival: Timetable {
-        if rival.suits(line) and rival.route(station).from_tanks < from_tanks {
-          least <= rival.period
-        }
-      }
-
       for to_tanks in 1..line.layout.tank_count(station + 1) + 1 {
         invariant every rival: Timetable {
           route = rival.route(station)
@@ -297,13 +275,6 @@ fn slowest_bath_time(line: Line) -> Int {
 
         least = min(least, bath_time(line, Route { station, from_tanks, to_tanks }))
       }
-    }
-
-    prove every rival: Timetable {
-      if rival.suits(line) { least <= rival.period }
-    } by {
-      if station > 0 { stay_spans_cycles(line, rival, station - 1) }
-      prove rival.route(station).from_tanks <= line.layout.tank_count(station)
     }
 
     slowest = max(slowest, least)
@@ -341,9 +312,7 @@ fn bath_time(line: Line, fill: Route) -> Int {
         turn.ceil_div(tanks) <= rival.period
       }
     } by {
-      stay_spans_cycles(line, rival, fill.station)
       turn_of_tank_fits(line, rival, fill, drain, quickest, slowest)
-      cases tanks
     }
 
     least = min(least, turn.ceil_div(tanks))

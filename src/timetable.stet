@@ -101,8 +101,6 @@ pub proof fn longest_reach_fits(line: Line, rival: Timetable, first: Int, second
 
   claim line.longest_reach(rival.route(first), rival.route(second), rival.ahead(first, second))
     <= rival.gap(first, second)
-
-  prove rival.has_time(line, first, second)
 }
 
 // The move at this place in an order. After its last move, the arm goes back to its first.
@@ -123,8 +121,6 @@ pub proof fn leg_fits(line: Line, order: [Route], rival: Timetable, place: Int) 
     <= if place + 1 < order.size { rival.start(order[place + 1].station) } else { rival.period }
 
   spec (first, second) = (order[place], route_at(order, place + 1))
-  prove first == rival.route(first.station) and second == rival.route(second.station)
-  prove (rival.start(first.station) < rival.start(second.station)) == (place + 1 < order.size)
   longest_reach_fits(line, rival, first.station, second.station)
 }
 
@@ -135,8 +131,6 @@ pub proof fn carry_range_fits(line: Line, rival: Timetable, fill: Int, least: In
 
   spec bath = line.layout.baths[fill]
   claim most + bath.shortest_s <= rival.between_lifts(fill) <= least + bath.longest_s
-
-  prove rival.soaks_within(line, fill, bath)
 }
 
 // No timetable for the line has a shorter period, as long as no detour is quicker.
@@ -186,7 +180,6 @@ pub proof fn every_cycle_has_a_timetable(cycle: Cycle) {
     move_is_copied(cycle, station)
   }
 
-  prove is_copied(cycle, rival, 0)
   prove every first in 0..stations {
     every second in 0..stations {
       rival.has_time(line, first, second)

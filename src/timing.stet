@@ -72,7 +72,6 @@ fn bounds_of(line: Line, order: Order) -> List<Bound> {
 
   var places = List.filled(order.size, 0), bounds = List<Bound>()
   for place, route in order {
-    invariant places.size == order.size
     invariant every listed in order[..place] {
       listed.station < order.size
         and 0 <= places[listed.station] < place

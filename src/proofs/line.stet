@@ -4,10 +4,7 @@ part of line
 proof fn turns_repeat(batch: Int, ahead: Int, in_use: TankCount, count: Int) {
   require 1 <= count <= 12, count % in_use == 0
 
-  claim (batch + ahead).floor_mod(in_use) == (batch.floor_mod(count) + ahead).floor_mod(in_use) by {
-    cases in_use
-    cases count
-  }
+  claim (batch + ahead).floor_mod(in_use) == (batch.floor_mod(count) + ahead).floor_mod(in_use)
 }
 
 proof fn reach_repeats(

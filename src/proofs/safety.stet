@@ -12,15 +12,15 @@ proof fn later_rounds_are_later(cycle: Cycle, move: Move, earlier: Int, later: I
 proof fn turns_are_apart(first: Int, second: Int, tanks: TankCount) {
   require first.floor_mod(tanks) == second.floor_mod(tanks)
 
-  claim first == second or first + tanks <= second or second + tanks <= first by { cases tanks }
+  claim first == second or first + tanks <= second or second + tanks <= first
 }
 
 proof fn turns_come_round(batch: Int, rounds: Int, tanks: TankCount) {
   require rounds >= 0
 
   spec later = rounds.floor_mod(tanks)
-  claim 0 <= later < tanks and later <= rounds by { cases tanks }
-  claim (batch + rounds).floor_mod(tanks) == (batch + later).floor_mod(tanks) by { cases tanks }
+  claim 0 <= later < tanks and later <= rounds
+  claim (batch + rounds).floor_mod(tanks) == (batch + later).floor_mod(tanks)
 }
 
 pub proof fn every_batch_soaks(cycle: Cycle, fill: Move, drain: Move, batch: Int) {

@@ -56,10 +56,7 @@ proof fn tour_fits(line: Line, order: [Route], rival: Timetable, place: Int) {
   claim tour_time(line, order, place)
     <= if place < order.size { rival.start(order[place].station) } else { rival.period }
 
-  if place > 0 {
-    tour_fits(line, order, rival, place - 1)
-    leg_fits(line, order, rival, place - 1)
-  }
+  if place > 0 { tour_fits(line, order, rival, place - 1) }
 }
 
 // What the next station's move adds to the tour.
@@ -92,13 +89,8 @@ proof fn new_move_adds_handling(line: Line, order: [Route], rival: Timetable) {
 
   claim added_time(line, order, rival) >= line.layout.arm.lift_s + line.layout.arm.lower_s
 
-  next_move_has_a_place(line, order, rival)
   spec (longer, place) = (with_next(order, rival), place_in(rival, order))
   spec (first, via, second) = (order[place - 1], rival.route(order.size), route_at(order, place))
-  prove route_at(longer, place - 1) == first
-    and route_at(longer, place) == via
-    and route_at(longer, place + 1) == second
-  prove first.station < order.size and second.station < order.size and via.station == order.size
   detour_takes_longer(
     line,
     first,
@@ -140,8 +132,6 @@ proof fn stay_spans_cycles(line: Line, rival: Timetable, fill: Int) {
   claim rival.between_lifts(fill) == rival.gap(fill, fill + 1) + (tanks - 1) * rival.period
   claim rival.gap(fill, fill + 1) + rival.gap(fill + 1, fill) == rival.period
   claim rival.ahead(fill + 1, fill) == tanks and rival.route(fill + 1).from_tanks == tanks
-
-  prove rival.has_tanks_needed(fill) and rival.start(fill) != rival.start(fill + 1)
 }
 
 proof fn extra_tanks_fit(line: Line, rival: Timetable, fill: Int) {
@@ -149,12 +139,8 @@ proof fn extra_tanks_fit(line: Line, rival: Timetable, fill: Int) {
 
   claim (rival.route(fill).to_tanks - 1) * rival.period <= line.layout.baths[fill].longest_s
 
-  stay_spans_cycles(line, rival, fill)
-  prove rival.has_time(line, fill, fill + 1)
-    and rival.soaks_within(line, fill, line.layout.baths[fill])
   prove line.reaching(rival.route(fill), 0, rival.route(fill + 1), 0 + rival.ahead(fill, fill + 1))
     <= rival.gap(fill, fill + 1)
-  prove line.carrying(rival.route(fill), 0) <= rival.gap(fill, fill + 1)
 }
 
 proof fn turn_of_tank_fits(
@@ -179,14 +165,7 @@ proof fn turn_of_tank_fits(
 
   spec (own_fill, own_drain) = (rival.route(fill.station), rival.route(drain.station))
   prove own_fill.station == fill.station and own_drain.station == drain.station
-  prove every batch in 0..12 { line.carrying(own_fill, batch) == line.carrying(fill, batch) }
-  prove every batch in 0..12 {
-    line.reaching(own_drain, batch, own_fill, batch + fill.to_tanks)
-      == line.reaching(drain, batch, fill, batch + fill.to_tanks)
-  }
 
-  prove line.longest_reach(drain, fill, fill.to_tanks)
-    <= line.longest_reach(own_drain, own_fill, fill.to_tanks)
   stay_spans_cycles(line, rival, fill.station)
   carry_range_fits(line, rival, fill.station, least, most)
   longest_reach_fits(line, rival, drain.station, fill.station)

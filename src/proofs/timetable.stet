@@ -16,24 +16,13 @@ spec fn is_copied(cycle: Cycle, rival: Timetable, station: Int) -> Bool {
     and route.to_tanks == move.route.to_tanks
 }
 
-proof fn move_is_found(cycle: Cycle, station: Int) {
-  require 0 <= station <= cycle.line.layout.baths.size
-
-  claim cycle.plan.moves.has(move_from(cycle, station))
-    and move_from(cycle, station).route.station == station
-}
-
 proof fn early_move_lags(cycle: Cycle, station: Int) {
   require 0 <= station <= cycle.line.layout.baths.size
 
   claim move_from(cycle, station).start >= move_from(cycle, 0).start
     or move_from(cycle, station).route.lag > 0
 
-  if station > 0 {
-    move_is_found(cycle, station)
-    move_is_found(cycle, station - 1)
-    early_move_lags(cycle, station - 1)
-  }
+  if station > 0 { early_move_lags(cycle, station - 1) }
 }
 
 proof fn move_is_copied(cycle: Cycle, station: Int) {
@@ -41,8 +30,6 @@ proof fn move_is_copied(cycle: Cycle, station: Int) {
 
   claim is_copied(cycle, timetable_of(cycle), station)
 
-  move_is_found(cycle, 0)
-  move_is_found(cycle, station)
   early_move_lags(cycle, station)
 }
 
@@ -53,10 +40,6 @@ proof fn copy_has_time(cycle: Cycle, rival: Timetable, first: Int, second: Int) 
   claim first == second or rival.start(first) != rival.start(second)
 
   spec (earlier, later) = (move_from(cycle, first), move_from(cycle, second))
-  spec wrap = Int(later.start <= earlier.start)
-  prove first == second or earlier.start != later.start
-  prove rival.gap(first, second) == later.start - earlier.start + wrap * rival.period
-  prove rival.ahead(first, second) == earlier.route.lag - later.route.lag + wrap
   prove every batch: Int {
     cycle.line.reaching(
       rival.route(first),
