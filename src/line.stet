@@ -2,7 +2,6 @@
 // numbered.
 part proofs/line
 
-import hint
 import ./layout { Bath, Layout, TankCount }
 import ./old_module { ArmTimes, OldModule }
 import ./plan { Route }
@@ -76,7 +75,6 @@ pub inline fn Line.carry_range(self, route: Route) -> (Int, Int) {
 fn Line.carry_range_in_turns(self, route: Route) -> (Int, Int) {
   claim @is_carry_range(route, result.0, result.1)
 
-  hint.no_inline()  // It would slow the search's loops down, even on a line with no extra tanks.
   count = batches_until_repeat(route.from_tanks, route.to_tanks, 1)
   var least = @carry(route, 0), most = least
   for batch in 1..count {
@@ -102,6 +100,7 @@ fn Line.carry_range_in_turns(self, route: Route) -> (Int, Int) {
 pub inline fn Line.changeover(self, first: Route, second: Route, ahead: Int) -> Int {
   claim result == @longest_reach(first, second, ahead)
 
+  // The search spends much of its time here, so moves with no choice of tank take a shortcut.
   if first.from_tanks > 1 or first.to_tanks > 1 or second.from_tanks > 1 {
     return @changeover_in_turns(first, second, ahead)
   }
@@ -112,7 +111,6 @@ pub inline fn Line.changeover(self, first: Route, second: Route, ahead: Int) -> 
 fn Line.changeover_in_turns(self, first: Route, second: Route, ahead: Int) -> Int {
   claim result == @longest_reach(first, second, ahead)
 
-  hint.no_inline()
   count = batches_until_repeat(first.from_tanks, first.to_tanks, second.from_tanks)
   var longest = 0
   for batch in 0..count {
