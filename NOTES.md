@@ -1,19 +1,25 @@
 # Notes
 
 ## Open questions about the spec
-None.
+- Should `--pace` accept a pace that's slower than the old cycle? The ticket allows any pace, but
+  SPEC.md says that the cycle is never longer than the old one (rule 4), and the ticket doesn't lift
+  that. So such a pace gets no report, and exit code 4. The old plan could keep it, by waiting
+  between batches.
 
 ## Rules that must always hold
 1. Whichever tanks a batch takes, every soak stays within its limits, including those that cross from
    one cycle into the next.
 2. No tank holds two batches.
 3. The arm always has time for every trip, loaded or empty, between the tanks that it really joins.
-4. The cycle is never longer than the old one.
+4. The cycle is never longer than the old one, even with `--pace`.
 5. No cycle is printed unless the old timing checker has passed both plans.
 6. A cycle is called the shortest only if no order of the moves, with any numbers of tanks in use,
    gives a shorter one.
 7. Extra tanks never give a longer cycle than the same line gets without them at the same `--effort`,
    even when the search is cut short.
+8. A cycle that's printed for a pace repeats at exactly that pace.
+9. A pace is called ruled out only if no order of the moves, with any numbers of tanks in use, keeps
+   it.
 
 ## Other rules
 - The C module in legacy/ stands as the real one.
@@ -38,8 +44,12 @@ None.
 - A cycle begins when the arm starts to lift a batch from the loading station.
 - An empty line is started with the same moves, from 0. A move out of a tank that's still empty
   carries nothing.
-- If no cycle is shorter than the old one, the old one is printed.
+- The old cycle is printed if none is shorter and there's no `--pace`, or if the pace is its period.
 - A line with extra tanks is searched twice, first without them and then with them, and each search
   gets the whole `--effort`. The first search's cycle is printed, unless the second ends with one
-  that's strictly shorter and uses an extra tank.
-- The same line and `--effort` always give the same cycle, on any machine.
+  that's strictly shorter and uses an extra tank. With `--pace`, the second search is only made if
+  the first finds no cycle.
+- A paced report never says whether a shorter cycle exists, in its first line or in its last.
+- The message for a pace that's slower than the old cycle gives that cycle's period. It neither says
+  `ruled out` nor names `--effort`.
+- The same line, `--effort` and `--pace` always give the same cycle, on any machine.
