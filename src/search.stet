@@ -31,18 +31,39 @@ pub fn improve(old_cycle: Cycle, budget: Int, widest_sweep: Int = 8192) -> Found
   claim result.cycle.plan.period <= old_cycle.plan.period
   claim if result.is_shortest { is_unbeaten(result.cycle.line, result.cycle.plan.period) }
 
-  var search = Search { line: old_cycle.line, budget, best: old_cycle.plan }
-  var width = 2, is_shortest = false
-  while not is_shortest and not search.is_out_of_budget() {
-    is_shortest = if width <= widest_sweep { search.sweep(width) } else { search.go_depth_first() }
+  var search = Search { line: old_cycle.line, budget, at_least: 0, below: old_cycle.plan.period }
+  is_shortest = search.run(widest_sweep)
+  Found { cycle: search.best_cycle() else old_cycle, is_shortest }
+}
+
+// Looks for the shortest period that's in a range. Each plan that it finds lowers the top of the
+// range to that plan's period.
+type Search {
+  line: Frozen<Line>,
+  budget: Int,
+  at_least: Int,
+  below: Int,
+  best: Plan? = none,
+  bounds_tested: Int = 0,
+}
+
+// Returns true if it tried every order that could beat the best plan.
+fn Search.run(edit self, widest_sweep: Int) -> Bool {
+  claim @follows_from(old self)
+  claim if result { @has_no_rival() }
+
+  var width = 2, has_tried_all = false
+  while not has_tried_all and not @is_out_of_budget() {
+    has_tried_all = if width <= widest_sweep { @sweep(width) } else { @go_depth_first() }
     width *= 2
   }
 
-  cycle = Cycle.checked(old_cycle.line, search.best) else panic("the search made an unsafe plan")
-  Found { cycle, is_shortest }
+  has_tried_all
 }
 
-type Search { line: Frozen<Line>, budget: Int, best: Plan, bounds_tested: Int = 0 }
+fn Search.best_cycle(self) -> Cycle? {
+  Cycle.checked(@line, try @best) else panic("the search made an unsafe plan")
+}
 
 // An order for the start of the line. No cycle that's built on it is shorter than `period`.
 data Candidate { order: Order, period: Int, arm_time: Int }
@@ -82,8 +103,8 @@ fn Search.is_out_of_budget(self) -> Bool { @bounds_tested >= @budget }
 
 // Returns true if it tried every order that could beat the best plan.
 fn Search.sweep(edit self, width: Int) -> Bool {
-  claim @best.period <= old @best.period
-  claim if result { is_unbeaten(@line, @best.period) }
+  claim @follows_from(old self)
+  claim if result { @has_no_rival() }
 
   var beam = first_candidates(@line), has_kept_all = true
   while not beam.is_empty() {
@@ -113,8 +134,8 @@ fn Search.sweep(edit self, width: Int) -> Bool {
 
 // Returns true if it tried every order that could beat the best plan.
 fn Search.go_depth_first(edit self) -> Bool {
-  claim @best.period <= old @best.period
-  claim if result { is_unbeaten(@line, @best.period) }
+  claim @follows_from(old self)
+  claim if result { @has_no_rival() }
 
   var waiting = first_candidates(@line)
   while waiting.pop() is some(parent) {
@@ -133,7 +154,7 @@ fn Search.go_depth_first(edit self) -> Bool {
 // Tries the next station's move at each place, and with each number of tanks for the bath that it
 // fills. Returns none if the budget runs out first.
 fn Search.extensions(edit self, parent: Candidate) -> List<Candidate>? {
-  claim @best.period <= old @best.period
+  claim @follows_from(old self)
   claim every rival: Timetable {
     if result is some(children) and @is_beaten_by(rival) and parent.leads_to(@line, rival) {
       any_leads_to(@line, children, rival)
@@ -163,7 +184,7 @@ fn Search.extensions(edit self, parent: Candidate) -> List<Candidate>? {
 // Puts the next station's move at this place in the order. If that completes a better plan, it's
 // kept as the best. Returns the longer order if it's still worth building on.
 fn Search.extend(edit self, parent: Candidate, place: Size, tanks: TankCount) -> Candidate? {
-  claim @best.period <= old @best.period
+  claim @follows_from(old self)
   claim every rival: Timetable {
     if @is_beaten_by(rival)
         and parent.leads_to(@line, rival)
@@ -202,7 +223,7 @@ fn Search.extend(edit self, parent: Candidate, place: Size, tanks: TankCount) ->
 
   @bounds_tested += order.size
 
-  var at_least = max(parent.period, arm_time), below = @best.period
+  var at_least = max(@at_least, max(parent.period, arm_time)), below = @below
   if @line.layout.tank_count(order.size) > 1 {
     // The order doesn't empty the next bath yet, but too few tanks there would hold the cycle up,
     // and each extra one keeps a batch there for a whole cycle.
@@ -227,6 +248,7 @@ fn Search.extend(edit self, parent: Candidate, place: Size, tanks: TankCount) ->
   plan = try timing.shortest_plan(@line, order, at_least, below, edit @bounds_tested)
   if order.size < @line.move_count() { return Candidate { order, period: plan.period, arm_time } }
 
+  @below = plan.period
   @best = plan
   none
 }

@@ -2,7 +2,19 @@
 part of search
 
 spec fn Search.is_beaten_by(self, rival: Timetable) -> Bool {
-  @line.has_no_quicker_detour() and rival.suits(@line) and rival.period < @best.period
+  @line.has_no_quicker_detour() and rival.suits(@line) and @at_least <= rival.period < @below
+}
+
+spec fn Search.has_no_rival(self) -> Bool {
+  every rival: Timetable { not @is_beaten_by(rival) }
+}
+
+// The range only shrinks when a plan is found in it.
+spec fn Search.follows_from(self, earlier: Search) -> Bool {
+  @line == earlier.line
+    and @at_least == earlier.at_least
+    and ((@below == earlier.below and @best == earlier.best)
+      or (@best is some(plan) and plan.period == @below and @at_least <= @below < earlier.below))
 }
 
 // The timetable has this candidate's moves in the same order, and more besides.
