@@ -1,4 +1,5 @@
-// Searches the orders of the arm's moves for the one with the shortest period.
+// Searches the orders of the arm's moves for the one with the shortest period, or for one that
+// keeps a given pace.
 //
 // Orders are built a station at a time, by putting the next station's move at each place in an
 // order for the stations before it, with each number of tanks for the bath that it fills. Adding a
@@ -15,7 +16,8 @@ import ./layout { TankCount }
 import ./line { Line, detour_takes_longer }
 import ./plan { Plan, Route }
 import ./timetable {
-  Timetable, carry_range_fits, is_unbeaten, leg_fits, leg_time, longest_reach_fits, route_at,
+  Timetable, carry_range_fits, is_out_of_reach, is_unbeaten, leg_fits, leg_time, longest_reach_fits,
+  route_at,
 }
 import ./timing { Order }
 
@@ -34,6 +36,23 @@ pub fn improve(old_cycle: Cycle, budget: Int, widest_sweep: Int = 8192) -> Found
   var search = Search { line: old_cycle.line, budget, at_least: 0, below: old_cycle.plan.period }
   is_shortest = search.run(widest_sweep)
   Found { cycle: search.best_cycle() else old_cycle, is_shortest }
+}
+
+pub type AtPace =
+  | kept(Cycle)
+  | ruled_out  // No order keeps the pace, unless a detour is quicker.
+  | cut_short
+
+// Looks for any cycle whose period is exactly `pace`.
+pub fn keep_pace(line: Frozen<Line>, pace: Int, budget: Int, widest_sweep: Int = 8192) -> AtPace {
+  claim if result is :kept(cycle) { cycle.line == line and cycle.plan.period == pace }
+  claim if result is :ruled_out { is_out_of_reach(line, pace) }
+
+  // The first plan that's found leaves this range empty, which ends the search.
+  var search = Search { line, budget, at_least: pace, below: pace + 1 }
+  has_tried_all = search.run(widest_sweep)
+  if search.best_cycle() is some(cycle) { return :kept(cycle) }
+  if has_tried_all { :ruled_out } else { :cut_short }
 }
 
 // Looks for the shortest period that's in a range. Each plan that it finds lowers the top of the

@@ -207,8 +207,8 @@ fn model_carry(line: Line, tanks: [TankCount], station: Int, batch: Int) -> Int 
   line.layout.arm.lift_s + line.times.empty[from][to] + line.layout.arm.lower_s
 }
 
-// Like `is_possible`, with so many tanks in use in each bath. Returns the least period that works.
-fn least_period_by_model(line: Line, order: [Size], tanks: [TankCount], most: Int) -> Int? {
+// Like `is_possible`, with so many tanks in use in each bath. Returns the periods that work.
+fn periods_by_model(line: Line, order: [Size], tanks: [TankCount], most: Int) -> List<Int> {
   places = List.filled_by(order.size, station => order.find(station) else panic("it has them all"))
   var lags = List.filled(order.size, 0)
   for fill, count in tanks {
@@ -226,6 +226,7 @@ fn least_period_by_model(line: Line, order: [Size], tanks: [TankCount], most: In
     tanks.size,
     fill => List.filled_by(12, batch => model_carry(line, tanks, fill, batch)),
   )
+  var periods = List<Int>()
   for period in 1..=most {
     var gaps = copy changeovers
     for a in order {
@@ -246,22 +247,23 @@ fn least_period_by_model(line: Line, order: [Size], tanks: [TankCount], most: In
       }
     }
 
-    if order.all(a => gaps[a][a] <= 0) { return period }
+    if order.all(a => gaps[a][a] <= 0) { periods.push(period) }
   }
 
-  none
+  periods
+}
+
+fn every_period_by_model(line: Line, most: Int) -> List<Int> {
+  every_order(line.move_count()).flat_map(order => {
+    every_use_of_tanks(line.layout).flat_map(tanks => periods_by_model(line, order, tanks, most))
+  })
 }
 
 test "no order works with any shorter period and any numbers of tanks, by a slow model" {
   small = layout_with_tanks(each(0..50), each(1..4), 3)
   found = searched(small)
   period = found.cycle.plan.period
-  periods = every_order(small.baths.size + 1).flat_map(order => {
-    every_use_of_tanks(small)
-      .filter_map(tanks => least_period_by_model(found.cycle.line, order, tanks, period))
-  })
-
-  expect found.is_shortest and periods.min() == period
+  expect found.is_shortest and every_period_by_model(found.cycle.line, period).min() == period
 }
 
 test "dropping orders early loses no better one, among all for five baths with extra tanks" {
@@ -290,4 +292,66 @@ test "the lines in those tests need every number of tanks" {
   }
 
   expect counts.size == 4
+}
+
+fn paced(
+  line: Frozen<Line>,
+  pace: Int,
+  budget: Int = 100_000_000,
+  widest_sweep: Int = 8192,
+) -> AtPace {
+  outcome = keep_pace(line, pace, budget, widest_sweep)
+  if outcome is :kept(cycle) {
+    expect cycle.plan.period == pace and passes_old_checker(line.layout, cycle.plan)
+  }
+
+  outcome
+}
+
+// Tries every pace up to the old period, by sweeping and by going depth first.
+fn expect_paces(line: Frozen<Line>, is_expected: fn(Int) -> Bool) {
+  for pace in 1..=OldModule.plan(line.layout).period {
+    for widest_sweep in [0, 8192] {
+      outcome = paced(line, pace, widest_sweep: widest_sweep)
+      expect if is_expected(pace) { outcome is :kept(_) } else { outcome is :ruled_out }
+    }
+  }
+}
+
+test "a line that keeps one pace may fail at a slower one" {
+  // A batch leaves bath 2 at 48 s. If batches overlap, that has to be 6 or 7 s into the next cycle.
+  line = Frozen.of(Line.timed(row_of([(10, 10), (30, 30)])))
+  expect_paces(line, pace => pace is 41 | 42 | 56)
+}
+
+test "a pace is kept if some order works with it, and else is ruled out, by a slow model" {
+  (seed, bath_count) = (each(0..12), each(1..5))
+  small = each(random_layout(seed, bath_count), busy_layout(seed, bath_count))
+  line = Frozen.of(Line.timed(small))
+  orders = every_order(line.move_count())
+  expect_paces(line, pace => orders.any(order => is_possible(small, line.times, order, pace)))
+}
+
+test "a pace is ruled out only if no numbers of tanks work with it, by a slow model" {
+  small = layout_with_tanks(each(0..30), each(1..4), 3)
+  line = Frozen.of(Line.timed(small))
+  possible = Set.of(every_period_by_model(line, OldModule.plan(small).period))
+  expect_paces(line, pace => possible.has(pace))
+}
+
+test "a search that's cut short doesn't rule out a pace that can be kept" {
+  line = Frozen.of(Line.timed(layout.parse(example)))
+  (pace, widest_sweep) = (each(309, 360), each(0, 4, 8192))
+  expect paced(line, pace, 0, widest_sweep) is :cut_short
+  for budget in 0..60_000 by 500 {
+    expect paced(line, pace, budget, widest_sweep) is not :ruled_out
+  }
+
+  expect paced(line, pace, 60_000, widest_sweep) is :kept(_)
+}
+
+test "the search stops once it has kept the pace" {
+  // There are far too many orders of 31 moves to try them all.
+  line = Frozen.of(Line.timed(row_of(List.filled(30, (Amount(40), Amount(9000))))))
+  expect paced(line, 1000, Int.max_value(), each(0, 8192)) is :kept(_)
 }

@@ -1,6 +1,6 @@
 // Every way in which the arm could serve a line, whether or not the search would think of it. This
-// is what a cycle is compared with when it's called the shortest. It's only for claims, and uses
-// none of the search's functions, or the check's.
+// is what's meant when a cycle is called the shortest, or a pace is ruled out. It's only for
+// claims, and uses none of the search's functions, or the check's.
 part proofs/timetable
 
 import ./cycle { Cycle }
@@ -138,6 +138,15 @@ pub spec fn is_unbeaten(line: Line, period: Int) -> Bool {
   if line.has_no_quicker_detour() {
     every rival: Timetable {
       if rival.suits(line) { period <= rival.period }
+    }
+  }
+}
+
+// No timetable for the line has exactly this period, as long as no detour is quicker.
+pub spec fn is_out_of_reach(line: Line, period: Int) -> Bool {
+  if line.has_no_quicker_detour() {
+    every rival: Timetable {
+      if rival.suits(line) { rival.period != period }
     }
   }
 }
