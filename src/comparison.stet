@@ -4,27 +4,52 @@ import ./layout { Layout }
 import ./line { Line }
 import ./old_module { Fault, Measurements, OldModule }
 import ./search { Found }
-import ./timetable { every_cycle_has_a_timetable, is_unbeaten }
+import ./timetable { every_cycle_has_a_timetable, is_out_of_reach, is_unbeaten }
 
 pub data Trial { cycle: Cycle, measured: Measurements }
+
+// What's known of the new cycle's period.
+pub type Verdict = shortest | cut_short | as_asked
 
 pub type Comparison {
   pub readonly old_trial: Trial,
   pub readonly new_trial: Trial,
-  pub readonly is_shortest: Bool,
+  pub readonly verdict: Verdict,
 }
   claim @new_trial.cycle.line == @old_trial.cycle.line
   claim @new_trial.cycle.plan.period <= @old_trial.cycle.plan.period
-  claim if @is_shortest {
+  claim if @verdict is :shortest {
     @new_trial.cycle.line.has_no_quicker_detour()
       and is_unbeaten(@new_trial.cycle.line, @new_trial.cycle.plan.period)
   }
 
 // If the new cycle is called the shortest, no planner could make a shorter one that's safe.
 pub proof fn no_cycle_is_shorter(compared: Comparison, other: Cycle) {
-  require compared.is_shortest, other.line == compared.new_trial.cycle.line
+  require compared.verdict is :shortest, other.line == compared.new_trial.cycle.line
 
   claim compared.new_trial.cycle.plan.period <= other.plan.period
+
+  every_cycle_has_a_timetable(other)
+}
+
+pub type Reason = ruled_out | cut_short | longer_than_old
+
+// There's no cycle to offer at the pace that was asked for.
+pub type MissedPace {
+  pub readonly old_cycle: Cycle,
+  pub readonly pace: Int,
+  pub readonly reason: Reason,
+}
+  claim (@reason is :longer_than_old) == (@pace > @old_cycle.plan.period)
+  claim if @reason is :ruled_out {
+    @old_cycle.line.has_no_quicker_detour() and is_out_of_reach(@old_cycle.line, @pace)
+  }
+
+// If a pace is called ruled out, no planner could make a safe cycle that keeps it.
+pub proof fn no_cycle_keeps_pace(missed: MissedPace, other: Cycle) {
+  require missed.reason is :ruled_out, other.line == missed.old_cycle.line
+
+  claim other.plan.period != missed.pace
 
   every_cycle_has_a_timetable(other)
 }
@@ -56,7 +81,8 @@ spec fn is_no_worse_for_tanks(old_cycle: Cycle, new_cycle: Cycle, budget: Int) -
   }
 }
 
-pub fn Comparison.run(layout: Layout, budget: Int) -> Comparison {
+// With no pace, the new cycle is the shortest that's found.
+pub fn Comparison.run(layout: Layout, budget: Int, pace: Int? = none) -> Comparison {
   // Both cycles are for this layout, with the old module's times for it.
   claim if succeeds { result.old_trial.cycle.line.layout == layout }
   claim if succeeds {
@@ -76,7 +102,9 @@ pub fn Comparison.run(layout: Layout, budget: Int) -> Comparison {
     was_checked(result.old_trial) and was_checked(result.new_trial)
   }
 
-  claim if succeeds {
+  claim if succeeds { (result.verdict is :as_asked) == (pace is not none) }
+  claim if succeeds and pace is some(asked) { result.new_trial.cycle.plan.period == asked }
+  claim if succeeds and pace is none {
     is_no_worse_for_tanks(result.old_trial.cycle, result.new_trial.cycle, budget)
   }
 
@@ -88,25 +116,31 @@ pub fn Comparison.run(layout: Layout, budget: Int) -> Comparison {
   old_cycle =
     Cycle.checked(Frozen.of(Line.timed(layout)), old_plan) else fail Disagreement.old_plan_unsafe
 
-  found = if layout.has_extra_tanks() {
-    improve_with_tanks(old_cycle, budget)
+  (new_cycle, verdict): (Cycle, Verdict) = if pace is some(asked) {
+    (cycle_at_pace(old_cycle, asked, budget), :as_asked)
   } else {
-    search.improve(old_cycle, budget)
+    found = if layout.has_extra_tanks() {
+      improve_with_tanks(old_cycle, budget)
+    } else {
+      search.improve(old_cycle, budget)
+    }
+
+    (found.cycle, if found.is_shortest { :shortest } else { :cut_short })
   }
 
-  new_measured = OldModule.check(layout, found.cycle.plan) catch fault {
+  new_measured = OldModule.check(layout, new_cycle.plan) catch fault {
     fail Disagreement.new_plan_refused(fault)
   }
 
-  // A long line's trips are slow to check, and only the verdict of shortest depends on them.
-  if found.is_shortest and not found.cycle.line.has_no_quicker_detour() {
+  // A long line's trips are slow to check, and only ruling out other orders depends on them.
+  if verdict is :shortest and not new_cycle.line.has_no_quicker_detour() {
     fail Disagreement.quicker_detour
   }
 
   Comparison {
     old_trial: Trial { cycle: old_cycle, measured: old_measured },
-    new_trial: Trial { cycle: found.cycle, measured: new_measured },
-    is_shortest: found.is_shortest,
+    new_trial: Trial { cycle: new_cycle, measured: new_measured },
+    verdict,
   }
 }
 
@@ -131,4 +165,35 @@ fn improve_with_tanks(old_cycle: Cycle, budget: Int) -> Found {
 
   // If the first search was cut short, the second may have got further with only the a tanks.
   Found { cycle: plain, is_shortest: found.is_shortest and not is_shorter }
+}
+
+fn cycle_at_pace(old_cycle: Cycle, pace: Int, budget: Int) -> Cycle {
+  claim if succeeds {
+    result.line == old_cycle.line and result.plan.period == pace <= old_cycle.plan.period
+  }
+
+  // The cycle is never longer than the old one, even if that's asked for.
+  if pace > old_cycle.plan.period {
+    fail MissedPace { old_cycle, pace, reason: :longer_than_old }
+  }
+
+  if pace == old_cycle.plan.period { return old_cycle }
+
+  line = old_cycle.line
+  if line.layout.has_extra_tanks() {
+    plain_line = Frozen.of(Line.timed(line.layout.without_extra_tanks()))
+    if search.keep_pace(plain_line, pace, budget) is :kept(plain) {
+      return Cycle.checked(line, plain.plan)
+        else panic("tanks that aren't used don't change a cycle")
+    }
+  }
+
+  match search.keep_pace(line, pace, budget) {
+    :kept(cycle) => cycle
+    :cut_short => fail MissedPace { old_cycle, pace, reason: :cut_short }
+    :ruled_out => {
+      if not line.has_no_quicker_detour() { fail Disagreement.quicker_detour }
+      fail MissedPace { old_cycle, pace, reason: :ruled_out }
+    }
+  }
 }

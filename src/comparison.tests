@@ -1,11 +1,12 @@
 import ./samples { busy_layout, plan_of, row_of, steady, with_random_tanks, with_tanks }
+import ./plan
 
 fn compared() -> Comparison { Comparison.run(row_of([(10, 20), (30, 40)]), 1_000_000) }
 
 test "both plans are measured by the old checker" {
   comparison = compared()
   expect comparison.old_trial.cycle.plan.period == 56
-  expect comparison.new_trial.cycle.plan.period == 41 and comparison.is_shortest
+  expect comparison.new_trial.cycle.plan.period == 41 and comparison.verdict is :shortest
   expect comparison.old_trial.measured
     == Measurements { soaks: steady([10, 30]), most_batches: 1, finished: 1, arm_busy: 16 }
   expect comparison.new_trial.measured
@@ -76,6 +77,68 @@ test "a cycle isn't called the shortest if the second search beat it with only t
   for budget in 0..40_000 by 500 {
     comparison = Comparison.run(layout, budget)
     expect comparison.new_trial.cycle.plan == Comparison.run(plain, budget).new_trial.cycle.plan
-    expect comparison.new_trial.cycle.plan.period == shortest or not comparison.is_shortest
+    expect comparison.new_trial.cycle.plan.period == shortest or comparison.verdict is :cut_short
   }
+}
+
+fn plan_at(layout: Layout, pace: Int, budget: Int = 1_000_000) -> plan.Plan {
+  comparison = Comparison.run(layout, budget, pace)
+  expect comparison.verdict is :as_asked and comparison.new_trial.cycle.plan.period == pace
+  comparison.new_trial.cycle.plan
+}
+
+test "a pace is kept, or is missed for a reason" {
+  layout = row_of([(10, 20), (30, 40)])
+  expect plan_at(layout, 45) == plan_of(45, [(0, 0), (2, 6), (1, 14)])
+  expect plan_at(layout, 40) fails MissedPace { pace: 40, reason: :ruled_out, .. }
+  expect plan_at(layout, 45, budget: 1) fails MissedPace { pace: 45, reason: :cut_short, .. }
+}
+
+test "the old cycle keeps its own pace with no search, and no slower pace is offered" (
+  any_layout: Layout,
+) {
+  old_plan = OldModule.plan(any_layout)
+  expect plan_at(any_layout, old_plan.period, budget: 0) == old_plan
+  expect plan_at(any_layout, old_plan.period + 1) fails MissedPace { reason: :longer_than_old, .. }
+}
+
+test "a paced plan that the old checker refuses stops the comparison" {
+  // The search is told that every trip takes no time, except one to the next station.
+  OldModule.arm_times.answer_next(old_module.ArmTimes {
+    carry: [4, 4, 4],
+    empty: [[0, 2, 0, 0], [0, 0, 2, 0], [0, 0, 0, 2], [0, 0, 0, 0]],
+    extra_tanks: [[], [], [], []],
+  })
+
+  expect plan_at(row_of([(10, 20), (30, 40)]), 40) fails Disagreement.new_plan_refused(_)
+}
+
+test "a quicker detour doesn't get a pace ruled out" {
+  // As the test of the shortest cycle shows, these times allow one of 28 s.
+  layout = row_of([(5, 99), (5, 99), (5, 99)])
+  var times = OldModule.arm_times(layout)
+  times.empty[2][0] = 11
+  OldModule.arm_times.answer_next(times)
+  expect plan_at(layout, 28) fails Disagreement.quicker_detour
+}
+
+test "extra tanks keep a pace that's ruled out without them" {
+  plain = row_of([(91, 94)])
+  expect plan_at(plain, 53) fails MissedPace { reason: :ruled_out, .. }
+  expect plan_at(with_tanks(plain, [[4000]]), 53) == plan_of(53, [(0, 0), (1, 45)], [2])
+}
+
+test "extra tanks don't change a cycle that keeps the pace without them, at any effort" {
+  seed = each(0..6)
+  plain = busy_layout(seed, 6)
+  var kept = 0
+  for pace in 1..OldModule.plan(plain).period by 17 {
+    for budget in [300, 1000, 3000, 100_000] {
+      without = plan_at(plain, pace, budget) catch MissedPace(_) { continue }
+      expect plan_at(with_random_tanks(plain, seed), pace, budget) == without
+      kept += 1
+    }
+  }
+
+  expect kept > 0
 }

@@ -1,16 +1,16 @@
-// one-arm [--effort N] LINE
+// one-arm [--effort N] [--pace N] LINE
 //
 // Finds a cycle for a line of baths, and compares it with the old module's.
 import cli
 import io
 import json
-import ./comparison { Comparison, Disagreement }
+import ./comparison { Comparison, Disagreement, MissedPace }
 import ./layout { Layout, SharedPosition }
 import ./report
 
 // All that's written is the report on a comparison, and that's of the line which was read.
 claim before io.write_stdout(written) {
-  last Comparison.run(compared_layout, _) returned compared
+  last Comparison.run(compared_layout, _, _) returned compared
     and written == report.text(compared).bytes
     and last read_layout returned described
     and described == compared_layout
@@ -23,13 +23,16 @@ const steps_per_effort = 1_000_000
 // With any more, the count of steps could overflow.
 type Effort = Int where 1 <= it <= 1_000_000_000_000
 
+type Pace = Int where 1 <= it <= 2_147_483_647
+
 // Finds a short repeating cycle for an arm that serves a line of timed baths.
 data Options {
   line: cli.FileOrDash,  // a JSON file that describes the arm and the baths
   effort: Effort = 500,  // stop searching after N million steps
+  pace: Pace?,           // find a cycle that repeats exactly every N seconds
 }
 
-Options is cli.Cli { line as "LINE", effort as "--effort N" }
+Options is cli.Cli { line as "LINE", effort as "--effort N", pace as "--pace N" }
 
 type Failure { exit_code: u8, message: LogLine }
   claim @exit_code != 0
@@ -61,12 +64,31 @@ fn describe(disagreement: Disagreement) -> LogLine {
   }
 }
 
+fn explain(missed: MissedPace) -> LogLine {
+  match missed.reason {
+    :ruled_out => "a pace of {missed.pace} s is ruled out: no order of the moves can keep it"
+    :cut_short => "the search for a pace of {missed.pace} s was cut short, so a higher --effort may find a cycle"
+    :longer_than_old => "no cycle is offered at a pace of {missed.pace} s, as it would be longer than the old one ({missed.old_cycle.plan.period} s)"
+  }
+}
+
 fn run(options: Options) {
   claim if succeeds { io.write_stdout returned _ }
 
+  // A cycle that's printed for a pace repeats at exactly that pace.
+  claim before io.write_stdout(written) {
+    last Comparison.run(_, _, _) returned compared
+      and written == report.text(compared).bytes
+      and (compared.verdict is :as_asked) == (options.pace is not none)
+      and if options.pace is some(pace) { compared.new_trial.cycle.plan.period == pace }
+  }
+
   described = read_layout(options.line)
-  compared = Comparison.run(described, options.effort * steps_per_effort) catch disagreement {
-    fail Failure { exit_code: 1, message: describe(disagreement) }
+  compared = Comparison.run(described, options.effort * steps_per_effort, options.pace) catch e {
+    fail match e {
+      Disagreement(disagreement) => Failure { exit_code: 1, message: describe(disagreement) }
+      MissedPace(missed) => Failure { exit_code: 4, message: explain(missed) }
+    }
   }
 
   io.write_stdout(report.text(compared)) catch e {

@@ -315,3 +315,45 @@ test "a fourth extra tank is reported" {
   expect Log.lines
     == [`one-arm: line.json: "baths[0].extra_tanks_mm": can list at most three tanks`]
 }
+
+fn run_at(pace: Str, source: [u8], effort: Str = "500") -> u8 {
+  Fs.files["line.json"] = copy source
+  Env.arguments = ["--pace", pace, "--effort", effort, "line.json"]
+  main()
+}
+
+test "the examples keep the paces that their owner needs" {
+  (source, pace) = each((copy example, "360"), (copy twins, "250"))
+  Fs.files["line.json"] = source
+  Env.arguments = ["--pace", pace, "line.json"]
+  expect main() == 0 and Stdout.out.starts_with("The cycle repeats every {pace} s, as asked.\n")
+}
+
+test "a pace that no order can keep is ruled out" {
+  pace = each("1", "308")
+  expect run_at(pace, example) == 4 and Stdout.out == ""
+  expect Log.lines
+    == ["one-arm: a pace of {pace} s is ruled out: no order of the moves can keep it"]
+}
+
+test "a search for a pace that's cut short names --effort" {
+  roomy = samples.row_of(List.filled(200, (Amount(40), Amount(900))))
+  expect run_at("2000", json.encode(roomy), effort: "1") == 4 and Stdout.out == ""
+  expect Log.lines == [
+    "one-arm: the search for a pace of 2000 s was cut short, so a higher --effort may find a cycle",
+  ]
+}
+
+test "a pace that's slower than the old cycle isn't offered, and isn't called ruled out" {
+  pace = each("1545", "2147483647")
+  expect run_at(pace, example) == 4 and Stdout.out == ""
+  expect Log.lines == [
+    "one-arm: no cycle is offered at a pace of {pace} s, as it would be longer than the old one (1544 s)",
+  ]
+}
+
+test "a --pace that isn't whole seconds in range is refused" {
+  pace = each("0", "-360", "2147483648", "99999999999999999999", "360.5", "360s", "fast", "")
+  expect run_at(pace, example) == 2 and Stdout.out == ""
+  expect Log.lines.size == 1 and Log.lines[0].starts_with("one-arm: --pace ")
+}

@@ -18,25 +18,32 @@ pub fn text(compared: Comparison) -> Text {
     "The old timing checker passed both plans, and measured them as follows.\n",
     soaks_table(compared.old_trial, compared.new_trial),
     output_table(compared.old_trial, compared.new_trial),
-    conclusion(compared.old_trial, compared.new_trial),
+    conclusion(compared),
   ]
 
   sections.join("\n")
 }
 
 fn headline(compared: Comparison) -> Text {
-  spec opening = "The cycle repeats every {compared.new_trial.cycle.plan.period} s. "
-  claim result.starts_with(opening)
-  claim if not compared.is_shortest { result.starts_with(opening + "The search was cut short") }
-
-  verdict = if compared.is_shortest {
-    "No order of these moves gives a shorter one."
+  spec opening = "The cycle repeats every {compared.new_trial.cycle.plan.period} s"
+  claim if compared.verdict is :as_asked {
+    result.starts_with(opening + ", as asked.\n")
   } else {
-    "The search was cut short, so a higher --effort may find a shorter one."
+    result.starts_with(opening + ". ")
+  }
+
+  claim if compared.verdict is :cut_short {
+    result.starts_with(opening + ". The search was cut short")
+  }
+
+  ending = match compared.verdict {
+    :shortest => ". No order of these moves gives a shorter one."
+    :cut_short => ". The search was cut short, so a higher --effort may find a shorter one."
+    :as_asked => ", as asked."
   }
 
   plan = compared.new_trial.cycle.plan
-  "The cycle repeats every {plan.period} s. {verdict}\n{turns_note(plan)}"
+  "The cycle repeats every {plan.period} s{ending}\n{turns_note(plan)}"
 }
 
 fn turns_note(plan: Plan) -> Text {
@@ -164,9 +171,15 @@ fn output_table(old_trial: Trial, new_trial: Trial) -> Text {
   unicode.format_table(rows, [:left, :right, :right])
 }
 
-fn conclusion(old_trial: Trial, new_trial: Trial) -> Text {
+fn conclusion(compared: Comparison) -> Text {
+  (old_trial, new_trial) = (compared.old_trial, compared.new_trial)
   saved = old_trial.cycle.plan.period - new_trial.cycle.plan.period
   if saved == 0 {
+    // A paced search doesn't look for a shorter cycle.
+    if compared.verdict is :as_asked {
+      return "The cycle is as long as the old one, so output is the same.\n"
+    }
+
     return "The search found nothing shorter than the old cycle, so output is the same.\n"
   }
 

@@ -65,6 +65,17 @@ test "it says so when nothing beats the old cycle" {
   expect not report.contains("crosses")
 }
 
+test "a paced report doesn't say whether a shorter cycle exists" {
+  layout = row_of([(10, 20), (30, 40)])
+  (pace, last_line) = each(
+    (41, "The cycle is 15 s shorter, and gives 1.37 times the output."),
+    (56, "The cycle is as long as the old one, so output is the same."),
+  )
+
+  lines = text(Comparison.run(layout, 100_000, pace)).lines().map(line => "{line}")
+  expect lines[0] == "The cycle repeats every {pace} s, as asked." and lines.last() == last_line
+}
+
 test "a gain of one second is reported" {
   expect report_on(row_of([(2, 40), (3, 40)]))
     .ends_with("The cycle is 1 s shorter, and gives 1.05 times the output.\n")
