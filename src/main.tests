@@ -357,3 +357,148 @@ test "a --pace that isn't whole seconds in range is refused" {
   expect run_at(pace, example) == 2 and Stdout.out == ""
   expect Log.lines.size == 1 and Log.lines[0].starts_with("one-arm: --pace ")
 }
+
+test "a pace may need every soak at its longest" {
+  source = line_of([bath("Etch", 700, none, 60, 70), bath("Rinse", 1300, none, 50, 60)], 2000)
+  expect run_at("138", source) == 0
+  expect Stdout.out == """
+    The cycle repeats every 138 s, as asked.
+
+    Start (s)  End (s)  From     To
+            0       12  load     1 Etch
+           16       28  2 Rinse  unload
+           82       94  1 Etch   2 Rinse
+
+    The old timing checker passed both plans, and measured them as follows.
+
+    Soak (s)  Shortest  Longest  Old  New
+    1 Etch          60       70   60   70
+    2 Rinse         50       60   50   60  crosses into the next cycle
+
+                                Old    New
+    Cycle (s)                   153    138
+    Arm moving (s)               43     50
+    Most batches in the line      1      2
+    Batches per hour          23.53  26.09
+
+    The cycle is 15 s shorter, and gives 1.11 times the output.
+
+    """
+}
+
+test "a pace may need every soak at its shortest" {
+  source = line_of(
+    [
+      bath("Etch", 700, none, 60, 70),
+      bath("Rinse", 1300, none, 90, 100),
+      bath("Final rinse", 1900, none, 40, 40),
+    ],
+    2600,
+  )
+  expect run_at("193", source) == 0
+  expect Stdout.out == """
+    The cycle repeats every 193 s, as asked.
+
+    Start (s)  End (s)  From           To
+            0       12  load           1 Etch
+           33       45  3 Final rinse  unload
+           72       84  1 Etch         2 Rinse
+          174      186  2 Rinse        3 Final rinse
+
+    The old timing checker passed both plans, and measured them as follows.
+
+    Soak (s)       Shortest  Longest  Old  New
+    1 Etch               60       70   60   60
+    2 Rinse              90      100   90   90
+    3 Final rinse        40       40   40   40  crosses into the next cycle
+
+                                Old    New
+    Cycle (s)                   247    193
+    Arm moving (s)               57     67
+    Most batches in the line      1      2
+    Batches per hour          14.57  18.65
+
+    The cycle is 54 s shorter, and gives 1.28 times the output.
+
+    """
+}
+
+test "a pace between two that can be kept may be ruled out" {
+  source = line_of(
+    [
+      bath("Etch", 700, none, 60, 70),
+      bath("Rinse", 1300, none, 90, 100),
+      bath("Final rinse", 1900, none, 40, 40),
+    ],
+    2600,
+  )
+  expect run_at("170", source) == 4 and Stdout.out == ""
+  expect Log.lines == ["one-arm: a pace of 170 s is ruled out: no order of the moves can keep it"]
+}
+
+test "a pace that's too quick is ruled out" {
+  source = line_of([bath("Etch", 700, none, 60, 70), bath("Rinse", 1300, none, 50, 60)], 2000)
+  expect run_at("88", source) == 4 and Stdout.out == ""
+  expect Log.lines == ["one-arm: a pace of 88 s is ruled out: no order of the moves can keep it"]
+}
+
+test "a pace may need a twin tank" {
+  source =
+    line_of([bath("Etch", 700, "[1300]", 120, 160), bath("Rinse", 1900, none, 90, 100)], 2600)
+  expect run_at("141", source) == 0
+  expect Stdout.out == """
+    The cycle repeats every 141 s, as asked.
+    Tanks are used in turn, so the moves below cover 2 cycles (282 s).
+
+    Start (s)  End (s)  From     To
+            0       12  load     1a Etch
+           17       29  1b Etch  2 Rinse
+          120      132  2 Rinse  unload
+          141      154  load     1b Etch
+          158      171  1a Etch  2 Rinse
+          261      273  2 Rinse  unload
+
+    The old timing checker passed both plans, and measured them as follows.
+
+    Soak (s)  Shortest  Longest  Old      New
+    1 Etch         120      160  120  145-146  uses 2 of 2 tanks
+    2 Rinse         90      100   90    90-91
+
+                                Old    New
+    Cycle (s)                   256    141
+    Arm moving (s)               46     50
+    Most batches in the line      1      2
+    Batches per hour          14.06  25.53
+
+    The cycle is 115 s shorter, and gives 1.82 times the output.
+
+    """
+}
+
+test "a twin tank isn't used if the pace can be kept without it" {
+  source = line_of([bath("Etch", 700, none, 60, 60), bath("Rinse", 1300, "[1900]", 120, 240)], 2600)
+  expect run_at("152", source) == 0
+  expect Stdout.out == """
+    The cycle repeats every 152 s, as asked.
+
+    Start (s)  End (s)  From      To
+            0       12  load      1 Etch
+           52       65  2a Rinse  unload
+           72       84  1 Etch    2a Rinse
+
+    The old timing checker passed both plans, and measured them as follows.
+
+    Soak (s)  Shortest  Longest  Old  New
+    1 Etch          60       60   60   60
+    2 Rinse        120      240  120  120  uses 1 of 2 tanks
+
+                                Old    New
+    Cycle (s)                   226    152
+    Arm moving (s)               46     53
+    Most batches in the line      1      2
+    Batches per hour          15.93  23.68
+
+    The cycle is 74 s shorter, and gives 1.49 times the output.
+
+    """
+}
