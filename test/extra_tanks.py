@@ -108,7 +108,7 @@ class Schedule:
 def plan(line, *options):
     """Returns the printed schedule, and whether it's called the shortest."""
     command = [os.environ["PROGRAM"], *options, "-"]
-    report = subprocess.run(command, input=json.dumps(line), text=True, stdout=subprocess.PIPE, check=True)
+    report = subprocess.run(command, input=json.dumps(line), text=True, capture_output=True, check=True)
     headline, *tables = report.stdout.split("\n\n")
     moves, _, soaks, output, _ = ([row.split() for row in table.split("\n")[1:]] for table in tables)
     period = int(headline.split()[4])
@@ -151,17 +151,36 @@ def plan_both_ways(line, *options):
     return schedule, is_shortest
 
 
-def shortest_by_trial(line):
-    """Tries every period with every time between lifts that could give the first batch its soak."""
+def plan_at(line, pace, *options):
+    """Returns the schedule that's printed for this pace, or else the message."""
+    try:
+        schedule, is_shortest = plan(line, "--pace", str(pace), *options)
+    except subprocess.CalledProcessError as failure:
+        assert (failure.returncode, failure.stdout) == (4, "") and f" {pace} s" in failure.stderr
+        return failure.stderr
+    assert schedule.period == pace and not is_shortest
+    return schedule
+
+
+def schedules_by_trial(line, period):
+    """Tries every time between lifts that could give the first batch its soak."""
     alone = Schedule(line, 1, range(len(line["baths"]) + 1))
     windows = [
         range(alone.carry(fill, 0) + bath["shortest_s"], alone.carry(fill, 0) + bath["longest_s"] + 1)
         for fill, bath in enumerate(line["baths"])
     ]
-    for period in itertools.count(1):
-        for stays in itertools.product(*windows):
-            if Schedule(line, period, [0, *itertools.accumulate(stays)]).is_safe():
-                return period
+    schedules = (Schedule(line, period, [0, *itertools.accumulate(stays)]) for stays in itertools.product(*windows))
+    return filter(Schedule.is_safe, schedules)
+
+
+def shortest_by_trial(line):
+    return next(period for period in itertools.count(1) if any(schedules_by_trial(line, period)))
+
+
+def old_period(line):
+    alone = Schedule(without_extra_tanks(line), 1, range(len(line["baths"]) + 1))
+    carries = sum(alone.carry(station, 0) for station in range(len(line["baths"]) + 1))
+    return carries + sum(bath["shortest_s"] for bath in line["baths"]) + alone.trip((-1, 0), (0, 0))
 
 
 counts_seen = set()
@@ -173,11 +192,34 @@ for seed in range(90):
     counts_seen.update(schedule.in_use)
 assert counts_seen == {1, 2, 3, 4}
 
+# A pace is ruled out just where no timing keeps it, and takes extra tanks just where it needs them.
+outcomes_seen = set()
+for seed in range(30):
+    bath_count = 1 + seed % 3
+    line = random_line(bath_count, (30, 20, 10)[seed % 3], seed, longest_soak=100 * bath_count)
+    shortest, old = plan(line)[0].period, old_period(line)
+    for pace in {shortest - 1, *range(shortest, old, 1 + (old - shortest) // 12), old}:
+        outcome = plan_at(line, pace)
+        if any(schedules_by_trial(without_extra_tanks(line), pace)):
+            assert outcome.cycles == 1
+            outcomes_seen.add("kept")
+        elif any(schedules_by_trial(line, pace)):
+            assert outcome.cycles > 1
+            outcomes_seen.add("kept with extra tanks")
+        else:
+            assert "ruled out" in outcome
+            outcomes_seen.add("too quick" if pace < shortest else "in a gap")
+    assert "longer than the old one" in plan_at(line, old + 1)
+assert len(outcomes_seen) == 4
+
 # The search finishes on a bench of a usual size.
 patterns_seen = set()
 for seed in range(30):
-    schedule, is_shortest = plan_both_ways(random_line(4 + seed % 6, 200, seed, longest_soak=900))
+    line = random_line(4 + seed % 6, 200, seed, longest_soak=900)
+    schedule, is_shortest = plan_both_ways(line)
     assert is_shortest
+    assert isinstance(plan_at(line, schedule.period), Schedule)
+    assert "ruled out" in plan_at(line, schedule.period - 1)
     patterns_seen.add(schedule.cycles)
 assert 12 in patterns_seen
 
@@ -186,7 +228,10 @@ for seed in range(20):
     line = random_line(16 + seed, 900, seed, longest_soak=2000)
     plan_both_ways(line, "--effort", str(1 + seed % 4))
 
-assert not plan_both_ways(random_line(1000, 200, seed=1), "--effort", "100")[1]
+line = random_line(1000, 200, seed=1)
+assert not plan_both_ways(line, "--effort", "100")[1]
+assert "--effort" in plan_at(line, old_period(line) - 1, "--effort", "1")
+assert plan_at(line, old_period(line), "--effort", "1").cycles == 1
 
 # The largest numbers that a file may hold.
 line = random_line(6, 0, seed=2)
@@ -197,3 +242,4 @@ for number, bath in enumerate(line["baths"]):
 plan_both_ways(line)
 line.update(load_mm=LARGEST - 24, unload_mm=LARGEST - 25)
 assert plan_both_ways(line)[0].cycles > 1
+assert plan_at(line, LARGEST).period == LARGEST
