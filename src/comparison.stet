@@ -81,6 +81,17 @@ spec fn is_no_worse_for_tanks(old_cycle: Cycle, new_cycle: Cycle, budget: Int) -
   }
 }
 
+// The new cycle is the old one, or else the line was searched for this pace without its extra
+// tanks, with the whole budget. If that found a cycle, it's the new one.
+spec fn spares_tanks(old_cycle: Cycle, new_cycle: Cycle, budget: Int) -> Bool {
+  new_cycle.plan == old_cycle.plan or any search.keep_pace(line, pace, given, _) returned plain {
+    line.layout == old_cycle.line.layout.without_extra_tanks()
+      and pace == new_cycle.plan.period
+      and given == budget
+      and if plain is :kept(cycle) { new_cycle.plan == cycle.plan }
+  }
+}
+
 // With no pace, the new cycle is the shortest that's found.
 pub fn Comparison.run(layout: Layout, budget: Int, pace: Int? = none) -> Comparison {
   // Both cycles are for this layout, with the old module's times for it.
@@ -106,6 +117,19 @@ pub fn Comparison.run(layout: Layout, budget: Int, pace: Int? = none) -> Compari
   claim if succeeds and pace is some(asked) { result.new_trial.cycle.plan.period == asked }
   claim if succeeds and pace is none {
     is_no_worse_for_tanks(result.old_trial.cycle, result.new_trial.cycle, budget)
+  }
+
+  claim if succeeds and pace is not none {
+    spares_tanks(result.old_trial.cycle, result.new_trial.cycle, budget)
+  }
+
+  // A pace that's missed is the one that was asked for, on this layout with all of its tanks.
+  claim if fails MissedPace(missed) {
+    pace == missed.pace
+      and missed.old_cycle.line.layout == layout
+      and any OldModule.arm_times(asked) returned times {
+        asked == layout and times == missed.old_cycle.line.times
+      }
   }
 
   old_plan = OldModule.plan(layout)
@@ -169,8 +193,12 @@ fn improve_with_tanks(old_cycle: Cycle, budget: Int) -> Found {
 
 fn cycle_at_pace(old_cycle: Cycle, pace: Int, budget: Int) -> Cycle {
   claim if succeeds {
-    result.line == old_cycle.line and result.plan.period == pace <= old_cycle.plan.period
+    result.line == old_cycle.line
+      and result.plan.period == pace <= old_cycle.plan.period
+      and spares_tanks(old_cycle, result, budget)
   }
+
+  claim if fails MissedPace(missed) { missed.old_cycle == old_cycle and missed.pace == pace }
 
   // The cycle is never longer than the old one, even if that's asked for.
   if pace > old_cycle.plan.period {
