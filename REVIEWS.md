@@ -40,3 +40,45 @@ README.md's example, and load at 0 mm.
 5. **Ruling out a pace takes minutes on thousands of baths, whatever the `--effort`.** `--pace 360`
    took 12 s on 2,000 baths and 215 s on 5,000, though the lifts alone take far more than 360 s.
    README.md warns of it, and no real bench is that long.
+
+## 2027-01-09, at 5749257 (a second look at the same code)
+**No bug found.**
+
+What I tried, on the released program, where the review above didn't look:
+- 600 lines of 5 to 16 baths, each built around a known cycle, with up to four tanks a bath, and often
+  out of order on the track. Every known pace was kept, and no "shortest" was longer than it.
+- About 950 lines of 12 to 104 baths, most with extra tanks, comparing their cycles across values of
+  `--effort`. I replayed over 3,000 reports from an empty line, and checked their trips, tanks, soaks
+  and figures.
+- Time and memory on loose lines of 20 to 200 baths. The default effort took at most 12 s, and
+  `--effort 5000` at most 148 s. No run took over 440 MB, even at `--effort 30000`.
+- The program through a link, with no environment, and with each standard stream closed. Input from a
+  slow pipe, from oddly named files, with a byte order mark, CRLF, UTF-16, Latin-1 or deep nesting, and
+  with numbers that have a point or an exponent, or would wrap at 32 or 64 bits.
+
+### For the owner to decide
+These follow the five above. Both need extra tanks and a search that's cut short, and every cycle
+that was printed is safe.
+
+The lines have the arm of README.md's example, and load at 0 mm. Bath i (from 1) has a shortest soak
+of 30 + (M × i mod 370) s, and a longest of K times that. It has one twin if its shortest soak is at
+least S. Each tank stands 600 mm after the one before, a twin right after its bath, and unloading last.
+
+6. **The program can find a much shorter cycle, and print the longer one.** NOTES.md names the rule:
+   the second search's cycle is dropped if it uses no extra tank.
+   - With 36 baths, M = 53, K = 3 and S = 300, it prints 1,667 s, though it had found 1,120 s.
+   - With 67 baths, M = 71, K = 2 and S = 380, it prints 9,819 s, though it had found 4,322 s. Even
+     `--effort 5000` only gives 4,637 s.
+
+   I saw the dropped cycles in a scratch copy without that rule. The real program confirms them, as it
+   keeps `--pace 1120` and `--pace 4322`. A shorter cycle was dropped on 44 of 105 such lines of 22 to
+   110 baths, at the default effort. The ticket for extra tanks asked for this ("Unless extra tanks
+   give a strictly shorter cycle, print the one that the line gets without them"), but it can cost
+   over half the output, and README.md says that the search stops "with the best cycle so far".
+   Should the shorter cycle be printed, whichever tanks it uses?
+7. **A higher `--effort` can give a longer cycle,** though the report suggests raising it. With 22
+   baths, M = 97, K = 2 and S = 300, `--effort 5` gives 721 s and `--effort 10` gives 900 s. That
+   happened on 40 of 300 random lines at efforts up to 50, at worst from 643 s to 4,088 s. At efforts
+   from 100 to 1,000 I saw it on just one line of 85: with 24 baths, M = 71, K = 2 and S = 300,
+   `--effort 250` gives 594 s, and the default 595 s. Nothing promises otherwise. Should more effort
+   never do worse?
