@@ -1,10 +1,7 @@
 # Notes
 
 ## Open questions about the spec
-- Should `--pace` accept a pace that's slower than the old cycle? The ticket allows any pace, but
-  SPEC.md says that the cycle is never longer than the old one (rule 4), and the ticket doesn't lift
-  that. So such a pace gets no report, and exit code 4. The old plan could keep it, by waiting
-  between batches.
+None.
 
 ## Rules that must always hold
 1. Whichever tanks a batch takes, every soak stays within its limits, including those that cross from

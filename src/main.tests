@@ -502,3 +502,11 @@ test "a twin tank isn't used if the pace can be kept without it" {
 
     """
 }
+
+test "a pace that's slower than the old cycle is refused, though waiting would keep it" {
+  source = line_of([bath("Etch", 700, none, 60, 70), bath("Rinse", 1300, none, 90, 200)], 2000)
+  expect run_at("360", source) == 4 and Stdout.out == ""
+  expect Log.lines == [
+    "one-arm: no cycle is offered at a pace of 360 s, as it would be longer than the old one (193 s)",
+  ]
+}
