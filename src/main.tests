@@ -510,3 +510,63 @@ test "a pace that's slower than the old cycle is refused, though waiting would k
     "one-arm: no cycle is offered at a pace of 360 s, as it would be longer than the old one (193 s)",
   ]
 }
+
+// Listed the other way round, these tanks give a cycle of 159 s.
+fn far_tank_first() -> List<u8> { line_of([bath("Etch", 700, "[9000, 1300]", 285, 290)], 2000) }
+
+test "a cycle is only called the shortest with the tanks taken as listed" {
+  expect run_on(far_tank_first()) == 0
+  expect Stdout.out == """
+    The cycle repeats every 317 s. No order of these moves gives a shorter one, with the tanks taken as listed.
+
+    Start (s)  End (s)  From     To
+            0       12  load     1a Etch
+          297      310  1a Etch  unload
+
+    The old timing checker passed both plans, and measured them as follows.
+
+    Soak (s)  Shortest  Longest  Old  New
+    1 Etch         285      290  285  285  uses 1 of 3 tanks
+
+                                Old    New
+    Cycle (s)                   317    317
+    Arm moving (s)               32     32
+    Most batches in the line      1      1
+    Batches per hour          11.36  11.36
+
+    The search found nothing shorter than the old cycle, so output is the same.
+
+    """
+}
+
+test "a pace is only ruled out with the tanks taken as listed" {
+  expect run_at("160", far_tank_first()) == 4 and Stdout.out == ""
+  expect Log.lines == [
+    "one-arm: a pace of 160 s is ruled out: no order of the moves can keep it, with the tanks taken as listed",
+  ]
+}
+
+test "an empty list of extra tanks leaves the verdict as it is" {
+  expect run_on(line_of([bath("Etch", 700, "[]", 285, 290)], 2000)) == 0
+  expect Stdout.out == """
+    The cycle repeats every 317 s. No order of these moves gives a shorter one.
+
+    Start (s)  End (s)  From    To
+            0       12  load    1 Etch
+          297      310  1 Etch  unload
+
+    The old timing checker passed both plans, and measured them as follows.
+
+    Soak (s)  Shortest  Longest  Old  New
+    1 Etch         285      290  285  285
+
+                                Old    New
+    Cycle (s)                   317    317
+    Arm moving (s)               32     32
+    Most batches in the line      1      1
+    Batches per hour          11.36  11.36
+
+    The search found nothing shorter than the old cycle, so output is the same.
+
+    """
+}
