@@ -570,3 +570,16 @@ test "an empty list of extra tanks leaves the verdict as it is" {
 
     """
 }
+
+test "a pace that's ruled out names the list of tanks, on just the lines that have one" (
+  any_layout: Layout,
+) {
+  _ = Comparison.run(any_layout, 100_000, 1) catch MissedPace(missed) {
+    has_choice = any_layout.baths.any(bath => bath.extra_tanks_mm.size > 0)
+    ending = if has_choice { "keep it, with the tanks taken as listed" } else { "keep it" }
+    expect missed.reason is :ruled_out and explain(missed).unquoted().ends_with(ending)
+    return
+  }
+
+  panic("no arm can keep a pace of 1 s")
+}

@@ -36,6 +36,18 @@ fn headline(compared: Comparison) -> Text {
     result.starts_with(opening + ". The search was cut short")
   }
 
+  // Listing a bath's tanks in another order may give a shorter cycle.
+  spec has_choice = any bath in compared.new_trial.cycle.line.layout.baths {
+    bath.extra_tanks_mm.size > 0
+  }
+
+  spec verdict = opening + ". No order of these moves gives a shorter one"
+  claim if compared.verdict is :shortest {
+    result.starts_with(
+      verdict + if has_choice { ", with the tanks taken as listed.\n" } else { ".\n" }
+    )
+  }
+
   ending = match compared.verdict {
     :shortest => ". No order of these moves gives a shorter one."
     :cut_short => ". The search was cut short, so a higher --effort may find a shorter one."
