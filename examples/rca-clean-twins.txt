@@ -1,4 +1,4 @@
-The cycle repeats every 202 s. No order of these moves gives a shorter one.
+The cycle repeats every 202 s. No order of these moves gives a shorter one, with the tanks taken as listed.
 Tanks are used in turn, so the moves below cover 2 cycles (404 s).
 
 Start (s)  End (s)  From            To

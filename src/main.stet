@@ -65,7 +65,9 @@ fn describe(disagreement: Disagreement) -> LogLine {
 }
 
 fn explain(missed: MissedPace) -> LogLine {
+  has_extra_tanks = missed.old_cycle.line.layout.has_extra_tanks()
   match missed.reason {
+    :ruled_out if has_extra_tanks => "a pace of {missed.pace} s is ruled out: no order of the moves can keep it, with the tanks taken as listed"
     :ruled_out => "a pace of {missed.pace} s is ruled out: no order of the moves can keep it"
     :cut_short => "the search for a pace of {missed.pace} s was cut short, so a higher --effort may find a cycle"
     :longer_than_old => "no cycle is offered at a pace of {missed.pace} s, as it would be longer than the old one ({missed.old_cycle.plan.period} s)"

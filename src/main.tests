@@ -116,7 +116,7 @@ test "a twin tank is used in turn" {
   source = line_of([bath("Etch", 700, "[1300]", 285, 330)], 2000)
   expect run_on(source) == 0
   expect Stdout.out == """
-    The cycle repeats every 159 s. No order of these moves gives a shorter one.
+    The cycle repeats every 159 s. No order of these moves gives a shorter one, with the tanks taken as listed.
     Tanks are used in turn, so the moves below cover 2 cycles (318 s).
 
     Start (s)  End (s)  From     To
@@ -152,7 +152,7 @@ test "a bath's one tank may be reached from either of two" {
   )
   expect run_on(source) == 0
   expect Stdout.out == """
-    The cycle repeats every 105 s. No order of these moves gives a shorter one.
+    The cycle repeats every 105 s. No order of these moves gives a shorter one, with the tanks taken as listed.
     Tanks are used in turn, so the moves below cover 2 cycles (210 s).
 
     Start (s)  End (s)  From      To
@@ -190,7 +190,7 @@ test "three tanks and two repeat after six cycles" {
   )
   expect run_on(source) == 0
   expect Stdout.out == """
-    The cycle repeats every 172 s. No order of these moves gives a shorter one.
+    The cycle repeats every 172 s. No order of these moves gives a shorter one, with the tanks taken as listed.
     Tanks are used in turn, so the moves below cover 6 cycles (1032 s).
 
     Start (s)  End (s)  From      To
@@ -237,7 +237,7 @@ test "a bath uses only the front of its list of tanks" {
   )
   expect run_on(source) == 0
   expect Stdout.out == """
-    The cycle repeats every 214 s. No order of these moves gives a shorter one.
+    The cycle repeats every 214 s. No order of these moves gives a shorter one, with the tanks taken as listed.
     Tanks are used in turn, so the moves below cover 3 cycles (642 s).
 
     Start (s)  End (s)  From        To
@@ -272,7 +272,7 @@ test "a twin that's no help isn't used" {
   source = line_of([bath("Etch", 700, "[1300]", 200, 200), bath("Rinse", 1900, none, 60, 60)], 2600)
   expect run_on(source) == 0
   expect Stdout.out == """
-    The cycle repeats every 232 s. No order of these moves gives a shorter one.
+    The cycle repeats every 232 s. No order of these moves gives a shorter one, with the tanks taken as listed.
 
     Start (s)  End (s)  From     To
             0       12  load     1a Etch

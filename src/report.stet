@@ -48,7 +48,10 @@ fn headline(compared: Comparison) -> Text {
     )
   }
 
+  has_extra_tanks = compared.new_trial.cycle.line.layout.has_extra_tanks()
   ending = match compared.verdict {
+    :shortest if has_extra_tanks =>
+      ". No order of these moves gives a shorter one, with the tanks taken as listed."
     :shortest => ". No order of these moves gives a shorter one."
     :cut_short => ". The search was cut short, so a higher --effort may find a shorter one."
     :as_asked => ", as asked."
