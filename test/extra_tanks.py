@@ -1,187 +1,11 @@
 #!/usr/bin/env python3
-"""Runs the built program, $PROGRAM, on lines with extra tanks, and checks the reports that it prints.
-
-The model follows single batches on one clock, and shares nothing with the program or the C module.
-`lifts[s]` is the time from a batch's loading until it's lifted out of station s.
-"""
-import functools
-import itertools
-import json
-import math
-import os
-import random
-import subprocess
-from fractions import Fraction
+"""Checks the built program's reports on lines with extra tanks."""
+from model import (
+    Schedule, old_period, plan, plan_at, plan_both_ways, random_line, schedules_by_trial, shortest_by_trial,
+    without_extra_tanks,
+)
 
 LARGEST = 2**31 - 1
-
-
-def random_line(bath_count, slack, seed, longest_soak=300):
-    rng = random.Random(seed)
-    free = [300 * slot for slot in range(4 * bath_count + 2)]
-    if seed % 2:
-        rng.shuffle(free)
-    arm = dict(speed_mm_per_s=1000, acceleration_mm_per_s2=500, lift_s=rng.randint(1, 4), lower_s=rng.randint(1, 4))
-    line = dict(arm=arm, load_mm=free.pop(), baths=[])
-    for number in range(1, bath_count + 1):
-        position, *extras = [free.pop() for _ in range(rng.randint(1, 4))]
-        shortest = rng.randint(0, longest_soak * (1 + len(extras)) // 4)
-        limits = dict(shortest_s=shortest, longest_s=shortest + rng.randint(0, slack))
-        line["baths"].append(dict(name=f"B{number}", position_mm=position, extra_tanks_mm=extras, **limits))
-    return dict(line, unload_mm=free.pop())
-
-
-def without_extra_tanks(line):
-    return dict(line, baths=[dict(bath, extra_tanks_mm=[]) for bath in line["baths"]])
-
-
-@functools.cache
-def travel(speed, acceleration, distance):
-    if distance < Fraction(speed**2, acceleration):
-        return math.ceil(math.sqrt(4 * distance / acceleration))
-    return math.ceil(Fraction(distance, speed) + Fraction(speed, acceleration))
-
-
-class Schedule:
-    def __init__(self, line, period, lifts):
-        self.arm, self.baths, self.period, self.lifts = line["arm"], line["baths"], period, lifts
-        baths = [[bath["position_mm"], *bath["extra_tanks_mm"]] for bath in self.baths]
-        self.tanks = [[line["load_mm"]], *baths, [line["unload_mm"]]]
-        self.in_use = [1, *(-((fill - drain) // period) for fill, drain in zip(lifts, lifts[1:])), 1]
-        self.cycles = math.lcm(*self.in_use)
-
-    def trip(self, *stops):
-        """Each stop is a station and a batch."""
-        a, b = (self.tanks[station][batch % self.in_use[station]] for station, batch in stops)
-        return travel(self.arm["speed_mm_per_s"], self.arm["acceleration_mm_per_s2"], abs(a - b))
-
-    def carry(self, station, batch):
-        return self.arm["lift_s"] + self.trip((station, batch), (station + 1, batch)) + self.arm["lower_s"]
-
-    def moves(self, cycles):
-        """The start, station and batch of every move in the first so many cycles."""
-        return sorted(
-            (lift % self.period + cycle * self.period, station, cycle - lift // self.period)
-            for cycle in range(cycles)
-            for station, lift in enumerate(self.lifts)
-        )
-
-    def legs(self):
-        """The time that the arm has from each move to the next, and the time that it needs."""
-        moves = self.moves(self.cycles + 1)[: self.cycles * len(self.lifts) + 1]
-        for (start, station, batch), (next_start, *stop) in zip(moves, moves[1:]):
-            yield next_start - start, self.carry(station, batch) + self.trip((station + 1, batch), stop)
-
-    def soaks(self, fill):
-        return [self.lifts[fill + 1] - self.lifts[fill] - self.carry(fill, batch) for batch in range(self.cycles)]
-
-    def is_safe(self):
-        """A tank's next batch is lifted toward it no sooner than its last is lifted out, by `in_use`."""
-        return (
-            all(0 < count <= len(tanks) for count, tanks in zip(self.in_use, self.tanks))
-            and all(has >= needs for has, needs in self.legs())
-            and all(
-                bath["shortest_s"] <= soak <= bath["longest_s"]
-                for fill, bath in enumerate(self.baths)
-                for soak in self.soaks(fill)
-            )
-        )
-
-    def label(self, station, batch):
-        if not 0 < station <= len(self.baths):
-            return ["unload" if station else "load"]
-        letter = "abcd"[batch % self.in_use[station]] if len(self.tanks[station]) > 1 else ""
-        return [f"{station}{letter}", self.baths[station - 1]["name"]]
-
-    def soak_row(self, station):
-        bath, soaks = self.baths[station - 1], self.soaks(station - 1)
-        row = f"{station} {bath['name']} {bath['shortest_s']} {bath['longest_s']} {bath['shortest_s']} {min(soaks)}"
-        if max(soaks) > min(soaks):
-            row += f"-{max(soaks)}"
-        if bath["extra_tanks_mm"]:
-            row += f" uses {self.in_use[station]} of {len(self.tanks[station])} tanks"
-        elif self.lifts[station] // self.period > self.lifts[station - 1] // self.period:
-            row += " crosses into the next cycle"
-        return row.split()
-
-
-def plan(line, *options):
-    """Returns the printed schedule, and whether it's called the shortest."""
-    command = [os.environ["PROGRAM"], *options, "-"]
-    report = subprocess.run(command, input=json.dumps(line), text=True, capture_output=True, check=True)
-    headline, *tables = report.stdout.split("\n\n")
-    moves, _, soaks, output, _ = ([row.split() for row in table.split("\n")[1:]] for table in tables)
-    period = int(headline.split()[4])
-
-    # Follow the first batch: it leaves each tank a by the next move out of that tank.
-    starts = {}
-    for start, _, name, *_ in moves:
-        starts.setdefault(name.removesuffix("a"), []).append(int(start))
-    span, lifts = period * len(starts["load"]), [0]
-    for station in range(1, len(line["baths"]) + 1):
-        lifts.append(lifts[-1] + min((start - lifts[-1]) % span for start in starts[str(station)]))
-
-    schedule = Schedule(line, period, lifts)
-    cycles = schedule.cycles
-    assert schedule.is_safe()
-    assert headline.split("\n")[1:] == (cycles > 1) * [
-        f"Tanks are used in turn, so the moves below cover {cycles} cycles ({cycles * period} s)."
-    ]
-    assert moves == [
-        [str(start), str(start + schedule.carry(station, batch))]
-        + schedule.label(station, batch)
-        + schedule.label(station + 1, batch)
-        for start, station, batch in schedule.moves(cycles)
-    ]
-    assert soaks == [schedule.soak_row(station) for station in range(1, len(lifts))]
-
-    arm_moving = math.ceil(Fraction(sum(needs for _, needs in schedule.legs()), cycles))
-    assert [int(row[-1]) for row in output[:3]] == [period, arm_moving, 1 + lifts[-1] // period]
-    assert abs(float(output[3][-1]) - 3600 / period) < 0.0051
-    return schedule, "No order" in headline
-
-
-def plan_both_ways(line, *options):
-    schedule, is_shortest = plan(line, *options)
-    plain, _ = plan(without_extra_tanks(line), *options)
-    if schedule.cycles > 1:
-        assert schedule.period < plain.period
-    else:
-        assert (schedule.period, schedule.lifts) == (plain.period, plain.lifts)
-    return schedule, is_shortest
-
-
-def plan_at(line, pace, *options):
-    """Returns the schedule that's printed for this pace, or else the message."""
-    try:
-        schedule, is_shortest = plan(line, "--pace", str(pace), *options)
-    except subprocess.CalledProcessError as failure:
-        assert (failure.returncode, failure.stdout) == (4, "") and f" {pace} s" in failure.stderr
-        return failure.stderr
-    assert schedule.period == pace and not is_shortest
-    return schedule
-
-
-def schedules_by_trial(line, period):
-    """Tries every time between lifts that could give the first batch its soak."""
-    alone = Schedule(line, 1, range(len(line["baths"]) + 1))
-    windows = [
-        range(alone.carry(fill, 0) + bath["shortest_s"], alone.carry(fill, 0) + bath["longest_s"] + 1)
-        for fill, bath in enumerate(line["baths"])
-    ]
-    schedules = (Schedule(line, period, [0, *itertools.accumulate(stays)]) for stays in itertools.product(*windows))
-    return filter(Schedule.is_safe, schedules)
-
-
-def shortest_by_trial(line):
-    return next(period for period in itertools.count(1) if any(schedules_by_trial(line, period)))
-
-
-def old_period(line):
-    alone = Schedule(without_extra_tanks(line), 1, range(len(line["baths"]) + 1))
-    carries = sum(alone.carry(station, 0) for station in range(len(line["baths"]) + 1))
-    return carries + sum(bath["shortest_s"] for bath in line["baths"]) + alone.trip((-1, 0), (0, 0))
-
 
 counts_seen = set()
 for seed in range(90):
