@@ -28,6 +28,19 @@ def random_line(bath_count, slack, seed, longest_soak=300):
     return dict(line, unload_mm=free.pop())
 
 
+def long_line(bath_count, step, slack_factor, twin_from):
+    """The owner's long lines. A bath has a twin if its shortest soak is at least `twin_from`."""
+    positions = itertools.count(600, 600)
+    baths = []
+    for number in range(1, bath_count + 1):
+        shortest = 30 + step * number % 370
+        position, *extras = itertools.islice(positions, 2 if shortest >= twin_from else 1)
+        limits = dict(shortest_s=shortest, longest_s=slack_factor * shortest)
+        baths.append(dict(name=f"B{number}", position_mm=position, extra_tanks_mm=extras, **limits))
+    arm = dict(speed_mm_per_s=400, acceleration_mm_per_s2=250, lift_s=4, lower_s=4)
+    return dict(arm=arm, load_mm=0, baths=baths, unload_mm=next(positions))
+
+
 def without_extra_tanks(line):
     return dict(line, baths=[dict(bath, extra_tanks_mm=[]) for bath in line["baths"]])
 

@@ -1,0 +1,7 @@
+#!/usr/bin/env python3
+"""Checks what the built program offers on lines that are too long for its search to finish."""
+from model import long_line, plan
+
+# The shortest cycle that's found is printed, though on these lines it may use no extra tank.
+assert plan(long_line(36, 53, 3, 300))[0].period <= 1120
+assert plan(long_line(67, 71, 2, 380))[0].period <= 4322
