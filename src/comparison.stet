@@ -81,6 +81,10 @@ spec fn is_no_worse_for_tanks(old_cycle: Cycle, new_cycle: Cycle, budget: Int) -
   }
 }
 
+spec fn is_shortest_found(cycle: Cycle) -> Bool {
+  every search.improve(_, _, _) returned found { cycle.plan.period <= found.cycle.plan.period }
+}
+
 // The new cycle is the old one, or else the line was searched for this pace without its extra
 // tanks, with the whole budget. If that found a cycle, it's the new one.
 spec fn spares_tanks(old_cycle: Cycle, new_cycle: Cycle, budget: Int) -> Bool {
@@ -118,6 +122,9 @@ pub fn Comparison.run(layout: Layout, budget: Int, pace: Int? = none) -> Compari
   claim if succeeds and pace is none {
     is_no_worse_for_tanks(result.old_trial.cycle, result.new_trial.cycle, budget)
   }
+
+  // No search finds a shorter cycle than the one that's given.
+  claim if succeeds and pace is none { is_shortest_found(result.new_trial.cycle) }
 
   claim if succeeds and pace is not none {
     spares_tanks(result.old_trial.cycle, result.new_trial.cycle, budget)
@@ -175,6 +182,7 @@ fn improve_with_tanks(old_cycle: Cycle, budget: Int) -> Found {
     result.cycle.line == old_cycle.line
       and result.cycle.plan.period <= old_cycle.plan.period
       and is_no_worse_for_tanks(old_cycle, result.cycle, budget)
+      and is_shortest_found(result.cycle)
       and if result.is_shortest { is_unbeaten(result.cycle.line, result.cycle.plan.period) }
   }
 
