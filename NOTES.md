@@ -44,7 +44,7 @@ None.
 - The old cycle is printed if none is shorter and there's no `--pace`, or if the pace is its period.
 - A line with extra tanks is searched twice, first without them and then with them, and each search
   gets the whole `--effort`. The first search's cycle is printed, unless the second ends with one
-  that's strictly shorter and uses an extra tank. With `--pace`, the second search is only made if
+  that's strictly shorter, whichever tanks that uses. With `--pace`, the second search is only made if
   the first finds no cycle.
 - A paced report never says whether a shorter cycle exists, in its first line or in its last.
 - The message for a pace that's slower than the old cycle gives that cycle's period. It neither says

@@ -69,15 +69,13 @@ pub spec fn was_checked(trial: Trial) -> Bool {
 }
 
 // The line was searched without its extra tanks, with the whole budget. The new cycle is the one
-// that this found, unless it's strictly shorter and uses an extra tank.
+// that this found, unless it's strictly shorter.
 spec fn is_no_worse_for_tanks(old_cycle: Cycle, new_cycle: Cycle, budget: Int) -> Bool {
   any search.improve(start, given, _) returned plain {
     start.line.layout == old_cycle.line.layout.without_extra_tanks()
       and start.plan == old_cycle.plan
       and given == budget
-      and (new_cycle.plan == plain.cycle.plan
-        or (new_cycle.plan.period < plain.cycle.plan.period
-          and new_cycle.plan.pattern_cycles() > 1))
+      and (new_cycle.plan == plain.cycle.plan or new_cycle.plan.period < plain.cycle.plan.period)
   }
 }
 
@@ -191,12 +189,7 @@ fn improve_with_tanks(old_cycle: Cycle, budget: Int) -> Found {
   plain = Cycle.checked(old_cycle.line, search.improve(plain_start, budget).cycle.plan)
     else panic("tanks that aren't used don't change a cycle")
 
-  found = search.improve(plain, budget)
-  is_shorter = found.cycle.plan.period < plain.plan.period
-  if is_shorter and found.cycle.plan.pattern_cycles() > 1 { return found }
-
-  // If the first search was cut short, the second may have got further with only the a tanks.
-  Found { cycle: plain, is_shortest: found.is_shortest and not is_shorter }
+  search.improve(plain, budget)
 }
 
 fn cycle_at_pace(old_cycle: Cycle, pace: Int, budget: Int) -> Cycle {

@@ -61,23 +61,21 @@ test "extra tanks change the cycle only to shorten it, wherever the search is cu
   for budget in [0, 100, 300, 1000, 3000, 10_000, 30_000, 100_000, 300_000] {
     without = Comparison.run(plain, budget).new_trial.cycle.plan
     plan = Comparison.run(with_random_tanks(plain, seed), budget).new_trial.cycle.plan
-    if plan.moves.any(move => move.route.to_tanks > 1) {
-      expect plan.period < without.period
-    } else {
-      expect plan == without
-    }
+    expect plan == without or plan.period < without.period
   }
 }
 
-test "a cycle isn't called the shortest if the second search beat it with only the a tanks" {
+test "a cycle with only the a tanks is called the shortest only if it is, whichever search found it" {
   // The extra tank is too far away to be of use.
   plain = busy_layout(each(0..6), 6)
   layout = with_tanks(plain, [[], [], [], [], [], [9_000_000]])
   shortest = Comparison.run(plain, 100_000_000).new_trial.cycle.plan.period
   for budget in 0..40_000 by 500 {
     comparison = Comparison.run(layout, budget)
-    expect comparison.new_trial.cycle.plan == Comparison.run(plain, budget).new_trial.cycle.plan
-    expect comparison.new_trial.cycle.plan.period == shortest or comparison.verdict is :cut_short
+    (plan, without) =
+      (comparison.new_trial.cycle.plan, Comparison.run(plain, budget).new_trial.cycle.plan)
+    expect plan.pattern_cycles() == 1 and (plan == without or plan.period < without.period)
+    expect plan.period == shortest or comparison.verdict is :cut_short
   }
 }
 

@@ -30,7 +30,7 @@ pub data Found {
 // same cycle on every machine.
 pub fn improve(old_cycle: Cycle, budget: Int, widest_sweep: Int = 8192) -> Found {
   claim result.cycle.line == old_cycle.line
-  claim result.cycle.plan.period <= old_cycle.plan.period
+  claim result.cycle.plan == old_cycle.plan or result.cycle.plan.period < old_cycle.plan.period
   claim if result.is_shortest { is_unbeaten(result.cycle.line, result.cycle.plan.period) }
 
   var search = Search { line: old_cycle.line, budget, at_least: 0, below: old_cycle.plan.period }

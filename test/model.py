@@ -153,11 +153,11 @@ def plan(line, *options):
 
 def plan_both_ways(line, *options):
     schedule, is_shortest = plan(line, *options)
-    plain, _ = plan(without_extra_tanks(line), *options)
-    if schedule.cycles > 1:
-        assert schedule.period < plain.period
+    plain, is_plain_shortest = plan(without_extra_tanks(line), *options)
+    if schedule.period < plain.period:
+        assert schedule.cycles > 1 or not is_plain_shortest
     else:
-        assert (schedule.period, schedule.lifts) == (plain.period, plain.lifts)
+        assert (schedule.period, schedule.lifts, schedule.cycles) == (plain.period, plain.lifts, 1)
     return schedule, is_shortest
 
 
