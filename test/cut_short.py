@@ -5,3 +5,7 @@ from model import long_line, plan
 # The shortest cycle that's found is printed, though on these lines it may use no extra tank.
 assert plan(long_line(36, 53, 3, 300))[0].period <= 1120
 assert plan(long_line(67, 71, 2, 380))[0].period <= 4322
+
+# More effort doesn't give a longer cycle.
+line = long_line(22, 97, 2, 300)
+assert plan(line, "--effort", "10")[0].period <= plan(line, "--effort", "5")[0].period
