@@ -1,4 +1,6 @@
-import ./samples { busy_layout, plan_of, row_of, steady, with_random_tanks, with_tanks }
+import ./samples {
+  busy_layout, long_layout, plan_of, row_of, steady, with_random_tanks, with_tanks,
+}
 import ./plan
 
 fn compared() -> Comparison { Comparison.run(row_of([(10, 20), (30, 40)]), 1_000_000) }
@@ -76,6 +78,27 @@ test "a cycle with only the a tanks is called the shortest only if it is, whiche
       (comparison.new_trial.cycle.plan, Comparison.run(plain, budget).new_trial.cycle.plan)
     expect plan.pattern_cycles() == 1 and (plan == without or plan.period < without.period)
     expect plan.period == shortest or comparison.verdict is :cut_short
+  }
+}
+
+fn period_at(layout: Layout, effort: Int) -> Int {
+  Comparison.run(layout, effort * 1_000_000).new_trial.cycle.plan.period
+}
+
+test "more effort never gives a longer cycle, and nor do extra tanks" {
+  set_time_limit(120s)
+  seed = each(0..24)
+  layout = if seed % 4 == 0 {
+    with_random_tanks(busy_layout(seed, 18), seed)
+  } else {
+    long_layout(seed)
+  }
+
+  var previous = Int.max_value()
+  for effort in [1, 2, 3, 5, 8, 12] {
+    period = period_at(layout, effort)
+    expect period <= previous and period <= period_at(layout.without_extra_tanks(), effort)
+    previous = period
   }
 }
 

@@ -83,6 +83,22 @@ pub fn with_random_tanks(take layout: Layout, seed: Int, most: Int = 3) -> Layou
   layout
 }
 
+// A line like the owner's, which is too long for the search to finish. Its slower baths have twins.
+pub fn long_layout(seed: Int) -> Layout {
+  var rng = random.new(u64(seed) + 3000), baths = List<Bath>(), position_mm = 600
+  (step, slack_factor, twin_from) = (40 + rng.below(100), 2 + rng.below(3), 100 + rng.below(280))
+  for number in 1..=16 + rng.below(16) {
+    shortest_s = 30 + step * number % 370
+    extra_tanks_mm: ExtraTanks = if shortest_s >= twin_from { [position_mm + 600] } else { [] }
+    longest_s = slack_factor * shortest_s
+    baths.push(Bath { name: "", position_mm, extra_tanks_mm, shortest_s, longest_s })
+    position_mm += 600 * (1 + extra_tanks_mm.size)
+  }
+
+  arm = Arm { speed_mm_per_s: 400, acceleration_mm_per_s2: 250, lift_s: 4, lower_s: 4 }
+  Layout { arm, load_mm: 0, baths, unload_mm: position_mm }
+}
+
 // Each move is a station and a start. `tanks` says how many the first so many baths have in use.
 pub fn plan_of(period: Int, moves: [(Size, Int)], tanks: [TankCount] = []) -> Plan {
   station_count = (moves.map(move => move.0).max() else 0) + 2
