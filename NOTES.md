@@ -17,6 +17,7 @@ None.
 8. A cycle that's printed for a pace repeats at exactly that pace.
 9. A pace is called ruled out only if no order of the moves, with any numbers of tanks in use, keeps
    it.
+10. A higher `--effort` never gives a longer cycle.
 
 ## Other rules
 - The C module in legacy/ stands as the real one.

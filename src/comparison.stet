@@ -71,7 +71,7 @@ pub spec fn was_checked(trial: Trial) -> Bool {
 // The line was searched without its extra tanks, with the whole budget. The new cycle is the one
 // that this found, unless it's strictly shorter.
 spec fn is_no_worse_for_tanks(old_cycle: Cycle, new_cycle: Cycle, budget: Int) -> Bool {
-  any search.improve(start, given, _) returned plain {
+  any search.improve(start, given, _, _) returned plain {
     start.line.layout == old_cycle.line.layout.without_extra_tanks()
       and start.plan == old_cycle.plan
       and given == budget
@@ -80,7 +80,7 @@ spec fn is_no_worse_for_tanks(old_cycle: Cycle, new_cycle: Cycle, budget: Int) -
 }
 
 spec fn is_shortest_found(cycle: Cycle) -> Bool {
-  every search.improve(_, _, _) returned found { cycle.plan.period <= found.cycle.plan.period }
+  every search.improve(_, _, _, _) returned found { cycle.plan.period <= found.cycle.plan.period }
 }
 
 // The new cycle is the old one, or else the line was searched for this pace without its extra
@@ -186,10 +186,14 @@ fn improve_with_tanks(old_cycle: Cycle, budget: Int) -> Found {
 
   plain_line = Frozen.of(Line.timed(old_cycle.line.layout.without_extra_tanks()))
   plain_start = Cycle.checked(plain_line, old_cycle.plan) else fail Disagreement.old_plan_unsafe
-  plain = Cycle.checked(old_cycle.line, search.improve(plain_start, budget).cycle.plan)
+  plain = search.improve(plain_start, budget)
+  found = search.improve(old_cycle, budget, plain.gains)
+  if found.cycle.plan.period < plain.cycle.plan.period { return found }
+
+  cycle = Cycle.checked(old_cycle.line, plain.cycle.plan)
     else panic("tanks that aren't used don't change a cycle")
 
-  search.improve(plain, budget)
+  Found { ..found, cycle }
 }
 
 fn cycle_at_pace(old_cycle: Cycle, pace: Int, budget: Int) -> Cycle {

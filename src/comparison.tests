@@ -82,7 +82,7 @@ test "a cycle with only the a tanks is called the shortest only if it is, whiche
 }
 
 fn period_at(layout: Layout, effort: Int) -> Int {
-  Comparison.run(layout, effort * 1_000_000).new_trial.cycle.plan.period
+  Comparison.run(layout, effort * search.steps_per_effort).new_trial.cycle.plan.period
 }
 
 test "more effort never gives a longer cycle, and nor do extra tanks" {

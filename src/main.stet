@@ -7,6 +7,7 @@ import json
 import ./comparison { Comparison, Disagreement, MissedPace }
 import ./layout { Layout, SharedPosition }
 import ./report
+import ./search { steps_per_effort }
 
 // All that's written is the report on a comparison, and that's of the line which was read.
 claim before io.write_stdout(written) {
@@ -17,8 +18,6 @@ claim before io.write_stdout(written) {
 }
 
 claim never uses Stdout except [io.write_stdout, cli.read, cli.report]  // cli prints --help.
-
-const steps_per_effort = 1_000_000
 
 // With any more, the count of steps could overflow.
 type Effort = Int where 1 <= it <= 1_000_000_000_000

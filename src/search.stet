@@ -9,6 +9,9 @@
 // That can still leave too many, so a sweep along the line keeps only so many orders at each
 // station (a beam search). The sweeps grow wider until one keeps them all. Wide sweeps take a lot
 // of memory, so after the widest, the search goes depth first instead.
+//
+// The budget may only decide where a search stops, and never which way it goes. Then a larger one
+// finds all that a smaller one did, and so never gives a longer cycle.
 part proofs/search
 
 import ./cycle { Cycle }
@@ -21,21 +24,33 @@ import ./timetable {
 }
 import ./timing { Order }
 
+// This is also the least budget that a user can give.
+pub const steps_per_effort = 1_000_000
+
+// A plan that beat a search's best so far, and the steps that the search had taken by then.
+pub data Gain { plan: Plan, steps: Int }
+
 pub data Found {
   cycle: Cycle,
   is_shortest: Bool,  // Every other order has been ruled out, unless a detour is quicker.
+  gains: List<Gain>,
 }
 
 // The budget counts bounds that are tested (see timing.stet) and not time, so that a line gets the
-// same cycle on every machine.
-pub fn improve(old_cycle: Cycle, budget: Int, widest_sweep: Int = 8192) -> Found {
+// same cycle on every machine. `leads` are the gains of earlier searches with at least that budget.
+pub fn improve(
+  old_cycle: Cycle,
+  budget: Int,
+  leads: [Gain] = [],
+  widest_sweep: Int = 8192,
+) -> Found {
   claim result.cycle.line == old_cycle.line
   claim result.cycle.plan == old_cycle.plan or result.cycle.plan.period < old_cycle.plan.period
   claim if result.is_shortest { is_unbeaten(result.cycle.line, result.cycle.plan.period) }
 
   var search = Search { line: old_cycle.line, budget, at_least: 0, below: old_cycle.plan.period }
-  is_shortest = search.run(widest_sweep)
-  Found { cycle: search.best_cycle() else old_cycle, is_shortest }
+  is_shortest = search.run(leads, widest_sweep)
+  Found { cycle: search.best_cycle() else old_cycle, is_shortest, gains: search.gains }
 }
 
 pub type AtPace =
@@ -50,7 +65,7 @@ pub fn keep_pace(line: Frozen<Line>, pace: Int, budget: Int, widest_sweep: Int =
 
   // The first plan that's found leaves this range empty, which ends the search.
   var search = Search { line, budget, at_least: pace, below: pace + 1 }
-  has_tried_all = search.run(widest_sweep)
+  has_tried_all = search.run([], widest_sweep)
   if search.best_cycle() is some(cycle) { return :kept(cycle) }
   if has_tried_all { :ruled_out } else { :cut_short }
 }
@@ -63,21 +78,37 @@ type Search {
   at_least: Int,
   below: Int,
   best: Plan? = none,
+  gains: List<Gain> = [],
   bounds_tested: Int = 0,
 }
 
 // Returns true if it tried every order that could beat the best plan.
-fn Search.run(edit self, widest_sweep: Int) -> Bool {
+fn Search.run(edit self, leads: [Gain], widest_sweep: Int) -> Bool {
   claim @follows_from(old self)
   claim if result { @has_no_rival() }
 
   var width = 2, has_tried_all = false
   while not has_tried_all and not @is_out_of_budget() {
+    @take_up(leads)
     has_tried_all = if width <= widest_sweep { @sweep(width) } else { @go_depth_first() }
     width *= 2
   }
 
   has_tried_all
+}
+
+// A short plan to beat saves a search much work. But an earlier search's last plan depends on the
+// budget. So this only takes up those that any budget which has got this far would have found.
+fn Search.take_up(edit self, leads: [Gain]) {
+  claim @follows_from(old self)
+
+  for lead in leads {
+    is_due = lead.steps <= max(@bounds_tested, steps_per_effort)
+    if is_due and @at_least <= lead.plan.period < @below {
+      @below = lead.plan.period
+      @best = lead.plan
+    }
+  }
 }
 
 fn Search.best_cycle(self) -> Cycle? {
@@ -269,6 +300,7 @@ fn Search.extend(edit self, parent: Candidate, place: Size, tanks: TankCount) ->
 
   @below = plan.period
   @best = plan
+  @gains.push(Gain { plan, steps: @bounds_tested })
   none
 }
 

@@ -8,7 +8,7 @@ fn searched(layout: Layout, budget: Int = 100_000_000, widest_sweep: Int = 8192)
   old_cycle = Cycle.checked(Frozen.of(Line.timed(layout)), OldModule.plan(layout))
     else panic("the old plan is safe")
 
-  found = improve(old_cycle, budget, widest_sweep)
+  found = improve(old_cycle, budget, widest_sweep: widest_sweep)
   expect passes_old_checker(layout, found.cycle.plan)
   found
 }
