@@ -54,17 +54,16 @@ fn arm_has_time(line: Line, period: Int, first: Move, second: Move) -> Bool {
 }
 
 // This only asks something of a move that fills a bath and the one that empties it. Each extra tank
-// that's in use keeps a batch there for one more cycle.
+// that's in use lets a batch stay there for one more cycle. If the batch doesn't, that tank is
+// spare.
 fn soak_is_in_limits(line: Line, period: Int, first: Move, second: Move) -> Bool {
   if second.route.station != first.route.station + 1 { return true }
-  extras = first.route.to_tanks - 1
   if second.route.from_tanks != first.route.to_tanks { return false }
-  if second.route.lag != first.route.lag + extras + Int(second.start <= first.start) {
-    return false
-  }
+  whole_cycles = second.route.lag - first.route.lag - Int(second.start <= first.start)
+  if not 0 <= whole_cycles < first.route.to_tanks { return false }
 
   bath = line.bath(second.route.station)
-  between_lifts = time_between(period, first, second) + extras * period
+  between_lifts = time_between(period, first, second) + whole_cycles * period
   (quickest, slowest) = line.carry_range(first.route)
   bath.shortest_s <= between_lifts - slowest and between_lifts - quickest <= bath.longest_s
 }

@@ -122,14 +122,14 @@ test "both checks refuse a longer line's plan if any one trip is a second short"
 test "the moves have to agree on the tanks in use, which the line has, and on their batches" {
   layout = with_tanks(row_of([(0, 999)]), [[3000]])
   plan = plan_of(99, [(0, 0), (1, 20)], [2])
-  expect is_accepted(layout, plan)
+  expect is_accepted(layout, plan) and is_accepted(layout, plan_of(99, [(0, 0), (1, 20)], [2], [1]))
   expect not is_accepted(layout, plan_of(99, [(0, 0), (1, 20)], [3]))
 
   var altered = copy plan
   match each(0..5) {
     0 => altered.moves[1].route.from_tanks = 1
     1 => altered.moves[1].route.to_tanks = 2
-    2 => altered.moves[1].route.lag = 0
+    2 => altered.moves[1].route.lag = 2
     3 => altered.moves[1].route.lag = 3
     else => for edit move in altered.moves { move.route.lag += 1 }
   }
@@ -141,7 +141,12 @@ test "it agrees with the old checker on short plans for two baths, with any numb
   set_time_limit(120s)
   tanks: List<TankCount> = [each(1, 2, 3, 4), each(1, 2, 3, 4)]
   (second, third) = each((Size(1), Size(2)), (Size(2), Size(1)))
-  soaks = tanks.map(count => (Amount(36 * count - 32), Amount(36 * count - 8)))
+  spares: List<Int> = each([0, 0], [tanks[0] - 1, tanks[1] / 2])
+  soaks = List.filled_by(2, bath => {
+    needed = tanks[bath] - spares[bath]
+    (Amount(36 * needed - 32), Amount(36 * needed - 8))
+  })
+
   layout = with_tanks(row_of(soaks), [[1500, 4000, 500], [200, 2500, 5000]])
 
   line = Frozen.of(Line.timed(layout))
@@ -149,7 +154,8 @@ test "it agrees with the old checker on short plans for two baths, with any numb
   for period in 28..40 by 4 {
     for third_start in 0..period {
       for second_start in 0..=third_start {
-        plan = plan_of(period, [(0, 0), (second, second_start), (third, third_start)], tanks)
+        plan =
+          plan_of(period, [(0, 0), (second, second_start), (third, third_start)], tanks, spares)
         is_cycle = Cycle.checked(line, plan) is not none
         expect is_cycle == passes_old_checker(layout, plan)
         accepted += Int(is_cycle)

@@ -80,13 +80,13 @@ pub proof fn every_soak_is_in_limits(
 
   spec (batch, tanks) = (batch_of(fill, fill_round), fill.route.to_tanks)
   every_batch_soaks(cycle, fill, drain, batch)
-  no_tank_is_used_needlessly(cycle, fill, drain, batch)
+  bath_has_tanks_needed(cycle, fill, drain, batch)
   turns_are_apart(batch, batch_of(drain, drain_round), tanks)
 }
 
-// The tanks that a bath uses are the time from a batch's lift toward it to its lift out, in cycles,
-// rounded up.
-pub proof fn no_tank_is_used_needlessly(cycle: Cycle, fill: Move, drain: Move, batch: Int) {
+// The tanks that a bath uses are at least the time from a batch's lift toward it to its lift out,
+// in cycles.
+pub proof fn bath_has_tanks_needed(cycle: Cycle, fill: Move, drain: Move, batch: Int) {
   require cycle.plan.moves.has(fill), cycle.plan.moves.has(drain)
   require drain.route.station == fill.route.station + 1
 
@@ -94,7 +94,7 @@ pub proof fn no_tank_is_used_needlessly(cycle: Cycle, fill: Move, drain: Move, b
   spec between_lifts = lifted_at(cycle, drain, batch + drain.route.lag)
     - lifted_at(cycle, fill, batch + fill.route.lag)
   claim drain.route.from_tanks == tanks
-  claim (tanks - 1) * cycle.plan.period < between_lifts <= tanks * cycle.plan.period
+  claim 0 < between_lifts <= tanks * cycle.plan.period
 }
 
 // Between any two moves into a tank, the first batch is lifted out and lowered somewhere else.
@@ -129,7 +129,7 @@ pub proof fn no_tank_holds_two_batches(
       is some(drain) {
     spec round = batch + drain.route.lag
     every_batch_soaks(cycle, first, drain, batch)
-    no_tank_is_used_needlessly(cycle, first, drain, batch)
+    bath_has_tanks_needed(cycle, first, drain, batch)
     arm_always_has_time(cycle, drain, round, second, second_round)
   }
 }

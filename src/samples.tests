@@ -99,15 +99,22 @@ pub fn long_layout(seed: Int) -> Layout {
   Layout { arm, load_mm: 0, baths, unload_mm: position_mm }
 }
 
-// Each move is a station and a start. `tanks` says how many the first so many baths have in use.
-pub fn plan_of(period: Int, moves: [(Size, Int)], tanks: [TankCount] = []) -> Plan {
+// Each move is a station and a start. `tanks` says how many the first so many baths have in use,
+// and `spares` how many of those are spare.
+pub fn plan_of(
+  period: Int,
+  moves: [(Size, Int)],
+  tanks: [TankCount] = [],
+  spares: [Int] = [],
+) -> Plan {
   station_count = (moves.map(move => move.0).max() else 0) + 2
   in_use: List<TankCount> = List.filled_by(station_count, station => tanks.get(station - 1) else 1)
   var lags = List.filled(in_use.size, 0)
   for station in 1..lags.size {
     (_, fill) = moves.first_where(move => move.0 == station - 1) else break
     (_, drain) = moves.first_where(move => move.0 == station) else break
-    lags[station] = lags[station - 1] + in_use[station] - Int(fill < drain)
+    needed = in_use[station] - (spares.get(station - 1) else 0)
+    lags[station] = lags[station - 1] + needed - Int(fill < drain)
   }
 
   Plan {
@@ -125,9 +132,9 @@ pub fn plan_of(period: Int, moves: [(Size, Int)], tanks: [TankCount] = []) -> Pl
 }
 
 // The moves out of these stations, in this order.
-pub fn order_of(stations: [Size], tanks: [TankCount] = []) -> List<Route> {
+pub fn order_of(stations: [Size], tanks: [TankCount] = [], spares: [Int] = []) -> List<Route> {
   moves = List.filled_by(stations.size, place => (stations[place], place))
-  plan_of(0, moves, tanks).moves.map(move => move.route)
+  plan_of(0, moves, tanks, spares).moves.map(move => move.route)
 }
 
 // The same soaks for every batch.

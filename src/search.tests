@@ -1,3 +1,4 @@
+import random
 import ./layout { Amount, Bath, Layout, TankCount }
 import ./old_module { OldModule }
 import ./samples {
@@ -165,12 +166,22 @@ fn layout_with_tanks(seed: Int, bath_count: Size, most_extras: Int) -> Layout {
   layout
 }
 
-fn every_use_of_tanks(layout: Layout) -> List<List<TankCount>> {
-  var uses: List<List<TankCount>> = [[]]
+// For each bath, how many tanks are in use, and how many of those are spare.
+data Usage { tanks: List<TankCount>, spares: List<Int> }
+
+fn every_use_of_tanks(layout: Layout) -> List<Usage> {
+  var uses: List<Usage> = [Usage { tanks: [], spares: [] }]
   for bath in layout.baths {
-    uses = uses.flat_map(
-      counts => List.filled_by(bath.extra_tanks_mm.size + 1, i => counts + [TankCount(i + 1)])
-    )
+    for usage in replace(edit uses, []) {
+      for count in 1..=bath.extra_tanks_mm.size + 1 {
+        for spares in 0..count {
+          uses.push(Usage {
+            tanks: usage.tanks + [TankCount(count)],
+            spares: usage.spares + [spares],
+          })
+        }
+      }
+    }
   }
 
   uses
@@ -208,11 +219,12 @@ fn model_carry(line: Line, tanks: [TankCount], station: Int, batch: Int) -> Int 
 }
 
 // Like `is_possible`, with so many tanks in use in each bath. Returns the periods that work.
-fn periods_by_model(line: Line, order: [Size], tanks: [TankCount], most: Int) -> List<Int> {
+fn periods_by_model(line: Line, order: [Size], usage: Usage, most: Int) -> List<Int> {
+  tanks = usage.tanks
   places = List.filled_by(order.size, station => order.find(station) else panic("it has them all"))
   var lags = List.filled(order.size, 0)
   for fill, count in tanks {
-    lags[fill + 1] = lags[fill] + count - Int(places[fill] < places[fill + 1])
+    lags[fill + 1] = lags[fill] + count - usage.spares[fill] - Int(places[fill] < places[fill + 1])
   }
 
   changeovers = List.filled_by(order.size, a => {
@@ -255,7 +267,7 @@ fn periods_by_model(line: Line, order: [Size], tanks: [TankCount], most: Int) ->
 
 fn every_period_by_model(line: Line, most: Int) -> List<Int> {
   every_order(line.move_count()).flat_map(order => {
-    every_use_of_tanks(line.layout).flat_map(tanks => periods_by_model(line, order, tanks, most))
+    every_use_of_tanks(line.layout).flat_map(usage => periods_by_model(line, order, usage, most))
   })
 }
 
@@ -274,9 +286,9 @@ test "dropping orders early loses no better one, among all for five baths with e
   expect depth_first.cycle.plan.period == found.cycle.plan.period
 
   var bounds_tested = 0
-  for tanks in every_use_of_tanks(five) {
+  for usage in every_use_of_tanks(five) {
     for stations in every_order(6) {
-      (line, order) = (found.cycle.line, order_of(stations, tanks))
+      (line, order) = (found.cycle.line, order_of(stations, usage.tanks, usage.spares))
       expect timing.shortest_plan(line, order, 1, found.cycle.plan.period, edit bounds_tested)
         is none
     }
@@ -354,4 +366,67 @@ test "the search stops once it has kept the pace" {
   // There are far too many orders of 31 moves to try them all.
   line = Frozen.of(Line.timed(row_of(List.filled(30, (Amount(40), Amount(9000))))))
   expect paced(line, 1000, Int.max_value(), each(0, 8192)) is :kept(_)
+}
+
+// Each bath needs the time from a batch's lift toward it to its lift out, in cycles, rounded up.
+fn spare_tanks(plan: Plan) -> Int {
+  moves = plan.moves.sorted_by(move => move.route.station)
+  lifts = moves.map(move => move.start + move.route.lag * plan.period)
+  var spares = 0
+  for bath in 1..moves.size {
+    spares += moves[bath].route.from_tanks - (lifts[bath] - lifts[bath - 1]).ceil_div(plan.period)
+  }
+
+  spares
+}
+
+// A row of baths with their extra tanks beside them, and limits so tight that it matters whether
+// every trip is equally long.
+fn layout_for_spares(seed: Int) -> Layout {
+  var rng = random.new(u64(seed)), layout = row_of([(0, 0), (0, 0), (0, 0)]), position_mm = 1000
+  for edit bath in layout.baths {
+    extra_tanks_mm = List.filled_by(1 + rng.below(2), i => Amount(position_mm + 1000 * (i + 1)))
+    shortest_s = if rng.below(2) == 0 { rng.below(20) } else { 60 + rng.below(60) }
+    bath = Bath {
+      ..bath,
+      position_mm,
+      extra_tanks_mm,
+      shortest_s,
+      longest_s: shortest_s + rng.below(3) * rng.below(5),
+    }
+
+    position_mm += 1000 * (extra_tanks_mm.size + 1)
+  }
+
+  Layout { ..layout, unload_mm: position_mm }
+}
+
+test "the shortest cycle, and each paced one, has the fewest spare tanks, by a slow model" {
+  set_time_limit(120s)
+  var counts_seen = Set<Int>()
+  for seed in 0..30 {
+    found = searched(layout_for_spares(seed))
+    (line, plan) = (found.cycle.line, found.cycle.plan)
+    var fewest = Map<Int, Int>()
+    for usage in every_use_of_tanks(line.layout).sorted_by(usage => -usage.spares.sum()) {
+      for order in every_order(line.move_count()) {
+        for period in periods_by_model(line, order, usage, plan.period + 40) {
+          fewest[period] = usage.spares.sum()
+        }
+      }
+    }
+
+    expect found.is_shortest and fewest.keys().min() == plan.period
+    expect fewest.get(plan.period) == spare_tanks(plan)
+    counts_seen.add(spare_tanks(plan))
+    for pace in 1..=plan.period + 40 {
+      match paced(line, pace) {
+        :kept(cycle) => expect fewest.get(pace) == spare_tanks(cycle.plan)
+        :ruled_out => expect not fewest.has(pace)
+        :cut_short => panic("the search finishes on three baths")
+      }
+    }
+  }
+
+  expect [0, 1, 2].all(count => counts_seen.has(count))
 }

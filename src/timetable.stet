@@ -34,10 +34,13 @@ pub spec fn Timetable.between_lifts(self, fill: Int) -> Int {
   @start(fill + 1) - @start(fill) + (@route(fill + 1).lag - @route(fill).lag) * @period
 }
 
-// The bath after this station uses that time in cycles, rounded up, as its number of tanks.
+// The bath after this station needs that time in cycles, rounded up, as its number of tanks.
+pub spec fn Timetable.tanks_needed(self, fill: Int) -> Int { 1 - @ahead(fill, fill + 1) }
+
+// It may have more in use, which are spare.
 pub spec fn Timetable.has_tanks_needed(self, fill: Int) -> Bool {
   @route(fill + 1).from_tanks == @route(fill).to_tanks
-    and @route(fill).to_tanks == 1 - @ahead(fill, fill + 1)
+    and 1 <= @tanks_needed(fill) <= @route(fill).to_tanks
 }
 
 // After one move, the arm is in time for the other, whichever batch it carried.

@@ -1,20 +1,21 @@
 #!/usr/bin/env python3
 """Checks the built program's reports on lines with extra tanks."""
 from model import (
-    Schedule, old_period, plan, plan_at, plan_both_ways, random_line, schedules_by_trial, shortest_by_trial,
-    without_extra_tanks,
+    Schedule, has_fewest_spares, old_period, plan, plan_at, plan_both_ways, random_line, schedules_by_trial,
+    shortest_by_trial, without_extra_tanks,
 )
 
 LARGEST = 2**31 - 1
 
-counts_seen = set()
+counts_seen, spares_seen = set(), set()
 for seed in range(90):
     bath_count = 1 + seed % 3
     line = random_line(bath_count, (30, 20, 10)[seed % 3], seed, longest_soak=100 * bath_count)
     schedule, is_shortest = plan_both_ways(line)
-    assert is_shortest and schedule.period == shortest_by_trial(line)
+    assert is_shortest and schedule.period == shortest_by_trial(line) and has_fewest_spares(line, schedule)
     counts_seen.update(schedule.in_use)
-assert counts_seen == {1, 2, 3, 4}
+    spares_seen.add(schedule.spares)
+assert counts_seen == {1, 2, 3, 4} and spares_seen >= {0, 1}
 
 # A pace is ruled out just where no timing keeps it, and takes extra tanks just where it needs them.
 outcomes_seen = set()
@@ -28,7 +29,7 @@ for seed in range(30):
             assert outcome.cycles == 1
             outcomes_seen.add("kept")
         elif any(schedules_by_trial(line, pace)):
-            assert outcome.cycles > 1
+            assert outcome.cycles > 1 and has_fewest_spares(line, outcome)
             outcomes_seen.add("kept with extra tanks")
         else:
             assert "ruled out" in outcome

@@ -3,6 +3,7 @@
 The model follows single batches on one clock, and shares nothing with the program or the C module.
 `lifts[s]` is the time from a batch's loading until it's lifted out of station s.
 """
+import collections
 import functools
 import itertools
 import json
@@ -53,11 +54,13 @@ def travel(speed, acceleration, distance):
 
 
 class Schedule:
-    def __init__(self, line, period, lifts):
+    def __init__(self, line, period, lifts, in_use=None):
         self.arm, self.baths, self.period, self.lifts = line["arm"], line["baths"], period, lifts
         baths = [[bath["position_mm"], *bath["extra_tanks_mm"]] for bath in self.baths]
         self.tanks = [[line["load_mm"]], *baths, [line["unload_mm"]]]
-        self.in_use = [1, *(-((fill - drain) // period) for fill, drain in zip(lifts, lifts[1:])), 1]
+        self.needed = [1, *(-((fill - drain) // period) for fill, drain in zip(lifts, lifts[1:])), 1]
+        self.in_use = in_use or self.needed
+        self.spares = sum(self.in_use) - sum(self.needed)
         self.cycles = math.lcm(*self.in_use)
 
     def trip(self, *stops):
@@ -86,9 +89,9 @@ class Schedule:
         return [self.lifts[fill + 1] - self.lifts[fill] - self.carry(fill, batch) for batch in range(self.cycles)]
 
     def is_safe(self):
-        """A tank's next batch is lifted toward it no sooner than its last is lifted out, by `in_use`."""
+        """A tank's next batch is lifted toward it no sooner than its last is lifted out, by `needed`."""
         return (
-            all(0 < count <= len(tanks) for count, tanks in zip(self.in_use, self.tanks))
+            all(0 < needed <= count <= len(tanks) for needed, count, tanks in zip(self.needed, self.in_use, self.tanks))
             and all(has >= needs for has, needs in self.legs())
             and all(
                 bath["shortest_s"] <= soak <= bath["longest_s"]
@@ -131,7 +134,8 @@ def plan(line, *options):
     for station in range(1, len(line["baths"]) + 1):
         lifts.append(lifts[-1] + min((start - lifts[-1]) % span for start in starts[str(station)]))
 
-    schedule = Schedule(line, period, lifts)
+    names = collections.Counter(name.rstrip("abcd") for name in {row[2] for row in moves})
+    schedule = Schedule(line, period, lifts, [1, *(names[str(station)] for station in range(1, len(lifts))), 1])
     cycles = schedule.cycles
     assert schedule.is_safe()
     assert headline.split("\n")[1:] == (cycles > 1) * [
@@ -173,14 +177,21 @@ def plan_at(line, pace, *options):
 
 
 def schedules_by_trial(line, period):
-    """Tries every time between lifts that could give the first batch its soak."""
+    """Tries every time between lifts that could give the first batch its soak, with any spare tanks."""
     alone = Schedule(line, 1, range(len(line["baths"]) + 1))
     windows = [
         range(alone.carry(fill, 0) + bath["shortest_s"], alone.carry(fill, 0) + bath["longest_s"] + 1)
         for fill, bath in enumerate(line["baths"])
     ]
-    schedules = (Schedule(line, period, [0, *itertools.accumulate(stays)]) for stays in itertools.product(*windows))
-    return filter(Schedule.is_safe, schedules)
+    for stays in itertools.product(*windows):
+        least = Schedule(line, period, [0, *itertools.accumulate(stays)])
+        counts = (range(needed, len(tanks) + 1) for needed, tanks in zip(least.needed, least.tanks))
+        schedules = (Schedule(line, period, least.lifts, in_use) for in_use in itertools.product(*counts))
+        yield from filter(Schedule.is_safe, schedules)
+
+
+def has_fewest_spares(line, schedule):
+    return not schedule.spares or schedule.spares == min(other.spares for other in schedules_by_trial(line, schedule.period))
 
 
 def shortest_by_trial(line):

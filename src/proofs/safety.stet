@@ -32,11 +32,11 @@ pub proof fn every_batch_soaks(cycle: Cycle, fill: Move, drain: Move, batch: Int
     - lowered_at(cycle, fill, batch + fill.route.lag)
   claim bath.shortest_s <= soak <= bath.longest_s
 
-  spec (extras, wrap) = (fill.route.to_tanks - 1, Int(drain.start <= fill.start))
-  prove drain.route.lag == fill.route.lag + extras + wrap
+  spec wrap = Int(drain.start <= fill.start)
+  spec whole_cycles = drain.route.lag - fill.route.lag - wrap
   prove lifted_at(cycle, drain, batch + drain.route.lag)
       - lifted_at(cycle, fill, batch + fill.route.lag)
-    == drain.start - fill.start + wrap * cycle.plan.period + extras * cycle.plan.period
+    == drain.start - fill.start + wrap * cycle.plan.period + whole_cycles * cycle.plan.period
   spec range = cycle.line.carry_range(fill.route)
   every_carry_is_in_range(cycle.line, fill.route, range.0, range.1, batch)
 }

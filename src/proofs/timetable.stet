@@ -62,8 +62,9 @@ proof fn copy_soaks_within(cycle: Cycle, rival: Timetable, fill: Int) {
 
   spec (earlier, later) = (move_from(cycle, fill), move_from(cycle, fill + 1))
   prove earlier.start != later.start
-  prove later.route.lag
-    == earlier.route.lag + earlier.route.to_tanks - 1 + Int(later.start <= earlier.start)
+  prove 0
+    <= later.route.lag - earlier.route.lag - Int(later.start <= earlier.start)
+    < earlier.route.to_tanks
   prove rival.between_lifts(fill)
     == later.start - earlier.start + (later.route.lag - earlier.route.lag) * rival.period
   prove every batch: Int {
