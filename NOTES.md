@@ -4,19 +4,19 @@
 None.
 
 ## Rules that must always hold
-1. Whichever tanks a batch takes, every soak stays within its limits, including those that cross from
-   one cycle into the next.
+1. Whichever tanks a batch takes, spare or not, every soak stays within its limits, including those that
+   cross from one cycle into the next.
 2. No tank holds two batches.
 3. The arm always has time for every trip, loaded or empty, between the tanks that it really joins.
 4. The cycle is never longer than the old one, even with `--pace`.
 5. No cycle is printed unless the old timing checker has passed both plans.
 6. A cycle is called the shortest only if no order of the moves, with any numbers of tanks in use,
-   gives a shorter one.
+   spare ones included, gives a shorter one.
 7. Extra tanks never give a longer cycle than the same line gets without them at the same `--effort`,
    even when the search is cut short.
 8. A cycle that's printed for a pace repeats at exactly that pace.
-9. A pace is called ruled out only if no order of the moves, with any numbers of tanks in use, keeps
-   it.
+9. A pace is called ruled out only if no order of the moves, with any numbers of tanks in use, spare
+   ones included, keeps it.
 10. A higher `--effort` never gives a longer cycle.
 
 ## Other rules
@@ -35,8 +35,10 @@ None.
 - A line may have any number of baths, and a bath up to three extra tanks, which share its limits.
 - Loading and unloading may share a position, but a tank may share its position with nothing. So a
   recipe that visits one bath twice is refused.
-- A bath uses just as many tanks as its timing needs, from the front of its list. That's the time from
-  a batch's lift toward the bath to its lift out, in cycles, rounded up.
+- The tanks that a bath's timing needs are the time from a batch's lift toward the bath to its lift
+  out, in cycles, rounded up. Any more that it has in use are spare.
+- Where the search finishes, the cycle has the fewest spare tanks that its period allows, counted over
+  the whole line.
 - Batches take those tanks in turn. The batch that's loaded at 0 takes tank a in every bath.
 - The old plan uses only the a tanks.
 - A cycle begins when the arm starts to lift a batch from the loading station.
@@ -47,6 +49,8 @@ None.
   gets the whole `--effort`. The first search's cycle is printed, unless the second ends with one
   that's strictly shorter, whichever tanks that uses. With `--pace`, the second search is only made if
   the first finds no cycle.
+- The second search spends that effort on cycles with no spare tank. Then it tries spare tanks for a
+  sixteenth of the effort, plus as many steps again as it had taken, if it had that many left.
 - A paced report never says whether a shorter cycle exists, in its first line or in its last.
 - The message for a pace that's slower than the old cycle gives that cycle's period. It neither says
   `ruled out` nor names `--effort`.

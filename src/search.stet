@@ -2,7 +2,7 @@
 // keeps a given pace.
 //
 // Orders are built a station at a time, by putting the next station's move at each place in an
-// order for the stations before it, with each number of tanks for the bath that it fills. Adding a
+// order for the stations before it, with each use of the tanks in the bath that it fills. Adding a
 // move never shortens the period, so an order that can't beat the best plan so far is dropped, and
 // with it all that would be built on it.
 //
@@ -28,7 +28,7 @@ import ./timing { Order }
 pub const steps_per_effort = 1_000_000
 
 // A plan that beat a search's best so far, and the steps that the search had taken by then.
-pub data Gain { plan: Plan, steps: Int }
+pub data Gain { plan: Plan, spares: Int, steps: Int }
 
 pub data Found {
   cycle: Cycle,
@@ -46,6 +46,7 @@ pub fn improve(
 ) -> Found {
   claim result.cycle.line == old_cycle.line
   claim result.cycle.plan == old_cycle.plan or result.cycle.plan.period < old_cycle.plan.period
+  claim every gain in result.gains { result.cycle.plan.period <= gain.plan.period }
   claim if result.is_shortest { is_unbeaten(result.cycle.line, result.cycle.plan.period) }
 
   var search = Search { line: old_cycle.line, budget, at_least: 0, below: old_cycle.plan.period }
@@ -63,27 +64,58 @@ pub fn keep_pace(line: Frozen<Line>, pace: Int, budget: Int, widest_sweep: Int =
   claim if result is :kept(cycle) { cycle.line == line and cycle.plan.period == pace }
   claim if result is :ruled_out { is_out_of_reach(line, pace) }
 
-  // The first plan that's found leaves this range empty, which ends the search.
+  // The first plan with no spare tank leaves nothing in this range, which ends the search.
   var search = Search { line, budget, at_least: pace, below: pace + 1 }
   has_tried_all = search.run([], widest_sweep)
   if search.best_cycle() is some(cycle) { return :kept(cycle) }
   if has_tried_all { :ruled_out } else { :cut_short }
 }
 
-// Looks for the shortest period that's in a range. Each plan that it finds lowers the top of the
-// range to that plan's period.
+// Looks for the shortest period that's in a range, and for the fewest spare tanks at that period.
+// Each plan that it finds lowers the top of the range to that plan's period.
 type Search {
   line: Frozen<Line>,
   budget: Int,
   at_least: Int,
   below: Int,
-  best: Plan? = none,
+  may_spare: Bool = true,
+  best: Gain? = none,
   gains: List<Gain> = [],
   bounds_tested: Int = 0,
 }
+  claim every gain in @gains { @below <= gain.plan.period }
 
 // Returns true if it tried every order that could beat the best plan.
 fn Search.run(edit self, leads: [Gain], widest_sweep: Int) -> Bool {
+  claim @follows_from(old self)
+  claim if result { @has_no_rival() }
+
+  if not @line.layout.has_extra_tanks() { return @widen(leads, widest_sweep) }
+
+  // Spare tanks multiply the orders to try, and seldom help. So the whole budget goes to a first
+  // pass that has none. The second gets a small share, and also as many steps as the first took, so
+  // far as that left them unused. A larger budget must never give it fewer.
+  var first = Search {
+    line: @line,
+    budget: @budget,
+    at_least: @at_least,
+    below: @below,
+    may_spare: false,
+  }
+
+  _ = first.widen(leads, widest_sweep)
+  unused = max(@budget - first.bounds_tested, 0)
+  @budget = @budget / 16 + min(first.bounds_tested, unused)
+
+  is_pace_kept = first.below == @at_least
+  has_tried_all = not is_pace_kept and @widen(leads + first.gains, widest_sweep)
+  if first.best is some(gain) { @offer(gain) }
+  @gains = first.gains + @gains
+  has_tried_all
+}
+
+// Returns true if it tried every order that could beat the best plan.
+fn Search.widen(edit self, leads: [Gain], widest_sweep: Int) -> Bool {
   claim @follows_from(old self)
   claim if result { @has_no_rival() }
 
@@ -103,44 +135,91 @@ fn Search.take_up(edit self, leads: [Gain]) {
   claim @follows_from(old self)
 
   for lead in leads {
-    is_due = lead.steps <= max(@bounds_tested, steps_per_effort)
-    if is_due and @at_least <= lead.plan.period < @below {
-      @below = lead.plan.period
-      @best = lead.plan
-    }
+    if lead.steps <= max(@bounds_tested, steps_per_effort) { @offer(lead) }
   }
 }
 
+// Keeps this plan if it beats the best.
+fn Search.offer(edit self, gain: Gain) {
+  claim @follows_from(old self)
+
+  if @at_least <= gain.plan.period < @limit(gain.spares) {
+    @below = gain.plan.period
+    @best = gain
+  }
+}
+
+// A plan with so many spare tanks beats the best if its period is below this.
+fn Search.limit(self, spares: Int) -> Int {
+  if @best is some(best) and spares < best.spares { @below + 1 } else { @below }
+}
+
 fn Search.best_cycle(self) -> Cycle? {
-  Cycle.checked(@line, try @best) else panic("the search made an unsafe plan")
+  Cycle.checked(@line, (try @best).plan) else panic("the search made an unsafe plan")
+}
+
+// The tanks that a bath has in use, and how many of those its timing needs. The rest are spare.
+data TankUse { tanks: TankCount, needed: TankCount }
+
+fn TankUse.spares(self) -> Int { @tanks - @needed }
+
+fn tank_uses(line: Line, station: Size, may_spare: Bool) -> List<TankUse> {
+  claim every rival: Timetable {
+    if may_spare and rival.suits(line) and 1 <= station <= line.move_count() {
+      result.has(use_at(rival, station))
+    }
+  }
+
+  var uses = List<TankUse>()
+  for tanks in 1..line.layout.tank_count(station) + 1 {
+    for spares in 0..if may_spare { tanks } else { 1 } {
+      invariant every use: TankUse {
+        if may_spare and use.needed <= use.tanks and (use.tanks, use.spares()) < (tanks, spares) {
+          uses.has(use)
+        }
+      }
+
+      uses.push(TankUse { tanks, needed: tanks - spares })
+    }
+  }
+
+  uses
 }
 
 // An order for the start of the line. No cycle that's built on it is shorter than `period`.
-data Candidate { order: Order, period: Int, arm_time: Int }
+data Candidate {
+  order: Order,
+  period: Int,
+  arm_time: Int,
+  next_use: TankUse,  // in the bath that the order fills, but doesn't empty yet
+  spares: Int,        // in that bath and all before it
+}
 
 // Sorts the most promising first.
 fn Candidate.rank(self) -> (Int, Int) { (@period, @arm_time) }
 
-fn first_candidates(line: Line) -> List<Candidate> {
+fn first_candidates(line: Line, may_spare: Bool) -> List<Candidate> {
   claim every rival: Timetable {
-    if rival.suits(line) { any_leads_to(line, result, rival) }
+    if may_spare and rival.suits(line) { any_leads_to(line, result, rival) }
   }
 
   period = slowest_bath_time(line)
+  uses = tank_uses(line, 1, may_spare)
   var candidates = List<Candidate>()
-  for to_tanks in 1..line.layout.tank_count(1) + 1 {
+  for done, use in uses {
     invariant every rival: Timetable {
-      if rival.suits(line) and rival.route(0).to_tanks < to_tanks {
-        any_leads_to(line, candidates, rival)
+      every earlier in 0..done {
+        if rival.suits(line) and uses[earlier] == use_at(rival, 1) {
+          any_leads_to(line, candidates, rival)
+        }
       }
     }
 
-    order: Order = [Route { station: 0, to_tanks }]
-    candidate = Candidate { order, period, arm_time: least_arm_time(line, order) }
+    order: Order = [Route { station: 0, to_tanks: use.tanks }]
+    arm_time = least_arm_time(line, order)
+    candidate = Candidate { order, period, arm_time, next_use: use, spares: use.spares() }
     prove every rival: Timetable {
-      if rival.suits(line) and rival.route(0).to_tanks == to_tanks {
-        candidate.leads_to(line, rival)
-      }
+      if rival.suits(line) and use == use_at(rival, 1) { candidate.leads_to(line, rival) }
     }
 
     candidates.push(candidate)
@@ -156,7 +235,7 @@ fn Search.sweep(edit self, width: Int) -> Bool {
   claim @follows_from(old self)
   claim if result { @has_no_rival() }
 
-  var beam = first_candidates(@line), has_kept_all = true
+  var beam = first_candidates(@line, @may_spare), has_kept_all = true
   while not beam.is_empty() {
     // Until one is thinned out, some candidate leads to each timetable that would beat the best
     // plan.
@@ -187,7 +266,7 @@ fn Search.go_depth_first(edit self) -> Bool {
   claim @follows_from(old self)
   claim if result { @has_no_rival() }
 
-  var waiting = first_candidates(@line)
+  var waiting = first_candidates(@line, @may_spare)
   while waiting.pop() is some(parent) {
     invariant every rival: Timetable {
       if @is_beaten_by(rival) { any_leads_to(@line, waiting, rival) }
@@ -201,7 +280,7 @@ fn Search.go_depth_first(edit self) -> Bool {
   true
 }
 
-// Tries the next station's move at each place, and with each number of tanks for the bath that it
+// Tries the next station's move at each place, and with each use of the tanks in the bath that it
 // fills. Returns none if the budget runs out first.
 fn Search.extensions(edit self, parent: Candidate) -> List<Candidate>? {
   claim @follows_from(old self)
@@ -211,20 +290,23 @@ fn Search.extensions(edit self, parent: Candidate) -> List<Candidate>? {
     }
   }
 
+  uses = tank_uses(@line, parent.order.size + 1, @may_spare)
   var extended = List<Candidate>()
-  for tanks in 1..@line.layout.tank_count(parent.order.size + 1) + 1 {
+  for done, use in uses {
     for place in 1..parent.order.size + 1 {
       invariant every rival: Timetable {
-        if @is_beaten_by(rival)
-            and parent.leads_to(@line, rival)
-            and (rival.route(parent.order.size).to_tanks, place_in(rival, parent.order))
-              < (tanks, place) {
-          any_leads_to(@line, extended, rival)
+        every index, tried in uses {
+          if @is_beaten_by(rival)
+              and parent.leads_to(@line, rival)
+              and tried == use_at(rival, parent.order.size + 1)
+              and (index, place_in(rival, parent.order)) < (done, place) {
+            any_leads_to(@line, extended, rival)
+          }
         }
       }
 
       if @is_out_of_budget() { return none }
-      if @extend(parent, place, tanks) is some(candidate) { extended.push(candidate) }
+      if @extend(parent, place, use) is some(candidate) { extended.push(candidate) }
     }
   }
 
@@ -233,18 +315,18 @@ fn Search.extensions(edit self, parent: Candidate) -> List<Candidate>? {
 
 // Puts the next station's move at this place in the order. If that completes a better plan, it's
 // kept as the best. Returns the longer order if it's still worth building on.
-fn Search.extend(edit self, parent: Candidate, place: Size, tanks: TankCount) -> Candidate? {
+fn Search.extend(edit self, parent: Candidate, place: Size, use: TankUse) -> Candidate? {
   claim @follows_from(old self)
   claim every rival: Timetable {
     if @is_beaten_by(rival)
         and parent.leads_to(@line, rival)
         and place == place_in(rival, parent.order)
-        and tanks == rival.route(parent.order.size).to_tanks {
+        and use == use_at(rival, parent.order.size + 1) {
       result is some(child) and child.leads_to(@line, rival)
     }
   }
 
-  route = next_route(parent.order, place, tanks)
+  route = next_route(parent.order, place, parent.next_use.needed, use.tanks)
   var order = Order()
   order.reserve(parent.order.size + 1)
   order.extend(parent.order[..place])
@@ -262,7 +344,7 @@ fn Search.extend(edit self, parent: Candidate, place: Size, tanks: TankCount) ->
     if @is_beaten_by(rival)
         and parent.leads_to(@line, rival)
         and place == place_in(rival, parent.order)
-        and tanks == rival.route(parent.order.size).to_tanks {
+        and use == use_at(rival, parent.order.size + 1) {
       rival.follows(order) and arm_time == whole_tour(@line, order) and arm_time <= rival.period
     }
   } by {
@@ -273,13 +355,14 @@ fn Search.extend(edit self, parent: Candidate, place: Size, tanks: TankCount) ->
 
   @bounds_tested += order.size
 
-  var at_least = max(@at_least, max(parent.period, arm_time)), below = @below
+  spares = parent.spares + use.spares()
+  var at_least = max(@at_least, max(parent.period, arm_time)), below = @limit(spares)
   if @line.layout.tank_count(order.size) > 1 {
     // The order doesn't empty the next bath yet, but too few tanks there would hold the cycle up,
-    // and each extra one keeps a batch there for a whole cycle.
-    at_least = max(at_least, bath_time(@line, route))
-    if tanks > 1 {
-      below = min(below, @line.bath(order.size).longest_s / (tanks - 1) + 1)
+    // and each extra one that's needed keeps a batch there for a whole cycle.
+    at_least = max(at_least, bath_time(@line, route, use.needed))
+    if use.needed > 1 {
+      below = min(below, @line.bath(order.size).longest_s / (use.needed - 1) + 1)
     }
   }
 
@@ -287,31 +370,35 @@ fn Search.extend(edit self, parent: Candidate, place: Size, tanks: TankCount) ->
     if @is_beaten_by(rival)
         and parent.leads_to(@line, rival)
         and place == place_in(rival, parent.order)
-        and tanks == rival.route(parent.order.size).to_tanks {
+        and use == use_at(rival, parent.order.size + 1) {
       at_least <= rival.period < below
     }
   } by {
     if order.size < @line.move_count() { extra_tanks_fit(@line, rival, parent.order.size) }
-    cases tanks
+    cases use.needed
   }
 
   plan = try timing.shortest_plan(@line, order, at_least, below, edit @bounds_tested)
-  if order.size < @line.move_count() { return Candidate { order, period: plan.period, arm_time } }
+  if order.size < @line.move_count() {
+    return Candidate { order, period: plan.period, arm_time, next_use: use, spares }
+  }
 
-  @below = plan.period
-  @best = plan
-  @gains.push(Gain { plan, steps: @bounds_tested })
+  gain = Gain { plan, spares, steps: @bounds_tested }
+  @offer(gain)
+  @gains.push(gain)
   none
 }
 
-// The next station's move, if it's put at this place in the order.
-fn next_route(order: Order, place: Size, to_tanks: TankCount) -> Route {
+// The next station's move, if it's put at this place in the order, and its bath needs so many
+// tanks.
+fn next_route(order: Order, place: Size, needed: TankCount, to_tanks: TankCount) -> Route {
   claim every line: Line {
     every rival: Timetable {
       if rival.suits(line)
           and rival.follows(order)
           and order.size < line.move_count()
           and place == place_in(rival, order)
+          and needed == rival.tanks_needed(order.size - 1)
           and to_tanks == rival.route(order.size).to_tanks {
         result == rival.route(order.size)
       }
@@ -321,10 +408,10 @@ fn next_route(order: Order, place: Size, to_tanks: TankCount) -> Route {
   fill_place = order.find_where(route => route.station == order.size - 1)
     else panic("an order has every station so far")
 
-  // A batch stays a cycle longer for each extra tank, and if the bath is emptied before it's
-  // filled.
+  // A batch stays a cycle longer for each extra tank that's needed, and if the bath is emptied
+  // before it's filled.
   fill = order[fill_place]
-  lag = fill.lag + fill.to_tanks - 1 + Int(place <= fill_place)
+  lag = fill.lag + needed - 1 + Int(place <= fill_place)
   Route { station: order.size, lag, from_tanks: fill.to_tanks, to_tanks }
 }
 
@@ -336,17 +423,22 @@ fn slowest_bath_time(line: Line) -> Int {
 
   var slowest = 0
   for station in 0..line.layout.baths.size {
+    uses = tank_uses(line, station + 1, may_spare: true)
     var least = Int.max_value()
     for from_tanks in 1..line.layout.tank_count(station) + 1 {
-      for to_tanks in 1..line.layout.tank_count(station + 1) + 1 {
+      for done, use in uses {
         invariant every rival: Timetable {
-          route = rival.route(station)
-          if rival.suits(line) and (route.from_tanks, route.to_tanks) < (from_tanks, to_tanks) {
-            least <= rival.period
+          every index, tried in uses {
+            if rival.suits(line)
+                and tried == use_at(rival, station + 1)
+                and (rival.route(station).from_tanks, index) < (from_tanks, done) {
+              least <= rival.period
+            }
           }
         }
 
-        least = min(least, bath_time(line, Route { station, from_tanks, to_tanks }))
+        fill = Route { station, from_tanks, to_tanks: use.tanks }
+        least = min(least, bath_time(line, fill, use.needed))
       }
     }
 
@@ -356,12 +448,16 @@ fn slowest_bath_time(line: Line) -> Int {
   slowest
 }
 
-// The least period for the bath that this move fills. Before a tank's turn comes again, it has to
-// be filled, soak and be emptied, and the arm has to come back.
-fn bath_time(line: Line, fill: Route) -> Int {
+// The least period for the bath that this move fills. In as many cycles as it needs tanks, a batch
+// has to be carried in, soak and be carried out, and the arm has to come back.
+fn bath_time(line: Line, fill: Route, needed: TankCount) -> Int {
   require fill.station < line.layout.baths.size
   claim every rival: Timetable {
-    if rival.suits(line) and has_same_tanks(rival, fill) { result <= rival.period }
+    if rival.suits(line)
+        and has_same_tanks(rival, fill)
+        and rival.tanks_needed(fill.station) == needed {
+      result <= rival.period
+    }
   }
 
   (station, tanks) = (fill.station + 1, fill.to_tanks)
@@ -371,24 +467,26 @@ fn bath_time(line: Line, fill: Route) -> Int {
     invariant every rival: Timetable {
       if rival.suits(line)
           and has_same_tanks(rival, fill)
+          and rival.tanks_needed(fill.station) == needed
           and rival.route(station).to_tanks < to_tanks {
         least <= rival.period
       }
     }
 
     drain = Route { station, from_tanks: tanks, to_tanks }
-    turn = slowest + line.bath(station).shortest_s + line.changeover(drain, fill, tanks)
+    turn = slowest + line.bath(station).shortest_s + line.changeover(drain, fill, needed)
     prove every rival: Timetable {
       if rival.suits(line)
           and has_same_tanks(rival, fill)
+          and rival.tanks_needed(fill.station) == needed
           and rival.route(station).to_tanks == to_tanks {
-        turn.ceil_div(tanks) <= rival.period
+        turn.ceil_div(needed) <= rival.period
       }
     } by {
       turn_of_tank_fits(line, rival, fill, drain, quickest, slowest)
     }
 
-    least = min(least, turn.ceil_div(tanks))
+    least = min(least, turn.ceil_div(needed))
   }
 
   least

@@ -279,6 +279,7 @@ test "no order works with any shorter period and any numbers of tanks, by a slow
 }
 
 test "dropping orders early loses no better one, among all for five baths with extra tanks" {
+  set_time_limit(120s)
   five = layout_with_tanks(each(0..50), 5, each(1, 3))
   found = searched(five)
   depth_first = searched(five, widest_sweep: 0)

@@ -2,25 +2,38 @@
 part of search
 
 spec fn Search.is_beaten_by(self, rival: Timetable) -> Bool {
-  @line.has_no_quicker_detour() and rival.suits(@line) and @at_least <= rival.period < @below
+  @may_spare
+    and @line.has_no_quicker_detour()
+    and rival.suits(@line)
+    and @at_least <= rival.period < @below
 }
 
 spec fn Search.has_no_rival(self) -> Bool {
   every rival: Timetable { not @is_beaten_by(rival) }
 }
 
-// The range only shrinks when a plan is found in it.
+// The range only shrinks when a plan is found in it. A later plan may tie with that one.
 spec fn Search.follows_from(self, earlier: Search) -> Bool {
   @line == earlier.line
     and @at_least == earlier.at_least
+    and @may_spare == earlier.may_spare
     and ((@below == earlier.below and @best == earlier.best)
-      or (@best is some(plan) and plan.period == @below and @at_least <= @below < earlier.below))
+      or (@best is some(gain)
+        and gain.plan.period == @below
+        and @at_least <= @below < earlier.below + Int(earlier.best is not none)))
+}
+
+// How the timetable uses the tanks at this station. Unloading counts as one tank.
+spec fn use_at(rival: Timetable, station: Int) -> TankUse {
+  needed = if station < rival.starts.size { rival.tanks_needed(station - 1) } else { 1 }
+  TankUse { tanks: rival.route(station - 1).to_tanks, needed: TankCount.of(needed) else 1 }
 }
 
 // The timetable has this candidate's moves in the same order, and more besides.
 spec fn Candidate.leads_to(self, line: Line, rival: Timetable) -> Bool {
   rival.follows(@order)
     and @order.size < rival.starts.size
+    and @next_use == use_at(rival, @order.size)
     and @period <= rival.period
     and @arm_time == whole_tour(line, @order)
 }
@@ -135,21 +148,21 @@ spec fn has_same_tanks(rival: Timetable, route: Route) -> Bool {
     and route.to_tanks == rival.route(route.station).to_tanks
 }
 
-// A batch spends a whole cycle in the bath for each extra tank, and then the time between the
-// moves.
+// A batch spends a whole cycle in the bath for each extra tank that it needs, and then the time
+// between the moves.
 proof fn stay_spans_cycles(line: Line, rival: Timetable, fill: Int) {
   require rival.suits(line), 0 <= fill < line.layout.baths.size
 
-  spec tanks = rival.route(fill).to_tanks
-  claim rival.between_lifts(fill) == rival.gap(fill, fill + 1) + (tanks - 1) * rival.period
+  spec needed = rival.tanks_needed(fill)
+  claim rival.between_lifts(fill) == rival.gap(fill, fill + 1) + (needed - 1) * rival.period
   claim rival.gap(fill, fill + 1) + rival.gap(fill + 1, fill) == rival.period
-  claim rival.ahead(fill + 1, fill) == tanks and rival.route(fill + 1).from_tanks == tanks
+  claim rival.ahead(fill + 1, fill) == needed
 }
 
 proof fn extra_tanks_fit(line: Line, rival: Timetable, fill: Int) {
   require rival.suits(line), 0 <= fill < line.layout.baths.size
 
-  claim (rival.route(fill).to_tanks - 1) * rival.period <= line.layout.baths[fill].longest_s
+  claim (rival.tanks_needed(fill) - 1) * rival.period <= line.layout.baths[fill].longest_s
 
   prove line.reaching(rival.route(fill), 0, rival.route(fill + 1), 0 + rival.ahead(fill, fill + 1))
     <= rival.gap(fill, fill + 1)
@@ -170,10 +183,9 @@ proof fn turn_of_tank_fits(
     has_same_tanks(rival, drain),
     line.is_carry_range(fill, least, most)
 
-  claim most
-      + line.layout.baths[fill.station].shortest_s
-      + line.longest_reach(drain, fill, fill.to_tanks)
-    <= fill.to_tanks * rival.period
+  spec needed = rival.tanks_needed(fill.station)
+  claim most + line.layout.baths[fill.station].shortest_s + line.longest_reach(drain, fill, needed)
+    <= needed * rival.period
 
   spec (own_fill, own_drain) = (rival.route(fill.station), rival.route(drain.station))
   prove own_fill.station == fill.station and own_drain.station == drain.station
