@@ -4,7 +4,7 @@ import ./layout { Layout }
 import ./line { Line }
 import ./old_module { Fault, Measurements, OldModule }
 import ./search { Found }
-import ./timetable { every_cycle_has_a_timetable, is_out_of_reach, is_unbeaten }
+import ./timetable { can_be_retimed, every_cycle_has_a_timetable, is_out_of_reach, is_unbeaten }
 
 pub data Trial { cycle: Cycle, measured: Measurements }
 
@@ -94,6 +94,16 @@ spec fn spares_tanks(old_cycle: Cycle, new_cycle: Cycle, budget: Int) -> Bool {
   }
 }
 
+// The line was searched as it is with no pace, and the cycle that this gave can't be retimed to
+// keep the pace.
+spec fn has_tried_retiming(old_cycle: Cycle, pace: Int, budget: Int) -> Bool {
+  any search_unpaced(start, given) returned found {
+    start == old_cycle
+      and given == budget
+      and not can_be_retimed(old_cycle.line, found.cycle.plan, pace)
+  }
+}
+
 // With no pace, the new cycle is the shortest that's found.
 pub fn Comparison.run(layout: Layout, budget: Int, pace: Int? = none) -> Comparison {
   // Both cycles are for this layout, with the old module's times for it.
@@ -137,6 +147,10 @@ pub fn Comparison.run(layout: Layout, budget: Int, pace: Int? = none) -> Compari
       }
   }
 
+  claim if fails MissedPace(missed) and missed.reason is :cut_short {
+    has_tried_retiming(missed.old_cycle, missed.pace, budget)
+  }
+
   old_plan = OldModule.plan(layout)
   old_measured = OldModule.check(layout, old_plan) catch fault {
     fail Disagreement.old_plan_refused(fault)
@@ -148,12 +162,7 @@ pub fn Comparison.run(layout: Layout, budget: Int, pace: Int? = none) -> Compari
   (new_cycle, verdict): (Cycle, Verdict) = if pace is some(asked) {
     (cycle_at_pace(old_cycle, asked, budget), :as_asked)
   } else {
-    found = if layout.has_extra_tanks() {
-      improve_with_tanks(old_cycle, budget)
-    } else {
-      search.improve(old_cycle, budget)
-    }
-
+    found = search_unpaced(old_cycle, budget)
     (found.cycle, if found.is_shortest { :shortest } else { :cut_short })
   }
 
@@ -171,6 +180,11 @@ pub fn Comparison.run(layout: Layout, budget: Int, pace: Int? = none) -> Compari
     new_trial: Trial { cycle: new_cycle, measured: new_measured },
     verdict,
   }
+}
+
+fn search_unpaced(old_cycle: Cycle, budget: Int) -> Found {
+  if old_cycle.line.layout.has_extra_tanks() { return improve_with_tanks(old_cycle, budget) }
+  search.improve(old_cycle, budget)
 }
 
 // Extra tanks give a search more to try, so one that's cut short could do worse with them. So the
@@ -204,6 +218,9 @@ fn cycle_at_pace(old_cycle: Cycle, pace: Int, budget: Int) -> Cycle {
   }
 
   claim if fails MissedPace(missed) { missed.old_cycle == old_cycle and missed.pace == pace }
+  claim if fails MissedPace(missed) and missed.reason is :cut_short {
+    has_tried_retiming(old_cycle, pace, budget)
+  }
 
   // The cycle is never longer than the old one, even if that's asked for.
   if pace > old_cycle.plan.period {

@@ -2,6 +2,7 @@ import ./samples {
   busy_layout, long_layout, plan_of, row_of, steady, with_random_tanks, with_tanks,
 }
 import ./plan
+import ./timing
 
 fn compared() -> Comparison { Comparison.run(row_of([(10, 20), (30, 40)]), 1_000_000) }
 
@@ -162,4 +163,24 @@ test "extra tanks don't change a cycle that keeps the pace without them, at any 
   }
 
   expect kept > 0
+}
+
+// Whether the plan's moves can keep this pace, in their order and between the same tanks.
+fn fits_pace(cycle: Cycle, pace: Int) -> Bool {
+  var steps = 0
+  order = cycle.plan.moves.map(move => move.route)
+  timing.shortest_plan(cycle.line, order, pace, pace + 1, edit steps) is not none
+}
+
+test "a pace is kept if the unpaced cycle can be retimed to it, at that effort or a lower one" {
+  set_time_limit(120s)
+  layout = each(long_layout(each(0..8)), long_layout(each(8..12)).without_extra_tanks())
+  var paces = List<Int>()
+  for budget in [search.steps_per_effort, 3 * search.steps_per_effort] {
+    unpaced = Comparison.run(layout, budget).new_trial.cycle
+    period = unpaced.plan.period
+    paces.extend([period, period + 3, period + 40].filter(pace => fits_pace(unpaced, pace)))
+    expect paces.has(period)
+    for pace in paces { _ = plan_at(layout, pace, budget) }
+  }
 }

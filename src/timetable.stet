@@ -6,7 +6,7 @@ part proofs/timetable
 import ./cycle { Cycle }
 import ./layout { Bath }
 import ./line { Line }
-import ./plan { Move, Route }
+import ./plan { Move, Plan, Route }
 import ./safety { arm_has_time_for_first_turns, every_batch_soaks }
 
 // starts[s] is when the arm starts the move out of station s, in each period. routes[s] says which
@@ -151,6 +151,13 @@ pub spec fn is_out_of_reach(line: Line, period: Int) -> Bool {
     every rival: Timetable {
       if rival.suits(line) { rival.period != period }
     }
+  }
+}
+
+// Some timetable with this period makes the plan's moves in their order, between the same tanks.
+pub spec fn can_be_retimed(line: Line, plan: Plan, period: Int) -> Bool {
+  any rival: Timetable {
+    rival.suits(line) and rival.follows(plan.moves.map(move => move.route)) and rival.period == period
   }
 }
 
