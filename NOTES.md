@@ -18,6 +18,8 @@ None.
 9. A pace is called ruled out only if no order of the moves, with any numbers of tanks in use, spare
    ones included, keeps it.
 10. A higher `--effort` never gives a longer cycle.
+11. A pace, up to the old period, is kept if the cycle that the same `--effort` gives with no pace can
+    be retimed to it, with its order of moves and their tanks unchanged.
 
 ## Other rules
 - The C module in legacy/ stands as the real one.
@@ -51,6 +53,8 @@ None.
   the first finds no cycle.
 - The second search spends that effort on cycles with no spare tank. Then it tries spare tanks for a
   sixteenth of the effort, plus as many steps again as it had taken, if it had that many left.
+- If the search for a pace is cut short, each cycle that the unpaced search had as its best is
+  retimed, and the first that can keep the pace is printed. So a higher `--effort` loses no pace.
 - A paced report never says whether a shorter cycle exists, in its first line or in its last.
 - The message for a pace that's slower than the old cycle gives that cycle's period. It neither says
   `ruled out` nor names `--effort`.

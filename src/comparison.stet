@@ -198,16 +198,23 @@ fn improve_with_tanks(old_cycle: Cycle, budget: Int) -> Found {
       and if result.is_shortest { is_unbeaten(result.cycle.line, result.cycle.plan.period) }
   }
 
-  plain_line = Frozen.of(Line.timed(old_cycle.line.layout.without_extra_tanks()))
-  plain_start = Cycle.checked(plain_line, old_cycle.plan) else fail Disagreement.old_plan_unsafe
-  plain = search.improve(plain_start, budget)
+  plain = search.improve(without_extra_tanks(old_cycle), budget)
   found = search.improve(old_cycle, budget, plain.gains)
-  if found.cycle.plan.period < plain.cycle.plan.period { return found }
+  is_shorter = found.cycle.plan.period < plain.cycle.plan.period
+  Found {
+    cycle: if is_shorter { found.cycle } else { with_extra_tanks(old_cycle.line, plain.cycle) },
+    is_shortest: found.is_shortest,
+    gains: plain.gains + found.gains,
+  }
+}
 
-  cycle = Cycle.checked(old_cycle.line, plain.cycle.plan)
-    else panic("tanks that aren't used don't change a cycle")
+fn without_extra_tanks(old_cycle: Cycle) -> Cycle {
+  plain_line = Frozen.of(Line.timed(old_cycle.line.layout.without_extra_tanks()))
+  Cycle.checked(plain_line, old_cycle.plan) else fail Disagreement.old_plan_unsafe
+}
 
-  Found { ..found, cycle }
+fn with_extra_tanks(line: Frozen<Line>, plain: Cycle) -> Cycle {
+  Cycle.checked(line, plain.plan) else panic("tanks that aren't used don't change a cycle")
 }
 
 fn cycle_at_pace(old_cycle: Cycle, pace: Int, budget: Int) -> Cycle {
@@ -230,20 +237,49 @@ fn cycle_at_pace(old_cycle: Cycle, pace: Int, budget: Int) -> Cycle {
   if pace == old_cycle.plan.period { return old_cycle }
 
   line = old_cycle.line
+  var is_plain_cut_short = false
   if line.layout.has_extra_tanks() {
-    plain_line = Frozen.of(Line.timed(line.layout.without_extra_tanks()))
-    if search.keep_pace(plain_line, pace, budget) is :kept(plain) {
-      return Cycle.checked(line, plain.plan)
-        else panic("tanks that aren't used don't change a cycle")
-    }
+    plain = search.keep_pace(without_extra_tanks(old_cycle).line, pace, budget)
+    if plain is :kept(cycle) { return with_extra_tanks(line, cycle) }
+    is_plain_cut_short = plain is :cut_short
   }
 
   match search.keep_pace(line, pace, budget) {
-    :kept(cycle) => cycle
-    :cut_short => fail MissedPace { old_cycle, pace, reason: :cut_short }
+    :kept(cycle) => {
+      // Without its extra tanks, the line would have gone on to this, and may not need them.
+      if is_plain_cut_short
+          and retime_unpaced(without_extra_tanks(old_cycle), pace, budget) is some(plain) {
+        return with_extra_tanks(line, plain)
+      }
+
+      cycle
+    }
+    :cut_short => retime_unpaced(old_cycle, pace, budget)
+      else fail MissedPace { old_cycle, pace, reason: :cut_short }
     :ruled_out => {
       if not line.has_no_quicker_detour() { fail Disagreement.quicker_detour }
       fail MissedPace { old_cycle, pace, reason: :ruled_out }
     }
   }
+}
+
+// A paced search tries other orders than an unpaced one, so it may be cut short at a pace that the
+// unpaced cycle can keep.
+fn retime_unpaced(old_cycle: Cycle, pace: Int, budget: Int) -> Cycle? {
+  claim if succeeds {
+    if result is some(cycle) {
+      cycle.line == old_cycle.line and cycle.plan.period == pace
+    } else {
+      has_tried_retiming(old_cycle, pace, budget)
+    }
+  }
+
+  // A smaller budget would have ended with one of the gains, so a larger one loses no pace. Those
+  // that were found without extra tanks come first.
+  found = search_unpaced(old_cycle, budget)
+  for plan in found.gains.map(gain => gain.plan) + [found.cycle.plan] {
+    if search.retimed(old_cycle.line, plan, pace) is some(cycle) { return cycle }
+  }
+
+  none
 }

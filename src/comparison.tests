@@ -184,3 +184,11 @@ test "a pace is kept if the unpaced cycle can be retimed to it, at that effort o
     for pace in paces { _ = plan_at(layout, pace, budget) }
   }
 }
+
+test "extra tanks don't change a cycle that's retimed without them" {
+  set_time_limit(120s)
+  (layout, budget) = (long_layout(each(0..12)), search.steps_per_effort)
+  plain = layout.without_extra_tanks()
+  pace = period_at(plain, 1)
+  expect plan_at(layout, pace, budget) == plan_at(plain, pace, budget)
+}

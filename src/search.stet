@@ -19,8 +19,8 @@ import ./layout { TankCount }
 import ./line { Line, detour_takes_longer }
 import ./plan { Plan, Route }
 import ./timetable {
-  Timetable, carry_range_fits, is_out_of_reach, is_unbeaten, leg_fits, leg_time, longest_reach_fits,
-  route_at,
+  Timetable, can_be_retimed, carry_range_fits, is_out_of_reach, is_unbeaten, leg_fits, leg_time,
+  longest_reach_fits, route_at,
 }
 import ./timing { Order }
 
@@ -69,6 +69,20 @@ pub fn keep_pace(line: Frozen<Line>, pace: Int, budget: Int, widest_sweep: Int =
   has_tried_all = search.run([], widest_sweep)
   if search.best_cycle() is some(cycle) { return :kept(cycle) }
   if has_tried_all { :ruled_out } else { :cut_short }
+}
+
+// Makes the plan's moves in their order, and between the same tanks, but at this pace.
+pub fn retimed(line: Frozen<Line>, plan: Plan, pace: Int) -> Cycle? {
+  claim if result is some(cycle) {
+    cycle.line == line and cycle.plan.period == pace
+  } else {
+    not can_be_retimed(line, plan, pace)
+  }
+
+  order = plan.moves.map(move => move.route)
+  var bounds_tested = 0
+  paced = try timing.shortest_plan(line, order, pace, pace + 1, edit bounds_tested)
+  Cycle.checked(line, paced) else panic("the search made an unsafe plan")
 }
 
 // Looks for the shortest period that's in a range, and for the fewest spare tanks at that period.

@@ -157,7 +157,9 @@ pub spec fn is_out_of_reach(line: Line, period: Int) -> Bool {
 // Some timetable with this period makes the plan's moves in their order, between the same tanks.
 pub spec fn can_be_retimed(line: Line, plan: Plan, period: Int) -> Bool {
   any rival: Timetable {
-    rival.suits(line) and rival.follows(plan.moves.map(move => move.route)) and rival.period == period
+    rival.suits(line)
+      and rival.follows(plan.moves.map(move => move.route))
+      and rival.period == period
   }
 }
 
