@@ -307,6 +307,7 @@ fn Search.extensions(edit self, parent: Candidate) -> List<Candidate>? {
   uses = tank_uses(@line, parent.order.size + 1, @may_spare)
   var extended = List<Candidate>()
   for done, use in uses {
+    periods = periods_for_use(@line, parent, use)
     for place in 1..parent.order.size + 1 {
       invariant every rival: Timetable {
         every index, tried in uses {
@@ -320,7 +321,7 @@ fn Search.extensions(edit self, parent: Candidate) -> List<Candidate>? {
       }
 
       if @is_out_of_budget() { return none }
-      if @extend(parent, place, use) is some(candidate) { extended.push(candidate) }
+      if @extend(parent, place, use, periods) is some(candidate) { extended.push(candidate) }
     }
   }
 
@@ -329,13 +330,20 @@ fn Search.extensions(edit self, parent: Candidate) -> List<Candidate>? {
 
 // Puts the next station's move at this place in the order. If that completes a better plan, it's
 // kept as the best. Returns the longer order if it's still worth building on.
-fn Search.extend(edit self, parent: Candidate, place: Size, use: TankUse) -> Candidate? {
+fn Search.extend(
+  edit self,
+  parent: Candidate,
+  place: Size,
+  use: TankUse,
+  periods: Periods,
+) -> Candidate? {
   claim @follows_from(old self)
   claim every rival: Timetable {
     if @is_beaten_by(rival)
         and parent.leads_to(@line, rival)
         and place == place_in(rival, parent.order)
-        and use == use_at(rival, parent.order.size + 1) {
+        and use == use_at(rival, parent.order.size + 1)
+        and periods.allow(rival.period) {
       result is some(child) and child.leads_to(@line, rival)
     }
   }
@@ -370,28 +378,8 @@ fn Search.extend(edit self, parent: Candidate, place: Size, use: TankUse) -> Can
   @bounds_tested += order.size
 
   spares = parent.spares + use.spares()
-  var at_least = max(@at_least, max(parent.period, arm_time)), below = @limit(spares)
-  if @line.layout.tank_count(order.size) > 1 {
-    // The order doesn't empty the next bath yet, but too few tanks there would hold the cycle up,
-    // and each extra one that's needed keeps a batch there for a whole cycle.
-    at_least = max(at_least, bath_time(@line, route, use.needed))
-    if use.needed > 1 {
-      below = min(below, @line.bath(order.size).longest_s / (use.needed - 1) + 1)
-    }
-  }
-
-  prove every rival: Timetable {
-    if @is_beaten_by(rival)
-        and parent.leads_to(@line, rival)
-        and place == place_in(rival, parent.order)
-        and use == use_at(rival, parent.order.size + 1) {
-      at_least <= rival.period < below
-    }
-  } by {
-    if order.size < @line.move_count() { extra_tanks_fit(@line, rival, parent.order.size) }
-    cases use.needed
-  }
-
+  at_least = max(max(@at_least, periods.at_least), max(parent.period, arm_time))
+  below = min(@limit(spares), periods.below)
   plan = try timing.shortest_plan(@line, order, at_least, below, edit @bounds_tested)
   if order.size < @line.move_count() {
     return Candidate { order, period: plan.period, arm_time, next_use: use, spares }
@@ -401,6 +389,39 @@ fn Search.extend(edit self, parent: Candidate, place: Size, use: TankUse) -> Can
   @offer(gain)
   @gains.push(gain)
   none
+}
+
+data Periods { at_least: Int, below: Int }
+
+// The periods that allow this use of the bath that the next move fills, wherever that move is put.
+// Too few tanks would hold the cycle up, and each extra one that's needed keeps a batch there for a
+// whole cycle.
+fn periods_for_use(line: Line, parent: Candidate, use: TankUse) -> Periods {
+  claim every rival: Timetable {
+    if rival.suits(line)
+        and parent.leads_to(line, rival)
+        and use == use_at(rival, parent.order.size + 1) {
+      result.allow(rival.period)
+    }
+  } by {
+    if parent.order.size < line.layout.baths.size {
+      extra_tanks_fit(line, rival, parent.order.size)
+    }
+
+    cases use.needed
+  }
+
+  station = parent.order.size
+  if line.layout.tank_count(station + 1) == 1 {
+    return Periods { at_least: 0, below: Int.max_value() }
+  }
+
+  fill = Route { station, from_tanks: parent.next_use.tanks, to_tanks: use.tanks }
+  longest_s = line.bath(station + 1).longest_s
+  Periods {
+    at_least: bath_time(line, fill, use.needed),
+    below: if use.needed > 1 { longest_s / (use.needed - 1) + 1 } else { Int.max_value() },
+  }
 }
 
 // The next station's move, if it's put at this place in the order, and its bath needs so many

@@ -29,6 +29,11 @@ spec fn use_at(rival: Timetable, station: Int) -> TankUse {
   TankUse { tanks: rival.route(station - 1).to_tanks, needed: TankCount.of(needed) else 1 }
 }
 
+// The largest Int stands for no upper limit.
+spec fn Periods.allow(self, period: Int) -> Bool {
+  @at_least <= period and (period < @below or @below == Int.max_value())
+}
+
 // The timetable has this candidate's moves in the same order, and more besides.
 spec fn Candidate.leads_to(self, line: Line, rival: Timetable) -> Bool {
   rival.follows(@order)
