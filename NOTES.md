@@ -52,7 +52,8 @@ None.
   that's strictly shorter, whichever tanks that uses. With `--pace`, the second search is only made if
   the first finds no cycle.
 - The second search spends that effort on cycles with no spare tank. Then it tries spare tanks for a
-  sixteenth of the effort, plus as many steps again as it had taken, if it had that many left.
+  sixteenth of the effort. If the first part finished, they may instead have twice the steps that it
+  took, or eight times with `--pace`, up to the whole effort.
 - If the search for a pace is cut short, each cycle that the unpaced search had as its best is
   retimed, and the first that can keep the pace is printed. So a higher `--effort` loses no pace.
 - A paced report never says whether a shorter cycle exists, in its first line or in its last.

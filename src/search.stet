@@ -65,7 +65,8 @@ pub fn keep_pace(line: Frozen<Line>, pace: Int, budget: Int, widest_sweep: Int =
   claim if result is :ruled_out { is_out_of_reach(line, pace) }
 
   // The first plan with no spare tank leaves nothing in this range, which ends the search.
-  var search = Search { line, budget, at_least: pace, below: pace + 1 }
+  // It pays to be patient, since being cut short means searching again with no pace.
+  var search = Search { line, budget, at_least: pace, below: pace + 1, patience: 8 }
   has_tried_all = search.run([], widest_sweep)
   if search.best_cycle() is some(cycle) { return :kept(cycle) }
   if has_tried_all { :ruled_out } else { :cut_short }
@@ -92,6 +93,8 @@ type Search {
   budget: Int,
   at_least: Int,
   below: Int,
+  // Spare tanks may take so many times the steps that it took to finish without.
+  patience: Int = 2,
   may_spare: Bool = true,
   best: Gain? = none,
   gains: List<Gain> = [],
@@ -107,8 +110,7 @@ fn Search.run(edit self, leads: [Gain], widest_sweep: Int) -> Bool {
   if not @line.layout.has_extra_tanks() { return @widen(leads, widest_sweep) }
 
   // Spare tanks multiply the orders to try, and seldom help. So the whole budget goes to a first
-  // pass that has none. The second gets a small share, and also as many steps as the first took, so
-  // far as that left them unused. A larger budget must never give it fewer.
+  // pass that has none, and the second only gets a small share, unless the first finishes.
   var first = Search {
     line: @line,
     budget: @budget,
@@ -117,9 +119,8 @@ fn Search.run(edit self, leads: [Gain], widest_sweep: Int) -> Bool {
     may_spare: false,
   }
 
-  _ = first.widen(leads, widest_sweep)
-  unused = max(@budget - first.bounds_tested, 0)
-  @budget = @budget / 16 + min(first.bounds_tested, unused)
+  in_proportion = if first.widen(leads, widest_sweep) { @patience * first.bounds_tested } else { 0 }
+  @budget = min(@budget, max(@budget / 16, in_proportion))
 
   is_pace_kept = first.below == @at_least
   has_tried_all = not is_pace_kept and @widen(leads + first.gains, widest_sweep)
