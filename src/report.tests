@@ -9,12 +9,15 @@ fn report_on(layout: Layout, budget: Int = 100_000) -> Text { text(Comparison.ru
 fn printed_plan(report: Str) -> Plan? {
   sections = report.split_text("\n\n").list()
   period = try (try sections[0].words().get(4)).to_int()
-  var moves = List<(Size, Int)>()
+  var moves = List<(Size, Int)>(), first_tanks = Map<Int, Int>()
   for row in sections[1].lines()[1..] {
     [start_text, _, from, ..] = row.words().list() else return none
     station = if from == "load" { 0 } else { try from.trim_chars(letters).to_int() }
     start = try start_text.to_int()
-    if start < period { moves.push((Size(station), start)) }
+    if start < period {
+      moves.push((Size(station), start))
+      first_tanks[station] = tank_letters.find_where(letter => from == "{station}{letter}") else 0
+    }
   }
 
   var tanks = List<TankCount>()
@@ -24,7 +27,19 @@ fn printed_plan(report: Str) -> Plan? {
     tanks.push(TankCount(in_use))
   }
 
-  plan_of(period, moves, tanks)
+  // The tank that a bath is first emptied from tells how long a batch stays, and so its spare
+  // tanks.
+  var spares = List<Int>()
+  for index, in_use in tanks {
+    spares.push(try List.filled_by(in_use, count => count).find_where(count => {
+      plan_of(period, moves, tanks, spares + [count]).moves.any(move => {
+        move.route.station == index + 1
+          and first_tanks.get(index + 1) == (-move.route.lag).floor_mod(in_use)
+      })
+    }))
+  }
+
+  plan_of(period, moves, tanks, spares)
 }
 
 const letters = ascii_set("abcd")
@@ -37,6 +52,14 @@ test "the cycle as it's printed passes the old checker" (any_layout: Layout) {
 test "the cycle as it's printed is the one that was checked" (any_layout: Layout) {
   compared = Comparison.run(any_layout, 100_000)
   expect printed_plan(text(compared)) == compared.new_trial.cycle.plan
+}
+
+test "so is a cycle with a spare tank" {
+  // Only twin tanks make every trip from bath 1 to bath 2 equally long.
+  compared = Comparison.run(with_tanks(row_of([(200, 220), (30, 30)]), [[4000], [5000]]), 100_000)
+  plan = compared.new_trial.cycle.plan
+  expect plan.period > 50 and plan.moves.count(move => move.route.to_tanks == 2) == 2
+  expect printed_plan(text(compared)) == plan
 }
 
 test "the soaks that are printed follow from the moves that are printed" {
