@@ -114,8 +114,6 @@ fn Line.changeover_in_turns(self, first: Route, second: Route, ahead: Int) -> In
   count = batches_until_repeat(first.from_tanks, first.to_tanks, second.from_tanks)
   var longest = 0
   for batch in 0..count {
-    invariant every done in 0..batch { @reaching(first, done, second, done + ahead) <= longest }
-
     from = @place(first.station + 1, first.to_tanks, batch)
     to = @place(second.station, second.from_tanks, batch + ahead)
     longest = max(longest, @carry(first, batch) + @times.empty[from][to])

@@ -408,8 +408,6 @@ fn periods_for_use(line: Line, parent: Candidate, use: TankUse) -> Periods {
     if parent.order.size < line.layout.baths.size {
       extra_tanks_fit(line, rival, parent.order.size)
     }
-
-    cases use.needed
   }
 
   station = parent.order.size

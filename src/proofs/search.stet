@@ -153,17 +153,6 @@ spec fn has_same_tanks(rival: Timetable, route: Route) -> Bool {
     and route.to_tanks == rival.route(route.station).to_tanks
 }
 
-// A batch spends a whole cycle in the bath for each extra tank that it needs, and then the time
-// between the moves.
-proof fn stay_spans_cycles(line: Line, rival: Timetable, fill: Int) {
-  require rival.suits(line), 0 <= fill < line.layout.baths.size
-
-  spec needed = rival.tanks_needed(fill)
-  claim rival.between_lifts(fill) == rival.gap(fill, fill + 1) + (needed - 1) * rival.period
-  claim rival.gap(fill, fill + 1) + rival.gap(fill + 1, fill) == rival.period
-  claim rival.ahead(fill + 1, fill) == needed
-}
-
 proof fn extra_tanks_fit(line: Line, rival: Timetable, fill: Int) {
   require rival.suits(line), 0 <= fill < line.layout.baths.size
 
@@ -192,10 +181,6 @@ proof fn turn_of_tank_fits(
   claim most + line.layout.baths[fill.station].shortest_s + line.longest_reach(drain, fill, needed)
     <= needed * rival.period
 
-  spec (own_fill, own_drain) = (rival.route(fill.station), rival.route(drain.station))
-  prove own_fill.station == fill.station and own_drain.station == drain.station
-
-  stay_spans_cycles(line, rival, fill.station)
   carry_range_fits(line, rival, fill.station, least, most)
   longest_reach_fits(line, rival, drain.station, fill.station)
 }
