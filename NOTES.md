@@ -1,11 +1,14 @@
 # Notes
 
 ## Open questions about the spec
-None.
+- Should ruling out spare tanks get the whole `--effort`? It can take a thousand times the steps of
+  the search without them, and the owner allows three times the time. So it gets only a share (see
+  below). From about 7 baths with four tanks each, or 11 with twins, a run may then be cut short
+  though the search without spare tanks finishes. A higher `--effort` gets further.
 
 ## Rules that must always hold
-1. Whichever tanks a batch takes, spare or not, every soak stays within its limits, including those that
-   cross from one cycle into the next.
+1. Whichever tanks a batch takes, spare or not, every soak stays within its limits, including those
+   that cross from one cycle into the next.
 2. No tank holds two batches.
 3. The arm always has time for every trip, loaded or empty, between the tanks that it really joins.
 4. The cycle is never longer than the old one, even with `--pace`.
@@ -41,7 +44,8 @@ None.
   out, in cycles, rounded up. Any more that it has in use are spare.
 - Where the search finishes, the cycle has the fewest spare tanks that its period allows, counted over
   the whole line.
-- Batches take those tanks in turn. The batch that's loaded at 0 takes tank a in every bath.
+- Batches take the tanks that are in use in turn. The batch that's loaded at 0 takes tank a in every
+  bath.
 - The old plan uses only the a tanks.
 - A cycle begins when the arm starts to lift a batch from the loading station.
 - An empty line is started with the same moves, from 0. A move out of a tank that's still empty
@@ -54,6 +58,7 @@ None.
 - The second search spends that effort on cycles with no spare tank. Then it tries spare tanks for a
   sixteenth of the effort. If the first part finished, they may instead have twice the steps that it
   took, or eight times with `--pace`, up to the whole effort.
+- A retimed cycle keeps each move's tank letters, and not just each bath's number of tanks.
 - If the search for a pace is cut short, each cycle that the unpaced search had as its best is
   retimed, and the first that can keep the pace is printed. So a higher `--effort` loses no pace.
 - A paced report never says whether a shorter cycle exists, in its first line or in its last.

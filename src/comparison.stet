@@ -85,7 +85,7 @@ spec fn is_shortest_found(cycle: Cycle) -> Bool {
 
 // The new cycle is the old one, or else the line was searched for this pace without its extra
 // tanks, with the whole budget. If that found a cycle, it's the new one.
-spec fn spares_tanks(old_cycle: Cycle, new_cycle: Cycle, budget: Int) -> Bool {
+spec fn avoids_extra_tanks(old_cycle: Cycle, new_cycle: Cycle, budget: Int) -> Bool {
   new_cycle.plan == old_cycle.plan or any search.keep_pace(line, pace, given, _) returned plain {
     line.layout == old_cycle.line.layout.without_extra_tanks()
       and pace == new_cycle.plan.period
@@ -135,7 +135,7 @@ pub fn Comparison.run(layout: Layout, budget: Int, pace: Int? = none) -> Compari
   claim if succeeds and pace is none { is_shortest_found(result.new_trial.cycle) }
 
   claim if succeeds and pace is not none {
-    spares_tanks(result.old_trial.cycle, result.new_trial.cycle, budget)
+    avoids_extra_tanks(result.old_trial.cycle, result.new_trial.cycle, budget)
   }
 
   // A pace that's missed is the one that was asked for, on this layout with all of its tanks.
@@ -221,7 +221,7 @@ fn cycle_at_pace(old_cycle: Cycle, pace: Int, budget: Int) -> Cycle {
   claim if succeeds {
     result.line == old_cycle.line
       and result.plan.period == pace <= old_cycle.plan.period
-      and spares_tanks(old_cycle, result, budget)
+      and avoids_extra_tanks(old_cycle, result, budget)
   }
 
   claim if fails MissedPace(missed) { missed.old_cycle == old_cycle and missed.pace == pace }

@@ -111,6 +111,7 @@ fn Search.run(edit self, leads: [Gain], widest_sweep: Int) -> Bool {
 
   // Spare tanks multiply the orders to try, and seldom help. So the whole budget goes to a first
   // pass that has none, and the second only gets a small share, unless the first finishes.
+  // That share must never shrink as the budget grows, or go beyond the budget that `leads` had.
   var first = Search {
     line: @line,
     budget: @budget,
