@@ -1,5 +1,6 @@
 import ./samples {
-  busy_layout, long_layout, plan_of, row_of, steady, with_random_tanks, with_tanks,
+  busy_layout, fake_free_trips, fake_quicker_detour, long_layout, plan_of, row_of, steady,
+  with_random_tanks, with_tanks,
 }
 import ./plan
 import ./timing
@@ -34,28 +35,16 @@ test "an unsafe old plan stops the comparison, even if its checker passes it" {
 }
 
 test "a new plan that the old checker refuses stops the comparison" {
-  // The search is told that every trip takes no time, except one to the next station.
-  OldModule.arm_times.answer_next(old_module.ArmTimes {
-    carry: [4, 4, 4],
-    empty: [[0, 2, 0, 0], [0, 0, 2, 0], [0, 0, 0, 2], [0, 0, 0, 0]],
-    extra_tanks: [[], [], [], []],
+  expect Comparison.run(fake_free_trips(), 1_000_000) fails :new_plan_refused(Fault {
+    problem: :arm_late,
+    ..,
   })
-
-  expect compared() fails :new_plan_refused(Fault { problem: :arm_late, .. })
 }
 
 test "a quicker detour doesn't get a cycle called the shortest when another is shorter" {
-  // Going from bath 2 straight back to loading takes 11 s, but only 5 s by way of bath 1.
-  layout = row_of([(5, 99), (5, 99), (5, 99)])
-  var times = OldModule.arm_times(layout)
-  times.empty[2][0] = 11
-
-  OldModule.arm_times.answer_next(times)
   rival = plan_of(28, [(0, 0), (2, 6), (1, 13), (3, 19)])
-  expect Cycle.checked(Frozen.of(Line.timed(layout)), rival) is not none
-
-  OldModule.arm_times.answer_next(times)
-  expect Comparison.run(layout, 1_000_000) fails :quicker_detour
+  expect Cycle.checked(Frozen.of(Line.timed(fake_quicker_detour())), rival) is not none
+  expect Comparison.run(fake_quicker_detour(), 1_000_000) fails :quicker_detour
 }
 
 test "extra tanks change the cycle only to shorten it, wherever the search is cut short" {
@@ -125,23 +114,11 @@ test "the old cycle keeps its own pace with no search, and no slower pace is off
 }
 
 test "a paced plan that the old checker refuses stops the comparison" {
-  // The search is told that every trip takes no time, except one to the next station.
-  OldModule.arm_times.answer_next(old_module.ArmTimes {
-    carry: [4, 4, 4],
-    empty: [[0, 2, 0, 0], [0, 0, 2, 0], [0, 0, 0, 2], [0, 0, 0, 0]],
-    extra_tanks: [[], [], [], []],
-  })
-
-  expect plan_at(row_of([(10, 20), (30, 40)]), 40) fails Disagreement.new_plan_refused(_)
+  expect plan_at(fake_free_trips(), 40) fails Disagreement.new_plan_refused(_)
 }
 
 test "a quicker detour doesn't get a pace ruled out" {
-  // As the test of the shortest cycle shows, these times allow one of 28 s.
-  layout = row_of([(5, 99), (5, 99), (5, 99)])
-  var times = OldModule.arm_times(layout)
-  times.empty[2][0] = 11
-  OldModule.arm_times.answer_next(times)
-  expect plan_at(layout, 28) fails Disagreement.quicker_detour
+  expect plan_at(fake_quicker_detour(), 28) fails Disagreement.quicker_detour
 }
 
 test "extra tanks keep a pace that's ruled out without them" {

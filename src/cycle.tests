@@ -1,6 +1,8 @@
 import ./layout { Amount, Bath, Layout, TankCount }
 import ./old_module { Fault, OldModule }
-import ./samples { busy_layout, passes_old_checker, plan_of, row_of, steady, with_tanks }
+import ./samples {
+  busy_layout, four_tanks_each, passes_old_checker, plan_of, row_of, steady, with_tanks,
+}
 
 fn is_accepted(layout: Layout, plan: Plan) -> Bool {
   Cycle.checked(Frozen.of(Line.timed(layout)), plan) is not none
@@ -147,8 +149,7 @@ test "it agrees with the old checker on short plans for two baths, with any numb
     (Amount(36 * needed - 32), Amount(36 * needed - 8))
   })
 
-  layout = with_tanks(row_of(soaks), [[1500, 4000, 500], [200, 2500, 5000]])
-
+  layout = four_tanks_each(soaks)
   line = Frozen.of(Line.timed(layout))
   var accepted = 0
   for period in 28..40 by 4 {

@@ -1,17 +1,25 @@
 import system { FakeDisk, FakeEnv, FakeLog, FakeStdout }
 import ./layout { Amount }
 import ./old_module { OldModule }
-import ./samples { example, plan_of }
+import ./samples { example, fake_free_trips, fake_quicker_detour, plan_of }
 
 with Env = FakeEnv.new(),
   Fs, Disk = FakeDisk.new(),
   Log = FakeLog.new(),
   Stdout, Console = FakeStdout.new()
 
-fn run_on(source: [u8]) -> u8 {
-  Fs.files["line.json"] = copy source
-  Env.arguments = ["line.json"]
+fn run_with(arguments: [Text]) -> u8 {
+  Env.arguments = copy arguments
   main()
+}
+
+// Runs the command on a file that holds `source`, and returns its exit code.
+fn run_on(source: [u8], pace: Str? = none, effort: Str? = none) -> u8 {
+  Fs.files["line.json"] = copy source
+  var options = List<Text>()
+  if pace is some(seconds) { options.extend(["--pace", seconds]) }
+  if effort is some(millions) { options.extend(["--effort", millions]) }
+  run_with(options + ["line.json"])
 }
 
 const example_report: [u8] = embed "../examples/rca-clean.txt"
@@ -27,8 +35,7 @@ test "the example with twin tanks is planned" {
 }
 
 test "a missing file is reported" {
-  Env.arguments = ["line.json"]
-  expect main() == 2
+  expect run_with(["line.json"]) == 2
   expect Log.lines == [`one-arm: "line.json": no such file or folder`]
 }
 
@@ -51,39 +58,24 @@ test "nothing is printed if the old checker refuses a plan" {
 }
 
 test "nothing is printed if the old checker passes the old plan and refuses the new one" {
-  // The search is told that every trip takes no time, except one to the next station.
-  OldModule.arm_times.answer_next(old_module.ArmTimes {
-    carry: [4, 4, 4],
-    empty: [[0, 2, 0, 0], [0, 0, 2, 0], [0, 0, 0, 2], [0, 0, 0, 0]],
-    extra_tanks: [[], [], [], []],
-  })
-
-  expect run_on(json.encode(samples.row_of([(10, 20), (30, 40)]))) == 1 and Stdout.out == ""
+  expect run_on(json.encode(fake_free_trips())) == 1 and Stdout.out == ""
   expect Log.lines
     == ["one-arm: the old checker refuses the new plan: the arm is late at station 1"]
 }
 
 test "nothing is printed if the search relied on trips that make a detour quicker" {
-  row = samples.row_of([(5, 99), (5, 99), (5, 99)])
-  var times = OldModule.arm_times(row)
-  times.empty[2][0] = 11
-  OldModule.arm_times.answer_next(times)
-
-  expect run_on(json.encode(row)) == 1 and Stdout.out == ""
+  expect run_on(json.encode(fake_quicker_detour())) == 1 and Stdout.out == ""
   expect Log.lines == ["one-arm: the old module's times make a detour quicker than the direct way"]
 }
 
 test "--effort limits the search" {
   roomy = samples.row_of(List.filled(16, (Amount(40), Amount(900))))
-  Fs.files["line.json"] = json.encode(roomy).into_bytes()
-  Env.arguments = ["--effort", "1", "line.json"]
-  expect main() == 0 and Stdout.out.contains("The search was cut short")
+  expect run_on(json.encode(roomy), effort: "1") == 0
+  expect Stdout.out.contains("The search was cut short")
 }
 
 test "an --effort that's out of range is refused" {
-  Fs.files["line.json"] = copy example
-  Env.arguments = ["--effort", each("0", "1000000000001"), "line.json"]
-  expect main() == 2 and Stdout.out == ""
+  expect run_on(example, effort: each("0", "1000000000001")) == 2 and Stdout.out == ""
   expect Log.lines == ["one-arm: --effort must be 1 to 1000000000000 (see --help)"]
 }
 
@@ -316,29 +308,22 @@ test "a fourth extra tank is reported" {
     == [`one-arm: line.json: "baths[0].extra_tanks_mm": can list at most three tanks`]
 }
 
-fn run_at(pace: Str, source: [u8], effort: Str = "500") -> u8 {
-  Fs.files["line.json"] = copy source
-  Env.arguments = ["--pace", pace, "--effort", effort, "line.json"]
-  main()
-}
-
 test "the examples keep the paces that their owner needs" {
   (source, pace) = each((copy example, "360"), (copy twins, "250"))
-  Fs.files["line.json"] = source
-  Env.arguments = ["--pace", pace, "line.json"]
-  expect main() == 0 and Stdout.out.starts_with("The cycle repeats every {pace} s, as asked.\n")
+  expect run_on(source, pace: pace) == 0
+  expect Stdout.out.starts_with("The cycle repeats every {pace} s, as asked.\n")
 }
 
 test "a pace that no order can keep is ruled out" {
   pace = each("1", "308")
-  expect run_at(pace, example) == 4 and Stdout.out == ""
+  expect run_on(example, pace: pace) == 4 and Stdout.out == ""
   expect Log.lines
     == ["one-arm: a pace of {pace} s is ruled out: no order of the moves can keep it"]
 }
 
 test "a search for a pace that's cut short names --effort" {
   roomy = samples.row_of(List.filled(200, (Amount(40), Amount(900))))
-  expect run_at("2000", json.encode(roomy), effort: "1") == 4 and Stdout.out == ""
+  expect run_on(json.encode(roomy), pace: "2000", effort: "1") == 4 and Stdout.out == ""
   expect Log.lines == [
     "one-arm: the search for a pace of 2000 s was cut short, so a higher --effort may find a cycle",
   ]
@@ -346,7 +331,7 @@ test "a search for a pace that's cut short names --effort" {
 
 test "a pace that's slower than the old cycle isn't offered, and isn't called ruled out" {
   pace = each("1545", "2147483647")
-  expect run_at(pace, example) == 4 and Stdout.out == ""
+  expect run_on(example, pace: pace) == 4 and Stdout.out == ""
   expect Log.lines == [
     "one-arm: no cycle is offered at a pace of {pace} s, as it would be longer than the old one (1544 s)",
   ]
@@ -354,13 +339,13 @@ test "a pace that's slower than the old cycle isn't offered, and isn't called ru
 
 test "a --pace that isn't whole seconds in range is refused" {
   pace = each("0", "-360", "2147483648", "99999999999999999999", "360.5", "360s", "fast", "")
-  expect run_at(pace, example) == 2 and Stdout.out == ""
+  expect run_on(example, pace: pace) == 2 and Stdout.out == ""
   expect Log.lines.size == 1 and Log.lines[0].starts_with("one-arm: --pace ")
 }
 
 test "a pace may need every soak at its longest" {
   source = line_of([bath("Etch", 700, none, 60, 70), bath("Rinse", 1300, none, 50, 60)], 2000)
-  expect run_at("138", source) == 0
+  expect run_on(source, pace: "138") == 0
   expect Stdout.out == """
     The cycle repeats every 138 s, as asked.
 
@@ -395,7 +380,7 @@ test "a pace may need every soak at its shortest" {
     ],
     2600,
   )
-  expect run_at("193", source) == 0
+  expect run_on(source, pace: "193") == 0
   expect Stdout.out == """
     The cycle repeats every 193 s, as asked.
 
@@ -432,20 +417,20 @@ test "a pace between two that can be kept may be ruled out" {
     ],
     2600,
   )
-  expect run_at("170", source) == 4 and Stdout.out == ""
+  expect run_on(source, pace: "170") == 4 and Stdout.out == ""
   expect Log.lines == ["one-arm: a pace of 170 s is ruled out: no order of the moves can keep it"]
 }
 
 test "a pace that's too quick is ruled out" {
   source = line_of([bath("Etch", 700, none, 60, 70), bath("Rinse", 1300, none, 50, 60)], 2000)
-  expect run_at("88", source) == 4 and Stdout.out == ""
+  expect run_on(source, pace: "88") == 4 and Stdout.out == ""
   expect Log.lines == ["one-arm: a pace of 88 s is ruled out: no order of the moves can keep it"]
 }
 
 test "a pace may need a twin tank" {
   source =
     line_of([bath("Etch", 700, "[1300]", 120, 160), bath("Rinse", 1900, none, 90, 100)], 2600)
-  expect run_at("141", source) == 0
+  expect run_on(source, pace: "141") == 0
   expect Stdout.out == """
     The cycle repeats every 141 s, as asked.
     Tanks are used in turn, so the moves below cover 2 cycles (282 s).
@@ -477,7 +462,7 @@ test "a pace may need a twin tank" {
 
 test "a twin tank isn't used if the pace can be kept without it" {
   source = line_of([bath("Etch", 700, none, 60, 60), bath("Rinse", 1300, "[1900]", 120, 240)], 2600)
-  expect run_at("152", source) == 0
+  expect run_on(source, pace: "152") == 0
   expect Stdout.out == """
     The cycle repeats every 152 s, as asked.
 
@@ -505,7 +490,7 @@ test "a twin tank isn't used if the pace can be kept without it" {
 
 test "a pace that's slower than the old cycle is refused, though waiting would keep it" {
   source = line_of([bath("Etch", 700, none, 60, 70), bath("Rinse", 1300, none, 90, 200)], 2000)
-  expect run_at("360", source) == 4 and Stdout.out == ""
+  expect run_on(source, pace: "360") == 4 and Stdout.out == ""
   expect Log.lines == [
     "one-arm: no cycle is offered at a pace of 360 s, as it would be longer than the old one (193 s)",
   ]
@@ -540,7 +525,7 @@ test "a cycle is only called the shortest with the tanks taken as listed" {
 }
 
 test "a pace is only ruled out with the tanks taken as listed" {
-  expect run_at("160", far_tank_first()) == 4 and Stdout.out == ""
+  expect run_on(far_tank_first(), pace: "160") == 4 and Stdout.out == ""
   expect Log.lines == [
     "one-arm: a pace of 160 s is ruled out: no order of the moves can keep it, with the tanks taken as listed",
   ]
@@ -621,13 +606,13 @@ test "a spare tank may halve the cycle" {
 }
 
 test "a pace may need a spare tank" {
-  expect run_at("150", etch_and_dip()) == 0
+  expect run_on(etch_and_dip(), pace: "150") == 0
   expect Stdout.out.starts_with("The cycle repeats every 150 s, as asked.\n")
   expect Stdout.out.utf8_lossy().count("uses 2 of 2 tanks") == 2
 }
 
 test "a paced report counts a spare tank as used" {
-  expect run_at("215", etch_and_dip()) == 0
+  expect run_on(etch_and_dip(), pace: "215") == 0
   expect Stdout.out == """
     The cycle repeats every 215 s, as asked.
     Tanks are used in turn, so the moves below cover 2 cycles (430 s).

@@ -1,7 +1,7 @@
 // Lines and plans that several modules' tests use.
 import random
 import ./layout { Amount, Arm, Bath, ExtraTanks, Layout, TankCount }
-import ./old_module { OldModule, Soaks }
+import ./old_module { ArmTimes, OldModule, Soaks }
 import ./plan { Move, Plan, Route }
 
 pub const example: [u8] = embed "../examples/rca-clean.json"
@@ -28,6 +28,11 @@ pub fn row_of(soaks: [(Amount, Amount)]) -> Layout {
 pub fn with_tanks(take layout: Layout, extra_tanks: [ExtraTanks]) -> Layout {
   for index, positions in extra_tanks { layout.baths[index].extra_tanks_mm = positions }
   layout
+}
+
+// Two baths with these limits, and four tanks each at uneven distances.
+pub fn four_tanks_each(soaks: [(Amount, Amount)]) -> Layout {
+  with_tanks(row_of(soaks), [[1500, 4000, 500], [200, 2500, 5000]])
 }
 
 // The stations are in no order along the track, and the soaks are short enough for the arm to
@@ -97,6 +102,28 @@ pub fn long_layout(seed: Int) -> Layout {
 
   arm = Arm { speed_mm_per_s: 400, acceleration_mm_per_s2: 250, lift_s: 4, lower_s: 4 }
   Layout { arm, load_mm: 0, baths, unload_mm: position_mm }
+}
+
+// Returns a line, and fakes the old module's next times for it. Every trip takes no time, except
+// one to the next station, so the search makes a plan that the old checker refuses.
+pub fn fake_free_trips() -> Layout {
+  OldModule.arm_times.answer_next(ArmTimes {
+    carry: [4, 4, 4],
+    empty: [[0, 2, 0, 0], [0, 0, 2, 0], [0, 0, 0, 2], [0, 0, 0, 0]],
+    extra_tanks: [[], [], [], []],
+  })
+
+  row_of([(10, 20), (30, 40)])
+}
+
+// Returns a line, and fakes the old module's next times for it. Going from bath 2 straight back to
+// loading takes 11 s, but only 5 s by way of bath 1. That hides a safe 28 s cycle from the search.
+pub fn fake_quicker_detour() -> Layout {
+  layout = row_of([(5, 99), (5, 99), (5, 99)])
+  var times = OldModule.arm_times(layout)
+  times.empty[2][0] = 11
+  OldModule.arm_times.answer_next(times)
+  layout
 }
 
 // Each move is a station and a start. `tanks` says how many the first so many baths have in use,

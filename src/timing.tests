@@ -1,7 +1,7 @@
 import ./cycle { Cycle }
 import ./layout { Amount, Layout, TankCount }
 import ./old_module { OldModule }
-import ./samples { order_of, passes_old_checker, plan_of, row_of, with_tanks }
+import ./samples { four_tanks_each, order_of, passes_old_checker, plan_of, row_of, with_tanks }
 
 fn timed(
   layout: Layout,
@@ -81,7 +81,7 @@ test "it finds the same period as trying every timing, with any numbers of tanks
   tanks: List<TankCount> = [each(1, 2, 3, 4), each(1, 2, 3, 4)]
   slack = each(3, 20)
   soaks = tanks.map(count => (Amount(36 * count - 25), Amount(36 * count - 25 + slack)))
-  layout = with_tanks(row_of(soaks), [[1500, 4000, 500], [200, 2500, 5000]])
+  layout = four_tanks_each(soaks)
   order: List<Size> = each([0, 1, 2], [0, 2, 1])
   plan = timed(layout, order, below: 50, tanks: tanks)
   expect plan?.period == shortest_period_by_trial(layout, order, 50, tanks)
