@@ -5,6 +5,7 @@ import ./old_module { ArmTimes, OldModule, Soaks }
 import ./plan { Move, Plan, Route }
 
 pub const example: [u8] = embed "../examples/rca-clean.json"
+pub const twins: [u8] = embed "../examples/rca-clean-twins.json"
 
 // Baths with these shortest and longest soaks, in a row at even spaces. The arm takes 1 s to lift,
 // 1 s to lower and n + 1 s to go n stations along, so it carries a batch to the next in 4 s.
