@@ -15,9 +15,28 @@ test "a mistake in the file is reported with its place" {
     == [`one-arm: line.json: "baths[4]": has a shortest soak that's above its longest`]
 }
 
+test "a shortest soak that's a second above the longest is reported" {
+  source = line_of([bath("Etch", 700, none, 60, 70), bath("Rinse", 1300, none, 91, 90)], 2000)
+  expect run_on(source) == 2 and Stdout.out == ""
+  expect Log.lines
+    == [`one-arm: line.json: "baths[1]": has a shortest soak that's above its longest`]
+}
+
+test "a misspelled field is reported" {
+  source = line_of([bath("Etch", 700, "[1000]", 60, 70), bath("Rinse", 1300, none, 90, 200)], 2000)
+  expect run_on(source.replace("extra_tanks_mm", "extra_tank_mm")) == 2 and Stdout.out == ""
+  expect Log.lines.size == 1 and Log.lines[0].contains("extra_tank_mm")
+}
+
 test "a bath that's listed twice is reported" {
   expect run_on(example.replace("3700", "2500")) == 2
   expect Log.lines == ["one-arm: line.json: a bath shares its position, 2500 mm"]
+}
+
+test "a bath where batches are unloaded is reported" {
+  source = line_of([bath("Etch", 700, none, 60, 70), bath("Rinse", 2000, none, 90, 200)], 2000)
+  expect run_on(source) == 2 and Stdout.out == ""
+  expect Log.lines == ["one-arm: line.json: a bath shares its position, 2000 mm"]
 }
 
 test "an extra tank where another bath stands is reported" {

@@ -132,6 +132,74 @@ test "three tanks and two repeat after six cycles" {
     """
 }
 
+test "four tanks and three repeat after twelve cycles" {
+  source = line_of(
+    [
+      bath("Nitride", 700, "[1300, 1900, 2500]", 840, 860),
+      bath("Rinse", 3100, "[3700, 4300]", 475, 485),
+    ],
+    5000,
+  )
+  expect run_on(source) == 0
+  expect Stdout.out == """
+    The cycle repeats every 230 s. No order of these moves gives a shorter one, with the tanks taken as listed.
+    Tanks are used in turn, so the moves below cover 12 cycles (2760 s).
+
+    Start (s)  End (s)  From        To
+            0       12  load        1a Nitride
+          166      181  1b Nitride  2a Rinse
+          200      213  2b Rinse    unload
+          230      243  load        1b Nitride
+          396      411  1c Nitride  2b Rinse
+          430      442  2c Rinse    unload
+          460      475  load        1c Nitride
+          626      641  1d Nitride  2c Rinse
+          660      675  2a Rinse    unload
+          690      706  load        1d Nitride
+          856      872  1a Nitride  2a Rinse
+          890      903  2b Rinse    unload
+          920      932  load        1a Nitride
+         1086     1102  1b Nitride  2b Rinse
+         1120     1132  2c Rinse    unload
+         1150     1163  load        1b Nitride
+         1316     1332  1c Nitride  2c Rinse
+         1350     1365  2a Rinse    unload
+         1380     1395  load        1c Nitride
+         1546     1558  1d Nitride  2a Rinse
+         1580     1593  2b Rinse    unload
+         1610     1626  load        1d Nitride
+         1776     1794  1a Nitride  2b Rinse
+         1810     1822  2c Rinse    unload
+         1840     1852  load        1a Nitride
+         2006     2024  1b Nitride  2c Rinse
+         2040     2055  2a Rinse    unload
+         2070     2083  load        1b Nitride
+         2236     2249  1c Nitride  2a Rinse
+         2270     2283  2b Rinse    unload
+         2300     2315  load        1c Nitride
+         2466     2479  1d Nitride  2b Rinse
+         2500     2512  2c Rinse    unload
+         2530     2546  load        1d Nitride
+         2696     2715  1a Nitride  2c Rinse
+         2730     2745  2a Rinse    unload
+
+    The old timing checker passed both plans, and measured them as follows.
+
+    Soak (s)   Shortest  Longest  Old      New
+    1 Nitride       840      860  840  840-844  uses 4 of 4 tanks
+    2 Rinse         475      485  475  475-482  uses 3 of 3 tanks
+
+                               Old    New
+    Cycle (s)                 1373    230
+    Arm moving (s)              58     67
+    Most batches in the line     1      6
+    Batches per hour          2.62  15.65
+
+    The cycle is 1143 s shorter, and gives 5.97 times the output.
+
+    """
+}
+
 test "a bath uses only the front of its list of tanks" {
   source = line_of(
     [bath("Nitride", 1900, "[700, 2500, 9000]", 480, 484), bath("Rinse", 1300, "[]", 180, 181)],

@@ -77,6 +77,34 @@ test "a pace may need every soak at its shortest" {
     """
 }
 
+test "the old cycle is printed for a pace that's its own period" {
+  source = line_of([bath("Etch", 700, none, 60, 70), bath("Rinse", 1300, none, 90, 200)], 2000)
+  expect run_on(source, pace: "193") == 0
+  expect Stdout.out == """
+    The cycle repeats every 193 s, as asked.
+
+    Start (s)  End (s)  From     To
+            0       12  load     1 Etch
+           72       84  1 Etch   2 Rinse
+          174      186  2 Rinse  unload
+
+    The old timing checker passed both plans, and measured them as follows.
+
+    Soak (s)  Shortest  Longest  Old  New
+    1 Etch          60       70   60   60
+    2 Rinse         90      200   90   90
+
+                                Old    New
+    Cycle (s)                   193    193
+    Arm moving (s)               43     43
+    Most batches in the line      1      1
+    Batches per hour          18.65  18.65
+
+    The cycle is as long as the old one, so output is the same.
+
+    """
+}
+
 test "a pace may need a twin tank" {
   source =
     line_of([bath("Etch", 700, "[1300]", 120, 160), bath("Rinse", 1900, none, 90, 100)], 2600)
@@ -169,6 +197,15 @@ test "a search for a pace that's cut short names --effort" {
   expect run_on(json.encode(roomy), pace: "2000", effort: "1") == 4 and Stdout.out == ""
   expect Log.lines == [
     "one-arm: the search for a pace of 2000 s was cut short, so a higher --effort may find a cycle",
+  ]
+}
+
+test "a pace on fifty loose baths is cut short at the least effort" {
+  numbers = List.filled_by(50, index => index + 1)
+  baths = numbers.map(n => bath("B{n}", 600 * n, none, 30 + 97 * n % 370, 100_000))
+  expect run_on(line_of(baths, 30_600), pace: "900", effort: "1") == 4 and Stdout.out == ""
+  expect Log.lines == [
+    "one-arm: the search for a pace of 900 s was cut short, so a higher --effort may find a cycle",
   ]
 }
 
