@@ -2,6 +2,7 @@ import ./samples {
   busy_layout, fake_free_trips, fake_quicker_detour, long_layout, plan_of, row_of, steady,
   with_random_tanks, with_tanks,
 }
+import ./periods { Periods }
 import ./plan
 import ./timing
 
@@ -146,7 +147,7 @@ test "extra tanks don't change a cycle that keeps the pace without them, at any 
 fn fits_pace(cycle: Cycle, pace: Int) -> Bool {
   var steps = 0
   order = cycle.plan.moves.map(move => move.route)
-  timing.shortest_plan(cycle.line, order, pace, pace + 1, edit steps) is not none
+  timing.shortest_plan(cycle.line, order, Periods.exactly(pace), edit steps) is not none
 }
 
 test "a pace is kept if the unpaced cycle can be retimed to it, at that effort or a lower one" {

@@ -17,6 +17,7 @@ part proofs/search
 import ./cycle { Cycle }
 import ./layout { TankCount }
 import ./line { Line, detour_takes_longer }
+import ./periods { Periods }
 import ./plan { Plan, Route }
 import ./timetable {
   Timetable, can_be_retimed, carry_range_fits, is_out_of_reach, is_unbeaten, leg_fits, leg_time,
@@ -27,6 +28,9 @@ import ./timing { Order }
 // This is also the least budget that a user can give.
 pub const steps_per_effort = 1_000_000
 
+// The most orders that a sweep keeps at a station. Only tests ask for fewer.
+const default_widest_sweep = 8192
+
 // A plan that beat a search's best so far, and the steps that the search had taken by then.
 pub data Gain { plan: Plan, spares: Int, steps: Int }
 
@@ -36,21 +40,22 @@ pub data Found {
   gains: List<Gain>,
 }
 
-// The budget counts bounds that are tested (see timing.stet) and not time, so that a line gets the
-// same cycle on every machine. `leads` are the gains of earlier searches with at least that budget.
+// The budget counts steps (see timing.stet) and not time, so that a line gets the
+// same cycle on every machine. `earlier_gains` come from searches with at least that budget.
 pub fn improve(
   old_cycle: Cycle,
   budget: Int,
-  leads: [Gain] = [],
-  widest_sweep: Int = 8192,
+  earlier_gains: [Gain] = [],
+  widest_sweep: Int = default_widest_sweep,
 ) -> Found {
   claim result.cycle.line == old_cycle.line
   claim result.cycle.plan == old_cycle.plan or result.cycle.plan.period < old_cycle.plan.period
   claim every gain in result.gains { result.cycle.plan.period <= gain.plan.period }
   claim if result.is_shortest { is_unbeaten(result.cycle.line, result.cycle.plan.period) }
 
-  var search = Search { line: old_cycle.line, budget, at_least: 0, below: old_cycle.plan.period }
-  is_shortest = search.run(leads, widest_sweep)
+  wanted = Periods { below: old_cycle.plan.period }
+  var search = Search { line: old_cycle.line, budget, wanted }
+  is_shortest = search.run(earlier_gains, widest_sweep)
   Found { cycle: search.best_cycle() else old_cycle, is_shortest, gains: search.gains }
 }
 
@@ -60,13 +65,18 @@ pub type AtPace =
   | cut_short
 
 // Looks for any cycle whose period is exactly `pace`.
-pub fn keep_pace(line: Frozen<Line>, pace: Int, budget: Int, widest_sweep: Int = 8192) -> AtPace {
+pub fn keep_pace(
+  line: Frozen<Line>,
+  pace: Int,
+  budget: Int,
+  widest_sweep: Int = default_widest_sweep,
+) -> AtPace {
   claim if result is :kept(cycle) { cycle.line == line and cycle.plan.period == pace }
   claim if result is :ruled_out { is_out_of_reach(line, pace) }
 
   // The first plan with no spare tank leaves nothing in this range, which ends the search.
   // It pays to be patient, since being cut short means searching again with no pace.
-  var search = Search { line, budget, at_least: pace, below: pace + 1, patience: 8 }
+  var search = Search { line, budget, wanted: Periods.exactly(pace), patience: 8 }
   has_tried_all = search.run([], widest_sweep)
   if search.best_cycle() is some(cycle) { return :kept(cycle) }
   if has_tried_all { :ruled_out } else { :cut_short }
@@ -81,8 +91,8 @@ pub fn retimed(line: Frozen<Line>, plan: Plan, pace: Int) -> Cycle? {
   }
 
   order = plan.moves.map(move => move.route)
-  var bounds_tested = 0
-  paced = try timing.shortest_plan(line, order, pace, pace + 1, edit bounds_tested)
+  var steps = 0
+  paced = try timing.shortest_plan(line, order, Periods.exactly(pace), edit steps)
   Cycle.checked(line, paced) else panic("the search made an unsafe plan")
 }
 
@@ -91,53 +101,47 @@ pub fn retimed(line: Frozen<Line>, plan: Plan, pace: Int) -> Cycle? {
 type Search {
   line: Frozen<Line>,
   budget: Int,
-  at_least: Int,
-  below: Int,
+  wanted: Periods,
   // Spare tanks may take so many times the steps that it took to finish without.
   patience: Int = 2,
   may_spare: Bool = true,
-  best: Gain? = none,
+  best_gain: Gain? = none,
   gains: List<Gain> = [],
-  bounds_tested: Int = 0,
+  steps: Int = 0,
 }
-  claim every gain in @gains { @below <= gain.plan.period }
+  claim every gain in @gains { @wanted.below <= gain.plan.period }
 
 // Returns true if it tried every order that could beat the best plan.
-fn Search.run(edit self, leads: [Gain], widest_sweep: Int) -> Bool {
+fn Search.run(edit self, earlier_gains: [Gain], widest_sweep: Int) -> Bool {
   claim @follows_from(old self)
   claim if result { @has_no_rival() }
 
-  if not @line.layout.has_extra_tanks() { return @widen(leads, widest_sweep) }
+  if not @line.layout.has_extra_tanks() { return @widen(earlier_gains, widest_sweep) }
 
   // Spare tanks multiply the orders to try, and seldom help. So the whole budget goes to a first
   // pass that has none, and the second only gets a small share, unless the first finishes.
-  // That share must never shrink as the budget grows, or go beyond the budget that `leads` had.
-  var first = Search {
-    line: @line,
-    budget: @budget,
-    at_least: @at_least,
-    below: @below,
-    may_spare: false,
-  }
+  // That share must never shrink as the budget grows, or go beyond the budget that `earlier_gains`
+  // had.
+  var first = Search { line: @line, budget: @budget, wanted: @wanted, may_spare: false }
 
-  in_proportion = if first.widen(leads, widest_sweep) { @patience * first.bounds_tested } else { 0 }
+  in_proportion = if first.widen(earlier_gains, widest_sweep) { @patience * first.steps } else { 0 }
   @budget = min(@budget, max(@budget / 16, in_proportion))
 
-  is_pace_kept = first.below == @at_least
-  has_tried_all = not is_pace_kept and @widen(leads + first.gains, widest_sweep)
-  if first.best is some(gain) { @offer(gain) }
+  is_pace_kept = first.wanted.is_empty()
+  has_tried_all = not is_pace_kept and @widen(earlier_gains + first.gains, widest_sweep)
+  if first.best_gain is some(gain) { @offer(gain) }
   @gains = first.gains + @gains
   has_tried_all
 }
 
 // Returns true if it tried every order that could beat the best plan.
-fn Search.widen(edit self, leads: [Gain], widest_sweep: Int) -> Bool {
+fn Search.widen(edit self, earlier_gains: [Gain], widest_sweep: Int) -> Bool {
   claim @follows_from(old self)
   claim if result { @has_no_rival() }
 
   var width = 2, has_tried_all = false
   while not has_tried_all and not @is_out_of_budget() {
-    @take_up(leads)
+    @take_up(earlier_gains)
     has_tried_all = if width <= widest_sweep { @sweep(width) } else { @go_depth_first() }
     width *= 2
   }
@@ -147,11 +151,11 @@ fn Search.widen(edit self, leads: [Gain], widest_sweep: Int) -> Bool {
 
 // A short plan to beat saves a search much work. But an earlier search's last plan depends on the
 // budget. So this only takes up those that any budget which has got this far would have found.
-fn Search.take_up(edit self, leads: [Gain]) {
+fn Search.take_up(edit self, earlier_gains: [Gain]) {
   claim @follows_from(old self)
 
-  for lead in leads {
-    if lead.steps <= max(@bounds_tested, steps_per_effort) { @offer(lead) }
+  for gain in earlier_gains {
+    if gain.steps <= max(@steps, steps_per_effort) { @offer(gain) }
   }
 }
 
@@ -159,19 +163,21 @@ fn Search.take_up(edit self, leads: [Gain]) {
 fn Search.offer(edit self, gain: Gain) {
   claim @follows_from(old self)
 
-  if @at_least <= gain.plan.period < @limit(gain.spares) {
-    @below = gain.plan.period
-    @best = gain
+  if @periods_to_gain(gain.spares).has(gain.plan.period) {
+    @wanted.below = gain.plan.period
+    @best_gain = gain
   }
 }
 
-// A plan with so many spare tanks beats the best if its period is below this.
-fn Search.limit(self, spares: Int) -> Int {
-  if @best is some(best) and spares < best.spares { @below + 1 } else { @below }
+// The periods at which a plan with so many spare tanks would beat the best. With fewer than the
+// best has, it only needs to tie.
+fn Search.periods_to_gain(self, spares: Int) -> Periods {
+  may_tie = @best_gain is some(best) and spares < best.spares
+  Periods { ..@wanted, below: @wanted.below + Int(may_tie) }
 }
 
 fn Search.best_cycle(self) -> Cycle? {
-  Cycle.checked(@line, (try @best).plan) else panic("the search made an unsafe plan")
+  Cycle.checked(@line, (try @best_gain).plan) else panic("the search made an unsafe plan")
 }
 
 // The tanks that a bath has in use, and how many of those its timing needs. The rest are spare.
@@ -244,7 +250,7 @@ fn first_candidates(line: Line, may_spare: Bool) -> List<Candidate> {
   candidates
 }
 
-fn Search.is_out_of_budget(self) -> Bool { @bounds_tested >= @budget }
+fn Search.is_out_of_budget(self) -> Bool { @steps >= @budget }
 
 // Returns true if it tried every order that could beat the best plan.
 fn Search.sweep(edit self, width: Int) -> Bool {
@@ -377,23 +383,21 @@ fn Search.extend(
     arm_time_fits(@line, order, rival)
   }
 
-  @bounds_tested += order.size
+  @steps += order.size
 
   spares = parent.spares + use.spares()
-  at_least = max(max(@at_least, periods.at_least), max(parent.period, arm_time))
-  below = min(@limit(spares), periods.below)
-  plan = try timing.shortest_plan(@line, order, at_least, below, edit @bounds_tested)
+  possible = periods.overlap(Periods { at_least: max(parent.period, arm_time) })
+  wanted = possible.overlap(@periods_to_gain(spares))
+  plan = try timing.shortest_plan(@line, order, wanted, edit @steps)
   if order.size < @line.move_count() {
     return Candidate { order, period: plan.period, arm_time, next_use: use, spares }
   }
 
-  gain = Gain { plan, spares, steps: @bounds_tested }
+  gain = Gain { plan, spares, steps: @steps }
   @offer(gain)
   @gains.push(gain)
   none
 }
-
-data Periods { at_least: Int, below: Int }
 
 // The periods that allow this use of the bath that the next move fills, wherever that move is put.
 // Too few tanks would hold the cycle up, and each extra one that's needed keeps a batch there for a
@@ -412,9 +416,7 @@ fn periods_for_use(line: Line, parent: Candidate, use: TankUse) -> Periods {
   }
 
   station = parent.order.size
-  if line.layout.tank_count(station + 1) == 1 {
-    return Periods { at_least: 0, below: Int.max_value() }
-  }
+  if line.layout.tank_count(station + 1) == 1 { return Periods {} }
 
   fill = Route { station, from_tanks: parent.next_use.tanks, to_tanks: use.tanks }
   longest_s = line.bath(station + 1).longest_s

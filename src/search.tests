@@ -5,7 +5,11 @@ import ./samples {
   busy_layout, example, order_of, passes_old_checker, random_layout, row_of, with_random_tanks,
 }
 
-fn searched(layout: Layout, budget: Int = 100_000_000, widest_sweep: Int = 8192) -> Found {
+fn searched(
+  layout: Layout,
+  budget: Int = 100_000_000,
+  widest_sweep: Int = default_widest_sweep,
+) -> Found {
   old_cycle = Cycle.checked(Frozen.of(Line.timed(layout)), OldModule.plan(layout))
     else panic("the old plan is safe")
 
@@ -29,7 +33,7 @@ test "the old plan is kept where the arm can never leave a batch" {
 
 test "a search that's cut short gives a safe cycle, and doesn't call it the shortest" {
   rca_clean = layout.parse(example)
-  widest_sweep = each(0, 4, 8192)
+  widest_sweep = each(0, 4, default_widest_sweep)
   var previous = OldModule.plan(rca_clean).period
   for budget in 0..60_000 by 500 {
     found = searched(rca_clean, budget, widest_sweep)
@@ -110,24 +114,22 @@ test "dropping orders early loses no better one, among all 5,040 for seven baths
   expect found.is_shortest and depth_first.is_shortest
   expect depth_first.cycle.plan.period == found.cycle.plan.period
 
-  var bounds_tested = 0
+  var steps = 0
   for order in every_order(8) {
     expect timing.shortest_plan(
       found.cycle.line,
       order_of(order),
-      1,
-      found.cycle.plan.period,
-      edit bounds_tested,
+      Periods { below: found.cycle.plan.period },
+      edit steps,
     ) is none
   }
 }
 
 test "no bound that drops an order is above the period of a cycle that's built on it" {
   line = Line.timed(busy_layout(each(0..20), 4))
-  var bounds_tested = 0
+  var steps = 0
   for order in every_order(5) {
-    plan = timing.shortest_plan(line, order_of(order), 1, Int.max_value(), edit bounds_tested)
-      else continue
+    plan = timing.shortest_plan(line, order_of(order), Periods {}, edit steps) else continue
     expect slowest_bath_time(line) <= plan.period
     for size in 1..=5 {
       expect least_arm_time(line, order_of(order).filter(route => route.station < size))
@@ -286,12 +288,16 @@ test "dropping orders early loses no better one, among all for five baths with e
   expect found.is_shortest and depth_first.is_shortest
   expect depth_first.cycle.plan.period == found.cycle.plan.period
 
-  var bounds_tested = 0
+  var steps = 0
   for usage in every_use_of_tanks(five) {
     for stations in every_order(6) {
       (line, order) = (found.cycle.line, order_of(stations, usage.tanks, usage.spares))
-      expect timing.shortest_plan(line, order, 1, found.cycle.plan.period, edit bounds_tested)
-        is none
+      expect timing.shortest_plan(
+        line,
+        order,
+        Periods { below: found.cycle.plan.period },
+        edit steps,
+      ) is none
     }
   }
 }
@@ -311,7 +317,7 @@ fn paced(
   line: Frozen<Line>,
   pace: Int,
   budget: Int = 100_000_000,
-  widest_sweep: Int = 8192,
+  widest_sweep: Int = default_widest_sweep,
 ) -> AtPace {
   outcome = keep_pace(line, pace, budget, widest_sweep)
   if outcome is :kept(cycle) {
@@ -324,7 +330,7 @@ fn paced(
 // Tries every pace up to the old period, by sweeping and by going depth first.
 fn expect_paces(line: Frozen<Line>, is_expected: fn(Int) -> Bool) {
   for pace in 1..=OldModule.plan(line.layout).period {
-    for widest_sweep in [0, 8192] {
+    for widest_sweep in [0, default_widest_sweep] {
       outcome = paced(line, pace, widest_sweep: widest_sweep)
       expect if is_expected(pace) { outcome is :kept(_) } else { outcome is :ruled_out }
     }
@@ -354,7 +360,7 @@ test "a pace is ruled out only if no numbers of tanks work with it, by a slow mo
 
 test "a search that's cut short doesn't rule out a pace that can be kept" {
   line = Frozen.of(Line.timed(layout.parse(example)))
-  (pace, widest_sweep) = (each(309, 360), each(0, 4, 8192))
+  (pace, widest_sweep) = (each(309, 360), each(0, 4, default_widest_sweep))
   expect paced(line, pace, 0, widest_sweep) is :cut_short
   for budget in 0..60_000 by 500 {
     expect paced(line, pace, budget, widest_sweep) is not :ruled_out
@@ -366,7 +372,7 @@ test "a search that's cut short doesn't rule out a pace that can be kept" {
 test "the search stops once it has kept the pace" {
   // There are far too many orders of 31 moves to try them all.
   line = Frozen.of(Line.timed(row_of(List.filled(30, (Amount(40), Amount(9000))))))
-  expect paced(line, 1000, Int.max_value(), each(0, 8192)) is :kept(_)
+  expect paced(line, 1000, Int.max_value(), each(0, default_widest_sweep)) is :kept(_)
 }
 
 // Each bath needs the time from a batch's lift toward it to its lift out, in cycles, rounded up.

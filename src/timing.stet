@@ -6,6 +6,7 @@
 part proofs/timing
 
 import ./line { Line }
+import ./periods { Periods }
 import ./plan { Move, Plan, Route }
 import ./timetable { Timetable, carry_range_fits, leg_fits, leg_time }
 
@@ -20,32 +21,28 @@ data Bound { from: Size, to: Size, seconds: Int, periods: Int }
 // The sum of the bounds around a loop, which is only met if it comes to zero or less.
 data Loop { seconds: Int, periods: Int }
 
-// `bounds_tested` is added to, as a measure of the work done.
-pub fn shortest_plan(
-  line: Line,
-  order: Order,
-  at_least: Int,
-  below: Int,
-  edit bounds_tested: Int,
-) -> Plan? {
-  claim if result is some(plan) { at_least <= plan.period < below }
+// Adds the work that it does to `steps`. A step is the test of one bound.
+pub fn shortest_plan(line: Line, order: Order, wanted: Periods, edit steps: Int) -> Plan? {
+  claim if result is some(plan) { wanted.at_least <= plan.period < wanted.below }
 
   // No period that works for this order is passed over.
   claim every rival: Timetable {
-    if rival.suits(line) and rival.follows(order) and at_least <= rival.period < below {
+    if rival.suits(line)
+        and rival.follows(order)
+        and wanted.at_least <= rival.period < wanted.below {
       result is some(plan) and plan.period <= rival.period
     }
   }
 
-  if at_least >= below { return none }
+  if wanted.is_empty() { return none }
   bounds = bounds_of(line, order)
-  var period = at_least
-  while period < below {
+  var period = wanted.at_least
+  while period < wanted.below {
     invariant every rival: Timetable {
-      if meets_all(rival, bounds) and at_least <= rival.period { period <= rival.period }
+      if meets_all(rival, bounds) and wanted.at_least <= rival.period { period <= rival.period }
     }
 
-    match settle(bounds, order.size, period, edit bounds_tested) {
+    match settle(bounds, order.size, period, edit steps) {
       :settled(starts) => {
         moves = order.map(route => Move { route, start: starts[route.station] - starts[0] })
         return Plan { period, moves }
@@ -153,7 +150,7 @@ pub inline fn time_to_next(line: Line, order: Order, place: Size) -> Int {
 type Outcome = settled(starts: List<Int>) | endless(Loop)
 
 // This is the Bellman-Ford algorithm. The starts are by station.
-fn settle(bounds: [Bound], move_count: Size, period: Int, edit bounds_tested: Int) -> Outcome {
+fn settle(bounds: [Bound], move_count: Size, period: Int, edit steps: Int) -> Outcome {
   claim if result is :endless(unmet) { unmet.rules_out(bounds, period) }
 
   var starts = List.filled(move_count, 0)
@@ -173,7 +170,7 @@ fn settle(bounds: [Bound], move_count: Size, period: Int, edit bounds_tested: In
       }
     }
 
-    bounds_tested += bounds.size
+    steps += bounds.size
     delayed = last_delayed else return :settled(starts)
     if loop_behind(bounds, causes, delayed, proof_only(delays)) is some(unmet) {
       return :endless(unmet)

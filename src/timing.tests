@@ -6,12 +6,11 @@ import ./samples { four_tanks_each, order_of, passes_old_checker, plan_of, row_o
 fn timed(
   layout: Layout,
   stations: [Size],
-  at_least: Int = 1,
-  below: Int = Int.max_value(),
+  wanted: Periods = Periods {},
   tanks: [TankCount] = [],
 ) -> Plan? {
-  var bounds_tested = 0
-  shortest_plan(Line.timed(layout), order_of(stations, tanks), at_least, below, edit bounds_tested)
+  var steps = 0
+  shortest_plan(Line.timed(layout), order_of(stations, tanks), wanted, edit steps)
 }
 
 test "moves in process order give the old plan" (layout: Layout) {
@@ -25,9 +24,9 @@ test "a soak that crosses into the next cycle sets the period" {
 
 test "the period stays in the range that's asked for" {
   layout = row_of([(10, 20), (30, 40)])
-  expect timed(layout, [0, 2, 1], below: 42)?.period == 41
-  expect timed(layout, [0, 2, 1], below: 41) is none
-  expect timed(layout, [0, 2, 1], at_least: 45)?.period == 45
+  expect timed(layout, [0, 2, 1], Periods { below: 42 })?.period == 41
+  expect timed(layout, [0, 2, 1], Periods { below: 41 }) is none
+  expect timed(layout, [0, 2, 1], Periods { at_least: 45 })?.period == 45
 }
 
 test "an order has no plan if a short soak would be left too long" {
@@ -64,7 +63,7 @@ test "it finds the same period as trying every timing" {
   layout =
     row_of([each((0, 8), (0, 9), (12, 12), (15, 20)), each((0, 8), (0, 9), (11, 11), (18, 25))])
   order: List<Size> = each([0, 1, 2], [0, 2, 1])
-  plan = timed(layout, order, below: 50)
+  plan = timed(layout, order, Periods { below: 50 })
   expect plan?.period == shortest_period_by_trial(layout, order, 50)
   if plan is some(found) { expect passes_old_checker(layout, found) }
 }
@@ -83,7 +82,7 @@ test "it finds the same period as trying every timing, with any numbers of tanks
   soaks = tanks.map(count => (Amount(36 * count - 25), Amount(36 * count - 25 + slack)))
   layout = four_tanks_each(soaks)
   order: List<Size> = each([0, 1, 2], [0, 2, 1])
-  plan = timed(layout, order, below: 50, tanks: tanks)
+  plan = timed(layout, order, Periods { below: 50 }, tanks: tanks)
   expect plan?.period == shortest_period_by_trial(layout, order, 50, tanks)
   if plan is some(found) { expect passes_old_checker(layout, found) }
 }

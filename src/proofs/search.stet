@@ -5,7 +5,7 @@ spec fn Search.is_beaten_by(self, rival: Timetable) -> Bool {
   @may_spare
     and @line.has_no_quicker_detour()
     and rival.suits(@line)
-    and @at_least <= rival.period < @below
+    and @wanted.at_least <= rival.period < @wanted.below
 }
 
 spec fn Search.has_no_rival(self) -> Bool {
@@ -15,23 +15,20 @@ spec fn Search.has_no_rival(self) -> Bool {
 // The range only shrinks when a plan is found in it. A later plan may tie with that one.
 spec fn Search.follows_from(self, earlier: Search) -> Bool {
   @line == earlier.line
-    and @at_least == earlier.at_least
+    and @wanted.at_least == earlier.wanted.at_least
     and @may_spare == earlier.may_spare
-    and ((@below == earlier.below and @best == earlier.best)
-      or (@best is some(gain)
-        and gain.plan.period == @below
-        and @at_least <= @below < earlier.below + Int(earlier.best is not none)))
+    and ((@wanted.below == earlier.wanted.below and @best_gain == earlier.best_gain)
+      or (@best_gain is some(gain)
+        and gain.plan.period == @wanted.below
+        and @wanted.at_least
+          <= @wanted.below
+          < earlier.wanted.below + Int(earlier.best_gain is not none)))
 }
 
 // How the timetable uses the tanks at this station. Unloading counts as one tank.
 spec fn use_at(rival: Timetable, station: Int) -> TankUse {
   needed = if station < rival.starts.size { rival.tanks_needed(station - 1) } else { 1 }
   TankUse { tanks: rival.route(station - 1).to_tanks, needed: TankCount.of(needed) else 1 }
-}
-
-// The largest Int stands for no upper limit.
-spec fn Periods.allow(self, period: Int) -> Bool {
-  @at_least <= period and (period < @below or @below == Int.max_value())
 }
 
 // The timetable has this candidate's moves in the same order, and more besides.
