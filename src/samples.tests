@@ -165,6 +165,18 @@ pub fn order_of(stations: [Size], tanks: [TankCount] = [], spares: [Int] = []) -
   plan_of(0, moves, tanks, spares).moves.map(move => move.route)
 }
 
+// Every order of the moves out of so many stations that begins with loading.
+pub fn every_order(move_count: Size) -> List<List<Size>> {
+  var orders: List<List<Size>> = [[0]]
+  for station in 1..move_count {
+    orders = orders.flat_map(
+      order => List.filled_by(station, i => order[..=i] + [Size(station)] + order[i + 1..])
+    )
+  }
+
+  orders
+}
+
 // The same soaks for every batch.
 pub fn steady(soaks: [Int]) -> List<Soaks> { soaks.map(soak => Soaks { least: soak, most: soak }) }
 

@@ -16,12 +16,13 @@ part proofs/search
 
 import ./cycle { Cycle }
 import ./layout { TankCount }
-import ./line { Line, detour_takes_longer }
+import ./line { Line }
 import ./periods { Periods }
 import ./plan { Plan, Route }
+import ./pruning { whole_tour }
+import ./tank_use { TankUse, tank_uses, use_at }
 import ./timetable {
-  Timetable, can_be_retimed, carry_range_fits, is_out_of_reach, is_unbeaten, leg_fits, leg_time,
-  longest_reach_fits, route_at,
+  Timetable, can_be_retimed, is_out_of_reach, is_unbeaten, next_move_has_a_place, place_in,
 }
 import ./timing { Order }
 
@@ -180,34 +181,6 @@ fn Search.best_cycle(self) -> Cycle? {
   Cycle.checked(@line, (try @best_gain).plan) else panic("the search made an unsafe plan")
 }
 
-// The tanks that a bath has in use, and how many of those its timing needs. The rest are spare.
-data TankUse { tanks: TankCount, needed: TankCount }
-
-fn TankUse.spares(self) -> Int { @tanks - @needed }
-
-fn tank_uses(line: Line, station: Size, may_spare: Bool) -> List<TankUse> {
-  claim every rival: Timetable {
-    if may_spare and rival.suits(line) and 1 <= station <= line.move_count() {
-      result.has(use_at(rival, station))
-    }
-  }
-
-  var uses = List<TankUse>()
-  for tanks in 1..line.layout.tank_count(station) + 1 {
-    for spares in 0..if may_spare { tanks } else { 1 } {
-      invariant every use: TankUse {
-        if may_spare and use.needed <= use.tanks and (use.tanks, use.spares()) < (tanks, spares) {
-          uses.has(use)
-        }
-      }
-
-      uses.push(TankUse { tanks, needed: tanks - spares })
-    }
-  }
-
-  uses
-}
-
 // An order for the start of the line. No cycle that's built on it is shorter than `period`.
 data Candidate {
   order: Order,
@@ -225,7 +198,7 @@ fn first_candidates(line: Line, may_spare: Bool) -> List<Candidate> {
     if may_spare and rival.suits(line) { any_leads_to(line, result, rival) }
   }
 
-  period = slowest_bath_time(line)
+  period = pruning.slowest_bath_time(line)
   uses = tank_uses(line, 1, may_spare)
   var candidates = List<Candidate>()
   for done, use in uses {
@@ -238,7 +211,7 @@ fn first_candidates(line: Line, may_spare: Bool) -> List<Candidate> {
     }
 
     order: Order = [Route { station: 0, to_tanks: use.tanks }]
-    arm_time = least_arm_time(line, order)
+    arm_time = pruning.least_arm_time(line, order)
     candidate = Candidate { order, period, arm_time, next_use: use, spares: use.spares() }
     prove every rival: Timetable {
       if rival.suits(line) and use == use_at(rival, 1) { candidate.leads_to(line, rival) }
@@ -315,7 +288,7 @@ fn Search.extensions(edit self, parent: Candidate) -> List<Candidate>? {
   uses = tank_uses(@line, parent.order.size + 1, @may_spare)
   var extended = List<Candidate>()
   for done, use in uses {
-    periods = periods_for_use(@line, parent, use)
+    periods = pruning.periods_for_use(@line, parent.order.size, parent.next_use.tanks, use)
     for place in 1..parent.order.size + 1 {
       invariant every rival: Timetable {
         every index, tried in uses {
@@ -363,13 +336,7 @@ fn Search.extend(
   order.push(route)
   order.extend(parent.order[place..])
 
-  // This is the order's least_arm_time, since only the trips before and after the new move change.
-  arm_time = parent.arm_time
-    - (@line.layout.arm.lift_s + @line.layout.arm.lower_s)
-    - timing.time_to_next(@line, parent.order, place - 1)
-    + timing.time_to_next(@line, order, place - 1)
-    + timing.time_to_next(@line, order, place)
-
+  arm_time = pruning.least_arm_time_with_next(@line, parent.order, parent.arm_time, order, place)
   prove every rival: Timetable {
     if @is_beaten_by(rival)
         and parent.leads_to(@line, rival)
@@ -379,8 +346,6 @@ fn Search.extend(
     }
   } by {
     next_move_has_a_place(@line, parent.order, rival)
-    new_move_changes_tour(@line, parent.order, rival, parent.order.size)
-    arm_time_fits(@line, order, rival)
   }
 
   @steps += order.size
@@ -397,33 +362,6 @@ fn Search.extend(
   @offer(gain)
   @gains.push(gain)
   none
-}
-
-// The periods that allow this use of the bath that the next move fills, wherever that move is put.
-// Too few tanks would hold the cycle up, and each extra one that's needed keeps a batch there for a
-// whole cycle.
-fn periods_for_use(line: Line, parent: Candidate, use: TankUse) -> Periods {
-  claim every rival: Timetable {
-    if rival.suits(line)
-        and parent.leads_to(line, rival)
-        and use == use_at(rival, parent.order.size + 1) {
-      result.allow(rival.period)
-    }
-  } by {
-    if parent.order.size < line.layout.baths.size {
-      extra_tanks_fit(line, rival, parent.order.size)
-    }
-  }
-
-  station = parent.order.size
-  if line.layout.tank_count(station + 1) == 1 { return Periods {} }
-
-  fill = Route { station, from_tanks: parent.next_use.tanks, to_tanks: use.tanks }
-  longest_s = line.bath(station + 1).longest_s
-  Periods {
-    at_least: bath_time(line, fill, use.needed),
-    below: if use.needed > 1 { longest_s / (use.needed - 1) + 1 } else { Int.max_value() },
-  }
 }
 
 // The next station's move, if it's put at this place in the order, and its bath needs so many
@@ -450,106 +388,6 @@ fn next_route(order: Order, place: Size, needed: TankCount, to_tanks: TankCount)
   fill = order[fill_place]
   lag = fill.lag + needed - 1 + Int(place <= fill_place)
   Route { station: order.size, lag, from_tanks: fill.to_tanks, to_tanks }
-}
-
-// No cycle is shorter than any one bath allows, with the numbers of tanks that suit it best.
-fn slowest_bath_time(line: Line) -> Int {
-  claim every rival: Timetable {
-    if rival.suits(line) { result <= rival.period }
-  }
-
-  var slowest = 0
-  for station in 0..line.layout.baths.size {
-    uses = tank_uses(line, station + 1, may_spare: true)
-    var least = Int.max_value()
-    for from_tanks in 1..line.layout.tank_count(station) + 1 {
-      for done, use in uses {
-        invariant every rival: Timetable {
-          every index, tried in uses {
-            if rival.suits(line)
-                and tried == use_at(rival, station + 1)
-                and (rival.route(station).from_tanks, index) < (from_tanks, done) {
-              least <= rival.period
-            }
-          }
-        }
-
-        fill = Route { station, from_tanks, to_tanks: use.tanks }
-        least = min(least, bath_time(line, fill, use.needed))
-      }
-    }
-
-    slowest = max(slowest, least)
-  }
-
-  slowest
-}
-
-// The least period for the bath that this move fills. In as many cycles as it needs tanks, a batch
-// has to be carried in, soak and be carried out, and the arm has to come back.
-fn bath_time(line: Line, fill: Route, needed: TankCount) -> Int {
-  require fill.station < line.layout.baths.size
-  claim every rival: Timetable {
-    if rival.suits(line)
-        and has_same_tanks(rival, fill)
-        and rival.tanks_needed(fill.station) == needed {
-      result <= rival.period
-    }
-  }
-
-  (station, tanks) = (fill.station + 1, fill.to_tanks)
-  (quickest, slowest) = line.carry_range(fill)
-  var least = Int.max_value()
-  for to_tanks in 1..line.layout.tank_count(station + 1) + 1 {
-    invariant every rival: Timetable {
-      if rival.suits(line)
-          and has_same_tanks(rival, fill)
-          and rival.tanks_needed(fill.station) == needed
-          and rival.route(station).to_tanks < to_tanks {
-        least <= rival.period
-      }
-    }
-
-    drain = Route { station, from_tanks: tanks, to_tanks }
-    turn = slowest + line.bath(station).shortest_s + line.changeover(drain, fill, needed)
-    prove every rival: Timetable {
-      if rival.suits(line)
-          and has_same_tanks(rival, fill)
-          and rival.tanks_needed(fill.station) == needed
-          and rival.route(station).to_tanks == to_tanks {
-        turn.ceil_div(needed) <= rival.period
-      }
-    } by {
-      turn_of_tank_fits(line, rival, fill, drain, quickest, slowest)
-    }
-
-    least = min(least, turn.ceil_div(needed))
-  }
-
-  least
-}
-
-// The time that the arm needs for these moves if it never waits. Each move that the order still
-// lacks will add at least a lift and a lowering.
-fn least_arm_time(line: Line, order: Order) -> Int {
-  claim result == whole_tour(line, order)
-  claim every rival: Timetable {
-    if line.has_no_quicker_detour() and rival.suits(line) and rival.follows(order) {
-      result <= rival.period
-    }
-  } by {
-    arm_time_fits(line, order, rival)
-  }
-
-  arm = line.layout.arm
-  var time = (line.move_count() - order.size) * (arm.lift_s + arm.lower_s)
-  for place in 0..order.size {
-    invariant time == handling_left(line, order) + tour_time(line, order, place)
-
-    time += timing.time_to_next(line, order, place)
-  }
-
-  time
 }
 
 // Keeps at most `width` candidates. The tightest ones are the most promising, but on a long line

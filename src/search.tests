@@ -2,7 +2,8 @@ import random
 import ./layout { Amount, Bath, Layout, TankCount }
 import ./old_module { OldModule }
 import ./samples {
-  busy_layout, example, order_of, passes_old_checker, random_layout, row_of, with_random_tanks,
+  busy_layout, every_order, example, order_of, passes_old_checker, random_layout, row_of,
+  with_random_tanks,
 }
 
 fn searched(
@@ -47,17 +48,6 @@ test "a search that's cut short gives a safe cycle, and doesn't call it the shor
 
 test "any line gets a safe cycle" (any_layout: Layout) {
   expect searched(any_layout, 100_000).cycle.plan.period <= OldModule.plan(any_layout).period
-}
-
-fn every_order(move_count: Size) -> List<List<Size>> {
-  var orders: List<List<Size>> = [[0]]
-  for station in 1..move_count {
-    orders = orders.flat_map(
-      order => List.filled_by(station, i => order[..=i] + [Size(station)] + order[i + 1..])
-    )
-  }
-
-  orders
 }
 
 // A slow model of whether the moves can be made in this order and period. gaps[a][b] is the least
@@ -122,19 +112,6 @@ test "dropping orders early loses no better one, among all 5,040 for seven baths
       Periods { below: found.cycle.plan.period },
       edit steps,
     ) is none
-  }
-}
-
-test "no bound that drops an order is above the period of a cycle that's built on it" {
-  line = Line.timed(busy_layout(each(0..20), 4))
-  var steps = 0
-  for order in every_order(5) {
-    plan = timing.shortest_plan(line, order_of(order), Periods {}, edit steps) else continue
-    expect slowest_bath_time(line) <= plan.period
-    for size in 1..=5 {
-      expect least_arm_time(line, order_of(order).filter(route => route.station < size))
-        <= plan.period
-    }
   }
 }
 

@@ -1,4 +1,5 @@
-// Terms and lemmas for the proof that every cycle has a timetable.
+// Terms and lemmas for the proof that every cycle has a timetable, and that a timetable's order can
+// be built a station at a time.
 part of timetable
 
 // The timetable has the cycle's move out of this station, timed from the loading.
@@ -74,4 +75,23 @@ proof fn copy_soaks_within(cycle: Cycle, rival: Timetable, fill: Int) {
   } by {
     every_batch_soaks(cycle, earlier, later, batch)
   }
+}
+
+// Where this timetable has the next station's move.
+pub spec fn place_in(rival: Timetable, order: [Route]) -> Int {
+  order.find_where(route => rival.start(route.station) > rival.start(order.size)) else order.size
+}
+
+// The order with the next station's move put where this timetable has it.
+pub spec fn with_next(order: [Route], rival: Timetable) -> [Route] {
+  place = place_in(rival, order)
+  if not 0 <= place <= order.size { return order }
+  order[..place] + [rival.route(order.size)] + order[place..]
+}
+
+pub proof fn next_move_has_a_place(line: Line, order: [Route], rival: Timetable) {
+  require rival.suits(line), rival.follows(order), order.size < line.move_count()
+
+  claim 1 <= place_in(rival, order) <= order.size
+  claim rival.follows(with_next(order, rival))
 }
