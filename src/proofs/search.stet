@@ -24,16 +24,3 @@ spec fn Search.follows_from(self, earlier: Search) -> Bool {
           <= @wanted.below
           < earlier.wanted.below + Int(earlier.best_gain is not none)))
 }
-
-// The timetable has this candidate's moves in the same order, and more besides.
-spec fn Candidate.leads_to(self, line: Line, rival: Timetable) -> Bool {
-  rival.follows(@order)
-    and @order.size < rival.starts.size
-    and @next_use == use_at(rival, @order.size)
-    and @period <= rival.period
-    and @arm_time == whole_tour(line, @order)
-}
-
-spec fn any_leads_to(line: Line, candidates: [Candidate], rival: Timetable) -> Bool {
-  any candidate in candidates { candidate.leads_to(line, rival) }
-}
