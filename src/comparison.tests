@@ -2,6 +2,7 @@ import ./samples {
   busy_layout, fake_free_trips, fake_quicker_detour, long_layout, plan_of, row_of, steady,
   with_random_tanks, with_tanks,
 }
+import ./pass { steps_per_effort }
 import ./periods { Periods }
 import ./plan
 import ./timing
@@ -73,7 +74,7 @@ test "a cycle with only the a tanks is called the shortest only if it is, whiche
 }
 
 fn period_at(layout: Layout, effort: Int) -> Int {
-  Comparison.run(layout, effort * search.steps_per_effort).new_trial.cycle.plan.period
+  Comparison.run(layout, effort * steps_per_effort).new_trial.cycle.plan.period
 }
 
 test "more effort never gives a longer cycle, and nor do extra tanks" {
@@ -154,7 +155,7 @@ test "a pace is kept if the unpaced cycle can be retimed to it, at that effort o
   set_time_limit(120s)
   layout = each(long_layout(each(0..8)), long_layout(each(8..12)).without_extra_tanks())
   var paces = List<Int>()
-  for budget in [search.steps_per_effort, 3 * search.steps_per_effort] {
+  for budget in [steps_per_effort, 3 * steps_per_effort] {
     unpaced = Comparison.run(layout, budget).new_trial.cycle
     period = unpaced.plan.period
     paces.extend([period, period + 3, period + 40].filter(pace => fits_pace(unpaced, pace)))
@@ -165,7 +166,7 @@ test "a pace is kept if the unpaced cycle can be retimed to it, at that effort o
 
 test "extra tanks don't change a cycle that's retimed without them" {
   set_time_limit(120s)
-  (layout, budget) = (long_layout(each(0..12)), search.steps_per_effort)
+  (layout, budget) = (long_layout(each(0..12)), steps_per_effort)
   plain = layout.without_extra_tanks()
   pace = period_at(plain, 1)
   expect plan_at(layout, pace, budget) == plan_at(plain, pace, budget)

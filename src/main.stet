@@ -6,8 +6,8 @@ import io
 import json
 import ./comparison { Comparison, Disagreement, MissedPace }
 import ./layout { Layout, SharedPosition }
+import ./pass { steps_per_effort }
 import ./report
-import ./search { steps_per_effort }
 
 // All that's written is the report on a comparison, and that's of the line which was read.
 claim before io.write_stdout(written) {

@@ -1,39 +1,19 @@
-// Searches the orders of the arm's moves for the one with the shortest period, or for one that
-// keeps a given pace.
+// Searches a line for its shortest cycle, or for one that keeps a given pace.
 //
-// Orders are built a station at a time, by putting the next station's move at each place in an
-// order for the stations before it, with each use of the tanks in the bath that it fills. Adding a
-// move never shortens the period, so an order that can't beat the best plan so far is dropped, and
-// with it all that would be built on it.
-//
-// That can still leave too many, so a sweep along the line keeps only so many orders at each
-// station (a beam search). The sweeps grow wider until one keeps them all. Wide sweeps take a lot
-// of memory, so after the widest, the search goes depth first instead.
-//
-// The budget may only decide where a search stops, and never which way it goes. Then a larger one
-// finds all that a smaller one did, and so never gives a longer cycle.
-part proofs/search
-
-import ./candidate { Candidate, any_leads_to, first_candidates, next_route, thinned }
+// A line with no extra tanks takes one pass over the orders of its moves (see pass.stet). A line
+// that has some takes two, because spare tanks multiply the orders to try, and seldom help. The
+// first pass allows no spare tank, and gets the whole budget. The second allows them, and gets only
+// a share.
 import ./cycle { Cycle }
 import ./line { Line }
+import ./pass { Gain, Outcome, has_no_timetable }
 import ./periods { Periods }
 import ./plan { Plan }
-import ./pruning { whole_tour }
-import ./tank_use { TankUse, tank_uses, use_at }
-import ./timetable {
-  Timetable, can_be_retimed, is_out_of_reach, is_unbeaten, next_move_has_a_place, place_in,
-}
-import ./timing { Order }
-
-// This is also the least budget that a user can give.
-pub const steps_per_effort = 1_000_000
+import ./timetable { can_be_retimed, is_out_of_reach, is_unbeaten }
+import ./timing
 
 // The most orders that a sweep keeps at a station. Only tests ask for fewer.
 const default_widest_sweep = 8192
-
-// A plan that beat a search's best so far, and the steps that the search had taken by then.
-pub data Gain { plan: Plan, spares: Int, steps: Int }
 
 pub data Found {
   cycle: Cycle,
@@ -41,8 +21,8 @@ pub data Found {
   gains: List<Gain>,
 }
 
-// The budget counts steps (see timing.stet) and not time, so that a line gets the
-// same cycle on every machine. `earlier_gains` come from searches with at least that budget.
+// Looks for the shortest cycle, and keeps the old one unless it finds a shorter. `earlier_gains`
+// give it a start, and have to come from searches that had at least this budget.
 pub fn improve(
   old_cycle: Cycle,
   budget: Int,
@@ -54,10 +34,10 @@ pub fn improve(
   claim every gain in result.gains { result.cycle.plan.period <= gain.plan.period }
   claim if result.is_shortest { is_unbeaten(result.cycle.line, result.cycle.plan.period) }
 
-  wanted = Periods { below: old_cycle.plan.period }
-  var search = Search { line: old_cycle.line, budget, wanted }
-  is_shortest = search.run(earlier_gains, widest_sweep)
-  Found { cycle: search.best_cycle() else old_cycle, is_shortest, gains: search.gains }
+  (line, goal) = (old_cycle.line, Goal.shorter_than(old_cycle.plan.period))
+  outcome = run_passes(line, goal, budget, earlier_gains, widest_sweep)
+  cycle = if outcome.best_gain is some(best) { cycle_of(line, best.plan) } else { old_cycle }
+  Found { cycle, is_shortest: outcome.has_tried_all, gains: outcome.gains }
 }
 
 pub type AtPace =
@@ -75,12 +55,9 @@ pub fn keep_pace(
   claim if result is :kept(cycle) { cycle.line == line and cycle.plan.period == pace }
   claim if result is :ruled_out { is_out_of_reach(line, pace) }
 
-  // The first plan with no spare tank leaves nothing in this range, which ends the search.
-  // It pays to be patient, since being cut short means searching again with no pace.
-  var search = Search { line, budget, wanted: Periods.exactly(pace), patience: 8 }
-  has_tried_all = search.run([], widest_sweep)
-  if search.best_cycle() is some(cycle) { return :kept(cycle) }
-  if has_tried_all { :ruled_out } else { :cut_short }
+  outcome = run_passes(line, :at_pace(pace), budget, [], widest_sweep)
+  if outcome.best_gain is some(best) { return :kept(cycle_of(line, best.plan)) }
+  if outcome.has_tried_all { :ruled_out } else { :cut_short }
 }
 
 // Makes the plan's moves in their order, and between the same tanks, but at this pace.
@@ -94,230 +71,78 @@ pub fn retimed(line: Frozen<Line>, plan: Plan, pace: Int) -> Cycle? {
   order = plan.moves.map(move => move.route)
   var steps = 0
   paced = try timing.shortest_plan(line, order, Periods.exactly(pace), edit steps)
-  Cycle.checked(line, paced) else panic("the search made an unsafe plan")
+  cycle_of(line, paced)
 }
 
-// Looks for the shortest period that's in a range, and for the fewest spare tanks at that period.
-// Each plan that it finds lowers the top of the range to that plan's period.
-type Search {
+fn cycle_of(line: Frozen<Line>, plan: Plan) -> Cycle {
+  claim result.line == line and result.plan == plan
+
+  Cycle.checked(line, plan) else panic("the search made an unsafe plan")
+}
+
+type Goal = shorter_than(Int) | at_pace(Int)
+
+fn Goal.periods(self) -> Periods {
+  match self {
+    :shorter_than(period) => Periods { below: period }
+    :at_pace(pace) => Periods.exactly(pace)
+  }
+}
+
+// Makes the one or two passes that the line takes, and gives their outcome as if they were one.
+fn run_passes(
   line: Frozen<Line>,
+  goal: Goal,
   budget: Int,
-  wanted: Periods,
-  // Spare tanks may take so many times the steps that it took to finish without.
-  patience: Int = 2,
-  may_spare: Bool = true,
-  best_gain: Gain? = none,
-  gains: List<Gain> = [],
-  steps: Int = 0,
-}
-  claim every gain in @gains { @wanted.below <= gain.plan.period }
+  earlier_gains: [Gain],
+  widest_sweep: Int,
+) -> Outcome {
+  claim result.answers(goal.periods())
+  claim if result.has_tried_all { has_no_timetable(line, result.periods_left(goal.periods())) }
 
-// Returns true if it tried every order that could beat the best plan.
-fn Search.run(edit self, earlier_gains: [Gain], widest_sweep: Int) -> Bool {
-  claim @follows_from(old self)
-  claim if result { @has_no_rival() }
-
-  if not @line.layout.has_extra_tanks() { return @widen(earlier_gains, widest_sweep) }
-
-  // Spare tanks multiply the orders to try, and seldom help. So the whole budget goes to a first
-  // pass that has none, and the second only gets a small share, unless the first finishes.
-  // That share must never shrink as the budget grows, or go beyond the budget that `earlier_gains`
-  // had.
-  var first = Search { line: @line, budget: @budget, wanted: @wanted, may_spare: false }
-
-  in_proportion = if first.widen(earlier_gains, widest_sweep) { @patience * first.steps } else { 0 }
-  @budget = min(@budget, max(@budget / 16, in_proportion))
-
-  is_pace_kept = first.wanted.is_empty()
-  has_tried_all = not is_pace_kept and @widen(earlier_gains + first.gains, widest_sweep)
-  if first.best_gain is some(gain) { @offer(gain) }
-  @gains = first.gains + @gains
-  has_tried_all
-}
-
-// Returns true if it tried every order that could beat the best plan.
-fn Search.widen(edit self, earlier_gains: [Gain], widest_sweep: Int) -> Bool {
-  claim @follows_from(old self)
-  claim if result { @has_no_rival() }
-
-  var width = 2, has_tried_all = false
-  while not has_tried_all and not @is_out_of_budget() {
-    @take_up(earlier_gains)
-    has_tried_all = if width <= widest_sweep { @sweep(width) } else { @go_depth_first() }
-    width *= 2
+  wanted = goal.periods()
+  if not line.layout.has_extra_tanks() {
+    // There's no tank to spare, so allowing for them costs nothing.
+    return pass.run(line, wanted, budget, earlier_gains, widest_sweep, may_spare: true)
   }
 
-  has_tried_all
-}
+  first = pass.run(line, wanted, budget, earlier_gains, widest_sweep, may_spare: false)
 
-// A short plan to beat saves a search much work. But an earlier search's last plan depends on the
-// budget. So this only takes up those that any budget which has got this far would have found.
-fn Search.take_up(edit self, earlier_gains: [Gain]) {
-  claim @follows_from(old self)
+  // Nothing beats a plan that keeps the pace with no spare tank.
+  if goal is :at_pace(_) and first.best_gain is not none {
+    return Outcome { ..first, has_tried_all: false }
+  }
 
-  for gain in earlier_gains {
-    if gain.steps <= max(@steps, steps_per_effort) { @offer(gain) }
+  share = budget_for_spares(goal, budget, first)
+  second = pass.run(line, wanted, share, earlier_gains + first.gains, widest_sweep, may_spare: true)
+
+  // The second pass may have stopped before it took up the first one's best.
+  Outcome {
+    best_gain: better_of(second.best_gain, first.best_gain),
+    gains: first.gains + second.gains,
+    steps: first.steps + second.steps,
+    has_tried_all: second.has_tried_all,
   }
 }
 
-// Keeps this plan if it beats the best.
-fn Search.offer(edit self, gain: Gain) {
-  claim @follows_from(old self)
+// The second pass's share of the budget. It must never shrink as the budget grows, or be more than
+// the budget, or else more effort could give a longer cycle.
+fn budget_for_spares(goal: Goal, budget: Int, first: Outcome) -> Int {
+  least_share = budget / 16
+  if not first.has_tried_all { return least_share }
 
-  if @periods_to_gain(gain.spares).has(gain.plan.period) {
-    @wanted.below = gain.plan.period
-    @best_gain = gain
+  // If the first pass finished, the second may too, in a few times as many steps. A pace is worth
+  // more patience, since being cut short means searching again with no pace.
+  patience = match goal {
+    :shorter_than(_) => 2
+    :at_pace(_) => 8
   }
+
+  min(budget, max(least_share, patience * first.steps))
 }
 
-// The periods at which a plan with so many spare tanks would beat the best. With fewer than the
-// best has, it only needs to tie.
-fn Search.periods_to_gain(self, spares: Int) -> Periods {
-  may_tie = @best_gain is some(best) and spares < best.spares
-  Periods { ..@wanted, below: @wanted.below + Int(may_tie) }
-}
-
-fn Search.best_cycle(self) -> Cycle? {
-  Cycle.checked(@line, (try @best_gain).plan) else panic("the search made an unsafe plan")
-}
-
-fn Search.is_out_of_budget(self) -> Bool { @steps >= @budget }
-
-// Returns true if it tried every order that could beat the best plan.
-fn Search.sweep(edit self, width: Int) -> Bool {
-  claim @follows_from(old self)
-  claim if result { @has_no_rival() }
-
-  var beam = first_candidates(@line, @may_spare), has_kept_all = true
-  while not beam.is_empty() {
-    // Until one is thinned out, some candidate leads to each timetable that would beat the best
-    // plan.
-    invariant every rival: Timetable {
-      if has_kept_all and @is_beaten_by(rival) { any_leads_to(@line, beam, rival) }
-    }
-
-    var extended = List<Candidate>()
-    for done, parent in beam {
-      invariant every rival: Timetable {
-        if has_kept_all and @is_beaten_by(rival) {
-          any_leads_to(@line, extended, rival) or any_leads_to(@line, beam[done..], rival)
-        }
-      }
-
-      extended.append(@extensions(parent) else return false)
-    }
-
-    if extended.size > width { has_kept_all = false }
-    beam = thinned(extended, width)
-  }
-
-  has_kept_all
-}
-
-// Returns true if it tried every order that could beat the best plan.
-fn Search.go_depth_first(edit self) -> Bool {
-  claim @follows_from(old self)
-  claim if result { @has_no_rival() }
-
-  var waiting = first_candidates(@line, @may_spare)
-  while waiting.pop() is some(parent) {
-    invariant every rival: Timetable {
-      if @is_beaten_by(rival) { any_leads_to(@line, waiting, rival) }
-    }
-
-    var extended = @extensions(parent) else return false
-    extended.sort_by(candidate => candidate.rank())
-    waiting.append(extended.reversed())
-  }
-
-  true
-}
-
-// Tries the next station's move at each place, and with each use of the tanks in the bath that it
-// fills. Returns none if the budget runs out first.
-fn Search.extensions(edit self, parent: Candidate) -> List<Candidate>? {
-  claim @follows_from(old self)
-  claim every rival: Timetable {
-    if result is some(children) and @is_beaten_by(rival) and parent.leads_to(@line, rival) {
-      any_leads_to(@line, children, rival)
-    }
-  }
-
-  uses = tank_uses(@line, parent.order.size + 1, @may_spare)
-  var extended = List<Candidate>()
-  for done, use in uses {
-    periods = pruning.periods_for_use(@line, parent.order.size, parent.next_use.tanks, use)
-    for place in 1..parent.order.size + 1 {
-      invariant every rival: Timetable {
-        every index, tried in uses {
-          if @is_beaten_by(rival)
-              and parent.leads_to(@line, rival)
-              and tried == use_at(rival, parent.order.size + 1)
-              and (index, place_in(rival, parent.order)) < (done, place) {
-            any_leads_to(@line, extended, rival)
-          }
-        }
-      }
-
-      if @is_out_of_budget() { return none }
-      if @extend(parent, place, use, periods) is some(candidate) { extended.push(candidate) }
-    }
-  }
-
-  extended
-}
-
-// Puts the next station's move at this place in the order. If that completes a better plan, it's
-// kept as the best. Returns the longer order if it's still worth building on.
-fn Search.extend(
-  edit self,
-  parent: Candidate,
-  place: Size,
-  use: TankUse,
-  periods: Periods,
-) -> Candidate? {
-  claim @follows_from(old self)
-  claim every rival: Timetable {
-    if @is_beaten_by(rival)
-        and parent.leads_to(@line, rival)
-        and place == place_in(rival, parent.order)
-        and use == use_at(rival, parent.order.size + 1)
-        and periods.allow(rival.period) {
-      result is some(child) and child.leads_to(@line, rival)
-    }
-  }
-
-  route = next_route(parent.order, place, parent.next_use.needed, use.tanks)
-  var order = Order()
-  order.reserve(parent.order.size + 1)
-  order.extend(parent.order[..place])
-  order.push(route)
-  order.extend(parent.order[place..])
-
-  arm_time = pruning.least_arm_time_with_next(@line, parent.order, parent.arm_time, order, place)
-  prove every rival: Timetable {
-    if @is_beaten_by(rival)
-        and parent.leads_to(@line, rival)
-        and place == place_in(rival, parent.order)
-        and use == use_at(rival, parent.order.size + 1) {
-      rival.follows(order) and arm_time == whole_tour(@line, order) and arm_time <= rival.period
-    }
-  } by {
-    next_move_has_a_place(@line, parent.order, rival)
-  }
-
-  @steps += order.size
-
-  spares = parent.spares + use.spares()
-  possible = periods.overlap(Periods { at_least: max(parent.period, arm_time) })
-  wanted = possible.overlap(@periods_to_gain(spares))
-  plan = try timing.shortest_plan(@line, order, wanted, edit @steps)
-  if order.size < @line.move_count() {
-    return Candidate { order, period: plan.period, arm_time, next_use: use, spares }
-  }
-
-  gain = Gain { plan, spares, steps: @steps }
-  @offer(gain)
-  @gains.push(gain)
-  none
+// A tie goes to `holder`.
+fn better_of(holder: Gain?, challenger: Gain?) -> Gain? {
+  held = holder else return challenger
+  if challenger is some(gain) and gain.beats(held) { challenger } else { holder }
 }
