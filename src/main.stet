@@ -4,9 +4,11 @@
 import cli
 import io
 import json
-import ./comparison { Comparison, Disagreement, MissedPace }
+import ./comparison { Comparison }
 import ./layout { Layout, SharedPosition }
+import ./old_module { Disagreement }
 import ./pass { steps_per_effort }
+import ./planner { MissedPace }
 import ./report
 
 // All that's written is the report on a comparison, and that's of the line which was read.

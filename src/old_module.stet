@@ -45,6 +45,13 @@ pub Fault is Shown {
   }
 }
 
+// Each of these means that the old module and this program disagree, so one of them has a bug.
+pub type Disagreement =
+  | old_plan_unsafe
+  | old_plan_refused(Fault)
+  | new_plan_refused(Fault)
+  | quicker_detour
+
 pub port OldModule {
   arm_times(layout: Layout) readonly -> ArmTimes
     guarded claim result.carry.size == layout.baths.size + 1
