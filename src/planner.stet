@@ -1,9 +1,13 @@
 // The new planner. It chooses which searches to make for a line, and which of their cycles to
 // offer.
+//
+// Extra tanks give a search more to try, so one that's cut short could do worse with them than
+// without. So a line that has some is first searched as if each bath had only its tank a. Below,
+// `a_only` stands for that line, or for what's found on it.
 import ./cycle { Cycle }
 import ./line { Line }
 import ./old_module { Disagreement }
-import ./search { Found }
+import ./search { AtPace, Found }
 import ./timetable { can_be_retimed, every_cycle_has_a_timetable, is_out_of_reach, is_unbeaten }
 
 pub type Reason = ruled_out | cut_short | longer_than_old
@@ -31,11 +35,11 @@ pub proof fn no_cycle_keeps_pace(missed: MissedPace, other: Cycle) {
 // The line was searched without its extra tanks, with the whole budget. The new cycle is the one
 // that this found, unless it's strictly shorter.
 pub spec fn is_no_worse_for_tanks(old_cycle: Cycle, new_cycle: Cycle, budget: Int) -> Bool {
-  any search.improve(start, given, _, _) returned plain {
+  any search.improve(start, given, _, _) returned a_only {
     start.line.layout == old_cycle.line.layout.without_extra_tanks()
       and start.plan == old_cycle.plan
       and given == budget
-      and (new_cycle.plan == plain.cycle.plan or new_cycle.plan.period < plain.cycle.plan.period)
+      and (new_cycle.plan == a_only.cycle.plan or new_cycle.plan.period < a_only.cycle.plan.period)
   }
 }
 
@@ -46,11 +50,11 @@ pub spec fn is_shortest_found(cycle: Cycle) -> Bool {
 // The new cycle is the old one, or else the line was searched for this pace without its extra
 // tanks, with the whole budget. If that found a cycle, it's the new one.
 pub spec fn avoids_extra_tanks(old_cycle: Cycle, new_cycle: Cycle, budget: Int) -> Bool {
-  new_cycle.plan == old_cycle.plan or any search.keep_pace(line, pace, given, _) returned plain {
+  new_cycle.plan == old_cycle.plan or any search.keep_pace(line, pace, given, _) returned a_only {
     line.layout == old_cycle.line.layout.without_extra_tanks()
       and pace == new_cycle.plan.period
       and given == budget
-      and if plain is :kept(cycle) { new_cycle.plan == cycle.plan }
+      and if a_only is :kept(cycle) { new_cycle.plan == cycle.plan }
   }
 }
 
@@ -64,14 +68,9 @@ pub spec fn has_tried_retiming(old_cycle: Cycle, pace: Int, budget: Int) -> Bool
   }
 }
 
+// Looks for the shortest cycle. The one that the a tanks give is kept, unless a second search, with
+// all the tanks, finds one that's strictly shorter.
 pub fn search_unpaced(old_cycle: Cycle, budget: Int) -> Found {
-  if old_cycle.line.layout.has_extra_tanks() { return improve_with_tanks(old_cycle, budget) }
-  search.improve(old_cycle, budget)
-}
-
-// Extra tanks give a search more to try, so one that's cut short could do worse with them. So the
-// line is first searched as if it had none, and then a second search has to beat that cycle.
-fn improve_with_tanks(old_cycle: Cycle, budget: Int) -> Found {
   claim if succeeds {
     result.cycle.line == old_cycle.line
       and result.cycle.plan.period <= old_cycle.plan.period
@@ -80,16 +79,22 @@ fn improve_with_tanks(old_cycle: Cycle, budget: Int) -> Found {
       and if result.is_shortest { is_unbeaten(result.cycle.line, result.cycle.plan.period) }
   }
 
-  plain = search.improve(without_extra_tanks(old_cycle), budget)
-  found = search.improve(old_cycle, budget, plain.gains)
-  is_shorter = found.cycle.plan.period < plain.cycle.plan.period
+  if not old_cycle.line.layout.has_extra_tanks() { return search.improve(old_cycle, budget) }
+
+  a_only = search.improve(old_cycle_on_a_tanks(old_cycle), budget)
+  found = search.improve(old_cycle, budget, a_only.gains)
+  is_shorter = found.cycle.plan.period < a_only.cycle.plan.period
   Found {
-    cycle: if is_shorter { found.cycle } else { with_extra_tanks(old_cycle.line, plain.cycle) },
+    cycle: if is_shorter { found.cycle } else { same_cycle_on(old_cycle.line, a_only.cycle) },
     is_shortest: found.is_shortest,
-    gains: plain.gains + found.gains,
+    gains: a_only.gains + found.gains,
   }
 }
 
+// Offers the first of these that keeps the pace:
+// 1. The old cycle, which takes no search.
+// 2. A cycle from `search_paced`, which tries the a tanks before the others.
+// 3. If that was cut short, a cycle from the search with no pace, retimed.
 pub fn cycle_at_pace(old_cycle: Cycle, pace: Int, budget: Int) -> Cycle {
   claim if succeeds {
     result.line == old_cycle.line
@@ -109,29 +114,50 @@ pub fn cycle_at_pace(old_cycle: Cycle, pace: Int, budget: Int) -> Cycle {
 
   if pace == old_cycle.plan.period { return old_cycle }
 
-  line = old_cycle.line
-  var is_plain_cut_short = false
-  if line.layout.has_extra_tanks() {
-    plain = search.keep_pace(without_extra_tanks(old_cycle).line, pace, budget)
-    if plain is :kept(cycle) { return with_extra_tanks(line, cycle) }
-    is_plain_cut_short = plain is :cut_short
-  }
-
-  match search.keep_pace(line, pace, budget) {
-    :kept(cycle) => {
-      // Without its extra tanks, the line would have gone on to this, and may not need them.
-      if is_plain_cut_short
-          and retime_unpaced(without_extra_tanks(old_cycle), pace, budget) is some(plain) {
-        return with_extra_tanks(line, plain)
-      }
-
-      cycle
-    }
+  match search_paced(old_cycle, pace, budget) {
+    :kept(cycle) => cycle
     :cut_short => retime_unpaced(old_cycle, pace, budget)
       else fail MissedPace { old_cycle, pace, reason: :cut_short }
     :ruled_out => {
-      if not line.has_no_quicker_detour() { fail Disagreement.quicker_detour }
+      if not old_cycle.line.has_no_quicker_detour() { fail Disagreement.quicker_detour }
       fail MissedPace { old_cycle, pace, reason: :ruled_out }
+    }
+  }
+}
+
+// Searches for the pace with only the a tanks, and turns to the others only if that finds no cycle.
+fn search_paced(old_cycle: Cycle, pace: Int, budget: Int) -> AtPace {
+  claim if succeeds and result is :kept(cycle) {
+    cycle.line == old_cycle.line and cycle.plan.period == pace
+  }
+
+  claim if succeeds and result is :ruled_out { is_out_of_reach(old_cycle.line, pace) }
+  claim if succeeds {
+    any search.keep_pace(searched, asked, given, _) returned a_only {
+      searched.layout == old_cycle.line.layout.without_extra_tanks()
+        and asked == pace
+        and given == budget
+        and if a_only is :kept(first) { result is :kept(cycle) and cycle.plan == first.plan }
+    }
+  }
+
+  line = old_cycle.line
+  if not line.layout.has_extra_tanks() { return search.keep_pace(line, pace, budget) }
+
+  a_only = old_cycle_on_a_tanks(old_cycle)
+  match search.keep_pace(a_only.line, pace, budget) {
+    :kept(cycle) => :kept(same_cycle_on(line, cycle))
+    :ruled_out => search.keep_pace(line, pace, budget)
+    :cut_short => {
+      // The a tanks may yet keep the pace by retiming, and that cycle would come first. But
+      // retiming takes a whole unpaced search, so it waits until the other tanks have given a
+      // cycle. If they rule the pace out, it can't succeed, and if they're cut short, the caller
+      // retimes anyway.
+      all_tanks = search.keep_pace(line, pace, budget)
+      if all_tanks is not :kept(_) { return all_tanks }
+
+      retimed = retime_unpaced(a_only, pace, budget) else return all_tanks
+      :kept(same_cycle_on(line, retimed))
     }
   }
 }
@@ -147,21 +173,28 @@ fn retime_unpaced(old_cycle: Cycle, pace: Int, budget: Int) -> Cycle? {
     }
   }
 
-  // A smaller budget would have ended with one of the gains, so a larger one loses no pace. Those
-  // that were found without extra tanks come first.
+  // A smaller budget would have ended with one of the gains, so trying them all means that a larger
+  // one loses no pace. Those that were found with only the a tanks come first.
   found = search_unpaced(old_cycle, budget)
-  for plan in found.gains.map(gain => gain.plan) + [found.cycle.plan] {
+  gained_plans = found.gains.map(gain => gain.plan)
+
+  // The final plan is one of those, or else the old plan. But it's the one that the claim is about,
+  // and adding it spares the search a proof that it's among the gains.
+  for plan in gained_plans + [found.cycle.plan] {
     if search.retimed(old_cycle.line, plan, pace) is some(cycle) { return cycle }
   }
 
   none
 }
 
-fn without_extra_tanks(old_cycle: Cycle) -> Cycle {
-  plain_line = Frozen.of(Line.timed(old_cycle.line.layout.without_extra_tanks()))
-  Cycle.checked(plain_line, old_cycle.plan) else fail Disagreement.old_plan_unsafe
+// The old plan uses no extra tank, so it's also a cycle for the line without them, once that's
+// timed.
+fn old_cycle_on_a_tanks(old_cycle: Cycle) -> Cycle {
+  a_only = Frozen.of(Line.timed(old_cycle.line.layout.without_extra_tanks()))
+  Cycle.checked(a_only, old_cycle.plan) else fail Disagreement.old_plan_unsafe
 }
 
-fn with_extra_tanks(line: Frozen<Line>, plain: Cycle) -> Cycle {
-  Cycle.checked(line, plain.plan) else panic("tanks that aren't used don't change a cycle")
+// Takes a cycle that was found with only the a tanks back to the whole line, where it uses no more.
+fn same_cycle_on(line: Frozen<Line>, a_only: Cycle) -> Cycle {
+  Cycle.checked(line, a_only.plan) else panic("tanks that aren't used don't change a cycle")
 }

@@ -29,23 +29,23 @@ fn fits_pace(cycle: Cycle, pace: Int) -> Bool {
 
 test "extra tanks change the cycle only to shorten it, wherever the search is cut short" {
   seed = each(0..12)
-  plain = busy_layout(seed, 7)
+  a_only = busy_layout(seed, 7)
   for budget in [0, 100, 300, 1000, 3000, 10_000, 30_000, 100_000, 300_000] {
-    without = Comparison.run(plain, budget).new_trial.cycle.plan
-    plan = Comparison.run(with_random_tanks(plain, seed), budget).new_trial.cycle.plan
+    without = Comparison.run(a_only, budget).new_trial.cycle.plan
+    plan = Comparison.run(with_random_tanks(a_only, seed), budget).new_trial.cycle.plan
     expect plan == without or plan.period < without.period
   }
 }
 
 test "a cycle with only the a tanks is called the shortest only if it is, whichever search found it" {
   // The extra tank is too far away to be of use.
-  plain = busy_layout(each(0..6), 6)
-  layout = with_tanks(plain, [[], [], [], [], [], [9_000_000]])
-  shortest = Comparison.run(plain, 100_000_000).new_trial.cycle.plan.period
+  a_only = busy_layout(each(0..6), 6)
+  layout = with_tanks(a_only, [[], [], [], [], [], [9_000_000]])
+  shortest = Comparison.run(a_only, 100_000_000).new_trial.cycle.plan.period
   for budget in 0..40_000 by 500 {
     comparison = Comparison.run(layout, budget)
     (plan, without) =
-      (comparison.new_trial.cycle.plan, Comparison.run(plain, budget).new_trial.cycle.plan)
+      (comparison.new_trial.cycle.plan, Comparison.run(a_only, budget).new_trial.cycle.plan)
     expect plan.pattern_cycles() == 1 and (plan == without or plan.period < without.period)
     expect plan.period == shortest or comparison.verdict is :cut_short
   }
@@ -86,19 +86,19 @@ test "the old cycle keeps its own pace with no search, and no slower pace is off
 }
 
 test "extra tanks keep a pace that's ruled out without them" {
-  plain = row_of([(91, 94)])
-  expect plan_at(plain, 53) fails MissedPace { reason: :ruled_out, .. }
-  expect plan_at(with_tanks(plain, [[4000]]), 53) == plan_of(53, [(0, 0), (1, 45)], [2])
+  a_only = row_of([(91, 94)])
+  expect plan_at(a_only, 53) fails MissedPace { reason: :ruled_out, .. }
+  expect plan_at(with_tanks(a_only, [[4000]]), 53) == plan_of(53, [(0, 0), (1, 45)], [2])
 }
 
 test "extra tanks don't change a cycle that keeps the pace without them, at any effort" {
   seed = each(0..6)
-  plain = busy_layout(seed, 6)
+  a_only = busy_layout(seed, 6)
   var kept = 0
-  for pace in 1..OldModule.plan(plain).period by 17 {
+  for pace in 1..OldModule.plan(a_only).period by 17 {
     for budget in [300, 1000, 3000, 100_000] {
-      without = plan_at(plain, pace, budget) catch MissedPace(_) { continue }
-      expect plan_at(with_random_tanks(plain, seed), pace, budget) == without
+      without = plan_at(a_only, pace, budget) catch MissedPace(_) { continue }
+      expect plan_at(with_random_tanks(a_only, seed), pace, budget) == without
       kept += 1
     }
   }
@@ -124,7 +124,7 @@ test "a pace is kept if the unpaced cycle can be retimed to it, at that effort o
 test "extra tanks don't change a cycle that's retimed without them" {
   set_time_limit(120s)
   (layout, budget) = (long_layout(each(0..12)), steps_per_effort)
-  plain = layout.without_extra_tanks()
-  pace = period_at(plain, 1)
-  expect plan_at(layout, pace, budget) == plan_at(plain, pace, budget)
+  a_only = layout.without_extra_tanks()
+  pace = period_at(a_only, 1)
+  expect plan_at(layout, pace, budget) == plan_at(a_only, pace, budget)
 }

@@ -126,13 +126,13 @@ test "going depth first finds the same period as sweeping, where a move has many
 
 // Extra tanks stand anywhere, and the baths that have them are the slow ones.
 fn layout_with_tanks(seed: Int, bath_count: Size, most_extras: Int) -> Layout {
-  plain = if seed % 2 == 0 {
+  a_only = if seed % 2 == 0 {
     random_layout(seed, bath_count)
   } else {
     busy_layout(seed, bath_count)
   }
 
-  var layout = with_random_tanks(plain, seed, most_extras)
+  var layout = with_random_tanks(a_only, seed, most_extras)
   for edit bath in layout.baths {
     more = (seed % 5 + 1) * 8 * bath_count * bath.extra_tanks_mm.size
     bath = Bath {
