@@ -80,9 +80,9 @@ pub fn next_route(order: Order, place: Size, needed: TankCount, to_tanks: TankCo
 
   // A batch stays a cycle longer for each extra tank that's needed, and if the bath is emptied
   // before it's filled.
-  fill = order[fill_place]
-  lag = fill.lag + needed - 1 + Int(place <= fill_place)
-  Route { station: order.size, lag, from_tanks: fill.to_tanks, to_tanks }
+  fill_route = order[fill_place]
+  lag = fill_route.lag + needed - 1 + Int(place <= fill_place)
+  Route { station: order.size, lag, from_tanks: fill_route.to_tanks, to_tanks }
 }
 
 // Sorts the most promising first.

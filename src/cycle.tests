@@ -87,7 +87,7 @@ test "both checks hold each soak on a longer line to the second, whichever move 
   carry = OldModule.arm_times(layout).carry
   soaks = List.filled_by(
     5,
-    fill => (starts[fill + 1] - starts[fill] - carry[fill]).floor_mod(plan.period),
+    index => (starts[index + 1] - starts[index] - carry[index]).floor_mod(plan.period),
   )
   for index, soak in soaks { layout = with_limits(layout, index, soak, soak) }
   expect is_accepted(layout, plan) and OldModule.check(layout, plan).soaks == steady(soaks)

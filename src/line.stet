@@ -1,19 +1,19 @@
 // A layout together with the old module's times for its arm. plan.stet says how the stations are
-// numbered.
+// numbered, and old_module.stet how the stops are.
 part proofs/line
 
 import ./layout { Bath, Layout, TankCount }
 import ./old_module { ArmTimes, OldModule }
-import ./plan { Route }
+import ./plan { Route, longest_pattern }
 
 pub type Line { pub readonly layout: Layout, pub readonly times: ArmTimes }
   claim @times.carry.size == @layout.baths.size + 1
   claim @times.empty.size >= @layout.baths.size + 2
   claim every row in @times.empty { row.size == @times.empty.size }
   claim @times.extra_tanks.size == @layout.baths.size + 2
-  claim every station, places in @times.extra_tanks {
-    1 + places.size == @layout.tank_count(station)
-      and every place in places { place < @times.empty.size }
+  claim every station, stops in @times.extra_tanks {
+    1 + stops.size == @layout.tank_count(station)
+      and every stop in stops { stop < @times.empty.size }
   }
 
   // Carrying a batch is a lift, a trip to the next station and a lowering.
@@ -47,9 +47,9 @@ pub fn Line.has_route(self, route: Route) -> Bool {
     and route.to_tanks <= @layout.tank_count(route.station + 1)
 }
 
-// Where this batch goes at a station that has so many tanks in use.
-fn Line.place(self, station: Size, in_use: TankCount, batch: Int) -> Size {
-  claim result == @place_of(station, in_use, batch)
+// The stop that this batch goes to at a station that has so many tanks in use.
+fn Line.stop(self, station: Size, in_use: TankCount, batch: Int) -> Size {
+  claim result == @stop_of(station, in_use, batch)
 
   tank = plan.tank_in_turn(batch, in_use)
   if tank == 0 { station } else { @times.extra_tanks[station][tank - 1] }
@@ -59,8 +59,8 @@ fn Line.place(self, station: Size, in_use: TankCount, batch: Int) -> Size {
 pub fn Line.carry(self, route: Route, batch: Int) -> Int {
   claim result == @carrying(route, batch)
 
-  from = @place(route.station, route.from_tanks, batch)
-  to = @place(route.station + 1, route.to_tanks, batch)
+  from = @stop(route.station, route.from_tanks, batch)
+  to = @stop(route.station + 1, route.to_tanks, batch)
   @layout.arm.lift_s + @times.empty[from][to] + @layout.arm.lower_s
 }
 
@@ -87,7 +87,7 @@ fn Line.carry_range_in_turns(self, route: Route) -> (Int, Int) {
     most = max(most, time)
   }
 
-  prove every batch in 0..12 { least <= @carrying(route, batch) <= most } by {
+  prove every batch in 0..longest_pattern { least <= @carrying(route, batch) <= most } by {
     reach_repeats(self, route, route, 0, batch, count)
   }
 
@@ -114,12 +114,14 @@ fn Line.changeover_in_turns(self, first: Route, second: Route, ahead: Int) -> In
   count = batches_until_repeat(first.from_tanks, first.to_tanks, second.from_tanks)
   var longest = 0
   for batch in 0..count {
-    from = @place(first.station + 1, first.to_tanks, batch)
-    to = @place(second.station, second.from_tanks, batch + ahead)
+    from = @stop(first.station + 1, first.to_tanks, batch)
+    to = @stop(second.station, second.from_tanks, batch + ahead)
     longest = max(longest, @carry(first, batch) + @times.empty[from][to])
   }
 
-  prove every batch in 0..12 { @reaching(first, batch, second, batch + ahead) <= longest } by {
+  prove every batch in 0..longest_pattern {
+    @reaching(first, batch, second, batch + ahead) <= longest
+  } by {
     reach_repeats(self, first, second, ahead, batch, count)
   }
 
@@ -128,32 +130,32 @@ fn Line.changeover_in_turns(self, first: Route, second: Route, ahead: Int) -> In
 
 // The least common multiple of three numbers of tanks.
 fn batches_until_repeat(a: TankCount, b: TankCount, c: TankCount) -> Int {
-  claim 1 <= result <= 12 and result % a == 0 and result % b == 0 and result % c == 0
+  claim 1 <= result <= longest_pattern and result % a == 0 and result % b == 0 and result % c == 0
 
   twos = if a == 4 or b == 4 or c == 4 { 4 } else if a == 2 or b == 2 or c == 2 { 2 } else { 1 }
   if a == 3 or b == 3 or c == 3 { 3 * twos } else { twos }
 }
 
-// The old module's time for a trip between two places, for claims to use.
+// The old module's time for a trip between two stops, for claims to use.
 pub spec fn Line.travel(self, from: Int, to: Int) -> Int {
   row = @times.empty.get(from) else return 0
   row.get(to) else 0
 }
 
 // Batches take the tanks that are in use in turn, from the front of the list.
-pub spec fn Line.place_of(self, station: Int, in_use: TankCount, batch: Int) -> Int {
+pub spec fn Line.stop_of(self, station: Int, in_use: TankCount, batch: Int) -> Int {
   tank = batch.floor_mod(in_use)
   if tank == 0 { return station }
-  places = @times.extra_tanks.get(station) else return 0
-  places.get(tank - 1) else 0
+  stops = @times.extra_tanks.get(station) else return 0
+  stops.get(tank - 1) else 0
 }
 
 pub spec fn Line.source(self, route: Route, batch: Int) -> Int {
-  @place_of(route.station, route.from_tanks, batch)
+  @stop_of(route.station, route.from_tanks, batch)
 }
 
 pub spec fn Line.destination(self, route: Route, batch: Int) -> Int {
-  @place_of(route.station + 1, route.to_tanks, batch)
+  @stop_of(route.station + 1, route.to_tanks, batch)
 }
 
 // The time to lift this batch from its tank, take it to the next and lower it.
@@ -163,9 +165,9 @@ pub spec fn Line.carrying(self, route: Route, batch: Int) -> Int {
 }
 
 pub spec fn Line.is_carry_range(self, route: Route, least: Int, most: Int) -> Bool {
-  (every batch in 0..12 { least <= @carrying(route, batch) <= most })
-    and (any batch in 0..12 { @carrying(route, batch) == least })
-    and any batch in 0..12 { @carrying(route, batch) == most }
+  (every batch in 0..longest_pattern { least <= @carrying(route, batch) <= most })
+    and (any batch in 0..longest_pattern { @carrying(route, batch) == least })
+    and any batch in 0..longest_pattern { @carrying(route, batch) == most }
 }
 
 // The time to carry one batch, and then travel empty to another.
@@ -177,13 +179,17 @@ pub spec fn Line.reaching(self, first: Route, batch: Int, second: Route, next_ba
 pub spec fn Line.longest_reach(self, first: Route, second: Route, ahead: Int) -> Int {
   opaque
 
-  claim every batch in 0..12 { @reaching(first, batch, second, batch + ahead) <= result }
-  claim any batch in 0..12 { @reaching(first, batch, second, batch + ahead) == result }
+  claim every batch in 0..longest_pattern {
+    @reaching(first, batch, second, batch + ahead) <= result
+  }
 
-  range_list(0, 12).map(batch => @reaching(first, batch, second, batch + ahead)).max() else 0
+  claim any batch in 0..longest_pattern { @reaching(first, batch, second, batch + ahead) == result }
+
+  range_list(0, longest_pattern).map(batch => @reaching(first, batch, second, batch + ahead)).max()
+    else 0
 }
 
-// Twelve batches take every turn that there is.
+// The batches of the longest pattern take every turn that there is.
 pub proof fn no_batch_takes_longer(
   line: Line,
   first: Route,
@@ -194,7 +200,7 @@ pub proof fn no_batch_takes_longer(
   claim line.reaching(first, batch, second, batch + ahead)
     <= line.longest_reach(first, second, ahead)
 
-  reach_repeats(line, first, second, ahead, batch, 12)
+  reach_repeats(line, first, second, ahead, batch, longest_pattern)
 }
 
 pub proof fn every_carry_is_in_range(line: Line, route: Route, least: Int, most: Int, batch: Int) {
@@ -202,7 +208,7 @@ pub proof fn every_carry_is_in_range(line: Line, route: Route, least: Int, most:
 
   claim least <= line.carrying(route, batch) <= most
 
-  reach_repeats(line, route, route, 0, batch, 12)
+  reach_repeats(line, route, route, 0, batch, longest_pattern)
 }
 
 // Making another move on the way adds a lift and a lowering or more.
@@ -223,7 +229,7 @@ pub proof fn detour_takes_longer(
   spec detour = line.longest_reach(first, via, ahead) + line.longest_reach(via, second, further)
   claim line.longest_reach(first, second, ahead + further) + handling <= detour
 
-  prove every batch in 0..12 {
+  prove every batch in 0..longest_pattern {
     line.reaching(first, batch, second, batch + (ahead + further)) + handling <= detour
   } by {
     no_batch_takes_longer(line, via, batch + ahead, second, further)
@@ -234,7 +240,7 @@ pub proof fn detour_takes_longer(
   }
 }
 
-// The search relies on this to rule out orders. Its steps are the cube of the places.
+// The search relies on this to rule out orders. Its time grows with the cube of the stops.
 pub fn Line.has_no_quicker_detour(self) -> Bool {
   trips = @times.empty
   every from in 0..trips.size {

@@ -6,11 +6,12 @@ import ./plan { Plan }
 pub type TravelTime = Int where 0 <= it <= 1 << 34
 pub type CarryTime = Int where 1 <= it <= 1 << 34
 
-// Each place where the arm can stop has a number. A station's own number stands for its tank a.
+// A stop is a tank, or loading or unloading, and each has a number. A station's own number stands
+// for its tank a, and the extra tanks are numbered on from unloading.
 pub data ArmTimes {
   carry: List<CarryTime>,  // carry[s] is the time to take a batch from station s to the next.
-  empty: List<List<TravelTime>>,  // empty[a][b] is the time to go from place a to b with none.
-  extra_tanks: List<List<Size>>,  // extra_tanks[s] has the places of station s's tanks b, c and d.
+  empty: List<List<TravelTime>>,  // empty[a][b] is the time to go from stop a to b with none.
+  extra_tanks: List<List<Size>>,  // extra_tanks[s] has the stops of station s's tanks b, c and d.
 }
 
 // Soaks can differ between batches that take different tanks.
@@ -59,9 +60,9 @@ pub port OldModule {
       == layout.baths.size + 2 + layout.baths.sum(bath => bath.extra_tanks_mm.size)
     guarded claim every row in result.empty { row.size == result.empty.size }
     guarded claim result.extra_tanks.size == layout.baths.size + 2
-    guarded claim every station, places in result.extra_tanks {
-      1 + places.size == layout.tank_count(station)
-        and every place in places { place < result.empty.size }
+    guarded claim every station, stops in result.extra_tanks {
+      1 + stops.size == layout.tank_count(station)
+        and every stop in stops { stop < result.empty.size }
     }
     guarded claim every station, carry in result.carry {
       carry == layout.arm.lift_s + result.empty[station][station + 1] + layout.arm.lower_s

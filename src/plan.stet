@@ -15,7 +15,8 @@ pub data Route {
   to_tanks: TankCount = 1,    // in use at the next
 }
 
-// The arm starts to lift the batch at `start`, which counts from the beginning of the cycle.
+// The arm starts to lift the batch at `start`, which counts from the beginning of the cycle. The
+// move into a bath is called its `fill`, and the one out of it its `drain`.
 pub data Move { route: Route, start: Int }
 
 // The arm makes the moves in this order, and begins again every `period` seconds.
@@ -34,6 +35,11 @@ pub fn tank_in_turn(batch: Int, in_use: TankCount) -> Int {
   }
 }
 
+// A plan's pattern is as many cycles as it takes for its moves to come back to the same tanks. A
+// bath has 1 to 4 tanks in use, and each of those numbers divides 12. So 12 batches in a row take
+// every combination of tanks that any batch will.
+pub const longest_pattern = 12
+
 // Every move is back at the same tanks after so many cycles.
 pub fn Plan.repeats_after(self, cycles: Int) -> Bool {
   @moves.all(move => cycles % move.route.from_tanks == 0 and cycles % move.route.to_tanks == 0)
@@ -41,12 +47,12 @@ pub fn Plan.repeats_after(self, cycles: Int) -> Bool {
 
 // The least common multiple of the numbers of tanks in use. It's 1 if no extra tank is used.
 pub fn Plan.pattern_cycles(self) -> Int {
-  claim 1 <= result <= 12 and @repeats_after(result)
+  claim 1 <= result <= longest_pattern and @repeats_after(result)
   claim every fewer in 1..result { not @repeats_after(fewer) }
 
-  for cycles in 1..12 {
+  for cycles in 1..longest_pattern {
     if @repeats_after(cycles) { return cycles }
   }
 
-  12
+  longest_pattern
 }

@@ -29,10 +29,10 @@ pub fn periods_for_use(line: Line, station: Size, from_tanks: TankCount, use: Ta
 
   if line.layout.tank_count(station + 1) == 1 { return Periods {} }
 
-  fill = Route { station, from_tanks, to_tanks: use.tanks }
+  fill_route = Route { station, from_tanks, to_tanks: use.tanks }
   longest_s = line.bath(station + 1).longest_s
   Periods {
-    at_least: bath_time(line, fill, use.needed),
+    at_least: bath_time(line, fill_route, use.needed),
     below: if use.needed > 1 { longest_s / (use.needed - 1) + 1 } else { Int.max_value() },
   }
 }
@@ -59,8 +59,8 @@ pub fn slowest_bath_time(line: Line) -> Int {
           }
         }
 
-        fill = Route { station, from_tanks, to_tanks: use.tanks }
-        least = min(least, bath_time(line, fill, use.needed))
+        fill_route = Route { station, from_tanks, to_tanks: use.tanks }
+        least = min(least, bath_time(line, fill_route, use.needed))
       }
     }
 
@@ -70,42 +70,43 @@ pub fn slowest_bath_time(line: Line) -> Int {
   slowest
 }
 
-// The least period for the bath that this move fills. In as many cycles as it needs tanks, a batch
+// The least period for the bath that this route fills. In as many cycles as it needs tanks, a batch
 // has to be carried in, soak and be carried out, and the arm has to come back.
-fn bath_time(line: Line, fill: Route, needed: TankCount) -> Int {
-  require fill.station < line.layout.baths.size
+fn bath_time(line: Line, fill_route: Route, needed: TankCount) -> Int {
+  require fill_route.station < line.layout.baths.size
   claim every rival: Timetable {
     if rival.suits(line)
-        and has_same_tanks(rival, fill)
-        and rival.tanks_needed(fill.station) == needed {
+        and has_same_tanks(rival, fill_route)
+        and rival.tanks_needed(fill_route.station) == needed {
       result <= rival.period
     }
   }
 
-  (station, tanks) = (fill.station + 1, fill.to_tanks)
-  (quickest, slowest) = line.carry_range(fill)
+  (station, tanks) = (fill_route.station + 1, fill_route.to_tanks)
+  (quickest, slowest) = line.carry_range(fill_route)
   var least = Int.max_value()
   for to_tanks in 1..line.layout.tank_count(station + 1) + 1 {
     invariant every rival: Timetable {
       if rival.suits(line)
-          and has_same_tanks(rival, fill)
-          and rival.tanks_needed(fill.station) == needed
+          and has_same_tanks(rival, fill_route)
+          and rival.tanks_needed(fill_route.station) == needed
           and rival.route(station).to_tanks < to_tanks {
         least <= rival.period
       }
     }
 
-    drain = Route { station, from_tanks: tanks, to_tanks }
-    turn = slowest + line.bath(station).shortest_s + line.changeover(drain, fill, needed)
+    drain_route = Route { station, from_tanks: tanks, to_tanks }
+    turn =
+      slowest + line.bath(station).shortest_s + line.changeover(drain_route, fill_route, needed)
     prove every rival: Timetable {
       if rival.suits(line)
-          and has_same_tanks(rival, fill)
-          and rival.tanks_needed(fill.station) == needed
+          and has_same_tanks(rival, fill_route)
+          and rival.tanks_needed(fill_route.station) == needed
           and rival.route(station).to_tanks == to_tanks {
         turn.ceil_div(needed) <= rival.period
       }
     } by {
-      turn_of_tank_fits(line, rival, fill, drain, quickest, slowest)
+      turn_of_tank_fits(line, rival, fill_route, drain_route, quickest, slowest)
     }
 
     least = min(least, turn.ceil_div(needed))

@@ -198,6 +198,6 @@ fn conclusion(compared: Comparison) -> Text {
     return "The search found nothing shorter than the old cycle, so output is the same.\n"
   }
 
-  gain = batches_per_hour(new_trial) / batches_per_hour(old_trial)
-  "The cycle is {saved} s shorter, and gives {gain.to_fixed(2)} times the output.\n"
+  ratio = batches_per_hour(new_trial) / batches_per_hour(old_trial)
+  "The cycle is {saved} s shorter, and gives {ratio.to_fixed(2)} times the output.\n"
 }

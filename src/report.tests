@@ -69,11 +69,11 @@ test "the soaks that are printed follow from the moves that are printed" {
   starts = plan.moves.sorted_by(move => move.route.station).map(move => move.start)
   carry = OldModule.arm_times(layout).carry
   rows = (report.cut_text("Soak (s)").1 else panic("the report has soaks")).lines()[1..]
-  for fill, bath in layout.baths {
-    soak = starts[fill + 1] - (starts[fill] + carry[fill])
+  for index, bath in layout.baths {
+    soak = starts[index + 1] - (starts[index] + carry[index])
     new = if soak < 0 { "{soak + plan.period} crosses into the next cycle" } else { "{soak}" }
-    expect rows[fill].words().list().join(" ")
-      == "{fill + 1} {bath.shortest_s} {bath.longest_s} {bath.shortest_s} {new}"
+    expect rows[index].words().list().join(" ")
+      == "{index + 1} {bath.shortest_s} {bath.longest_s} {bath.shortest_s} {new}"
   }
 }
 

@@ -77,7 +77,7 @@ pub fn busy_layout(seed: Int, bath_count: Size) -> Layout {
   layout
 }
 
-// Gives each bath up to `most` extra tanks, in free places among the stations or beyond them.
+// Gives each bath up to `most` extra tanks, at free positions among the stations or beyond them.
 pub fn with_random_tanks(take layout: Layout, seed: Int, most: Int = 3) -> Layout {
   var rng = random.new(u64(seed) + 2000)
   var free = List.filled_by(3 * layout.baths.size + 3, slot => Amount(300 * slot + 50))
@@ -139,10 +139,10 @@ pub fn plan_of(
   in_use: List<TankCount> = List.filled_by(station_count, station => tanks.get(station - 1) else 1)
   var lags = List.filled(in_use.size, 0)
   for station in 1..lags.size {
-    (_, fill) = moves.first_where(move => move.0 == station - 1) else break
-    (_, drain) = moves.first_where(move => move.0 == station) else break
+    (_, fill_start) = moves.first_where(move => move.0 == station - 1) else break
+    (_, drain_start) = moves.first_where(move => move.0 == station) else break
     needed = in_use[station] - (spares.get(station - 1) else 0)
-    lags[station] = lags[station - 1] + needed - Int(fill < drain)
+    lags[station] = lags[station - 1] + needed - Int(fill_start < drain_start)
   }
 
   Plan {

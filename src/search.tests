@@ -62,16 +62,12 @@ fn is_possible(layout: Layout, times: old_module.ArmTimes, order: [Size], period
     }
   }
 
-  for fill, bath in layout.baths {
-    drain = fill + 1
-    wait = if (order.find(Size(fill)) else 0) < (order.find(Size(drain)) else 0) {
-      0
-    } else {
-      period
-    }
+  for from, bath in layout.baths {
+    to = from + 1
+    wait = if (order.find(Size(from)) else 0) < (order.find(Size(to)) else 0) { 0 } else { period }
 
-    gaps[fill][drain] = max(gaps[fill][drain], times.carry[fill] + bath.shortest_s - wait)
-    gaps[drain][fill] = max(gaps[drain][fill], wait - times.carry[fill] - bath.longest_s)
+    gaps[from][to] = max(gaps[from][to], times.carry[from] + bath.shortest_s - wait)
+    gaps[to][from] = max(gaps[to][from], wait - times.carry[from] - bath.longest_s)
   }
 
   for via in order {
@@ -178,22 +174,22 @@ fn worst_changeover(
   rounds: Int,
 ) -> Int {
   times = List.filled_by(12, cycle => {
-    from = model_place(line, tanks, a + 1, cycle - lags[a])
-    to = model_place(line, tanks, b, cycle + rounds - lags[b])
+    from = model_stop(line, tanks, a + 1, cycle - lags[a])
+    to = model_stop(line, tanks, b, cycle + rounds - lags[b])
     model_carry(line, tanks, a, cycle - lags[a]) + line.times.empty[from][to]
   })
 
   times.max() else panic("there are twelve")
 }
 
-fn model_place(line: Line, tanks: [TankCount], station: Int, batch: Int) -> Int {
-  places = [Size(station)] + line.times.extra_tanks[station]
-  places[batch.floor_mod(tanks.get(station - 1) else 1)]
+fn model_stop(line: Line, tanks: [TankCount], station: Int, batch: Int) -> Int {
+  stops = [Size(station)] + line.times.extra_tanks[station]
+  stops[batch.floor_mod(tanks.get(station - 1) else 1)]
 }
 
 fn model_carry(line: Line, tanks: [TankCount], station: Int, batch: Int) -> Int {
   (from, to) =
-    (model_place(line, tanks, station, batch), model_place(line, tanks, station + 1, batch))
+    (model_stop(line, tanks, station, batch), model_stop(line, tanks, station + 1, batch))
   line.layout.arm.lift_s + line.times.empty[from][to] + line.layout.arm.lower_s
 }
 
@@ -202,8 +198,8 @@ fn periods_by_model(line: Line, order: [Size], usage: Usage, most: Int) -> List<
   tanks = usage.tanks
   places = List.filled_by(order.size, station => order.find(station) else panic("it has them all"))
   var lags = List.filled(order.size, 0)
-  for fill, count in tanks {
-    lags[fill + 1] = lags[fill] + count - usage.spares[fill] - Int(places[fill] < places[fill + 1])
+  for from, count in tanks {
+    lags[from + 1] = lags[from] + count - usage.spares[from] - Int(places[from] < places[from + 1])
   }
 
   changeovers = List.filled_by(order.size, a => {
@@ -215,7 +211,7 @@ fn periods_by_model(line: Line, order: [Size], usage: Usage, most: Int) -> List<
 
   carries = List.filled_by(
     tanks.size,
-    fill => List.filled_by(12, batch => model_carry(line, tanks, fill, batch)),
+    from => List.filled_by(12, batch => model_carry(line, tanks, from, batch)),
   )
   var periods = List<Int>()
   for period in 1..=most {
@@ -224,11 +220,11 @@ fn periods_by_model(line: Line, order: [Size], usage: Usage, most: Int) -> List<
       for b in order { gaps[a][b] -= Int(places[a] >= places[b]) * period }
     }
 
-    for fill, bath in line.layout.baths {
-      wait = (lags[fill + 1] - lags[fill]) * period
-      for carry in carries[fill] {
-        gaps[fill][fill + 1] = max(gaps[fill][fill + 1], carry + bath.shortest_s - wait)
-        gaps[fill + 1][fill] = max(gaps[fill + 1][fill], wait - carry - bath.longest_s)
+    for from, bath in line.layout.baths {
+      wait = (lags[from + 1] - lags[from]) * period
+      for carry in carries[from] {
+        gaps[from][from + 1] = max(gaps[from][from + 1], carry + bath.shortest_s - wait)
+        gaps[from + 1][from] = max(gaps[from + 1][from], wait - carry - bath.longest_s)
       }
     }
 

@@ -30,17 +30,20 @@ pub spec fn Timetable.ahead(self, first: Int, second: Int) -> Int {
 }
 
 // The time from a batch's lift out of this station to its lift out of the next.
-pub spec fn Timetable.between_lifts(self, fill: Int) -> Int {
-  @start(fill + 1) - @start(fill) + (@route(fill + 1).lag - @route(fill).lag) * @period
+pub spec fn Timetable.between_lifts(self, station: Int) -> Int {
+  @start(station + 1) - @start(station) + (@route(station + 1).lag - @route(station).lag) * @period
 }
 
-// The bath after this station needs that time in cycles, rounded up, as its number of tanks.
-pub spec fn Timetable.tanks_needed(self, fill: Int) -> Int { 1 - @ahead(fill, fill + 1) }
+// The bath after this station needs that time in cycles, rounded up, as its number of tanks. That
+// time has two parts. First comes the `gap` until the next lift out of the bath, which is above
+// zero and at most a period, and so rounds up to 1. But the batch that's lifted then was loaded
+// `-ahead` cycles before ours, so ours has `-ahead` whole cycles still to wait.
+pub spec fn Timetable.tanks_needed(self, station: Int) -> Int { 1 - @ahead(station, station + 1) }
 
 // It may have more in use, which are spare.
-pub spec fn Timetable.has_tanks_needed(self, fill: Int) -> Bool {
-  @route(fill + 1).from_tanks == @route(fill).to_tanks
-    and 1 <= @tanks_needed(fill) <= @route(fill).to_tanks
+pub spec fn Timetable.has_tanks_needed(self, station: Int) -> Bool {
+  @route(station + 1).from_tanks == @route(station).to_tanks
+    and 1 <= @tanks_needed(station) <= @route(station).to_tanks
 }
 
 // After one move, the arm is in time for the other, whichever batch it carried.
@@ -52,9 +55,11 @@ pub spec fn Timetable.has_time(self, line: Line, first: Int, second: Int) -> Boo
 }
 
 // Every batch's soak in the bath after this station is in its limits.
-pub spec fn Timetable.soaks_within(self, line: Line, fill: Int, bath: Bath) -> Bool {
+pub spec fn Timetable.soaks_within(self, line: Line, station: Int, bath: Bath) -> Bool {
   every batch: Int {
-    bath.shortest_s <= @between_lifts(fill) - line.carrying(@route(fill), batch) <= bath.longest_s
+    bath.shortest_s
+      <= @between_lifts(station) - line.carrying(@route(station), batch)
+      <= bath.longest_s
   }
 }
 
@@ -76,8 +81,8 @@ pub spec fn Timetable.suits(self, line: Line) -> Bool {
         @has_time(line, first, second) and (first == second or @start(first) != @start(second))
       }
     })
-    and every fill, bath in line.layout.baths {
-      @has_tanks_needed(fill) and @soaks_within(line, fill, bath)
+    and every station, next_bath in line.layout.baths {
+      @has_tanks_needed(station) and @soaks_within(line, station, next_bath)
     }
 }
 
@@ -128,12 +133,12 @@ pub proof fn leg_fits(line: Line, order: [Route], rival: Timetable, place: Int) 
 }
 
 // A soak has to allow for the batches that are quickest and slowest to arrive.
-pub proof fn carry_range_fits(line: Line, rival: Timetable, fill: Int, least: Int, most: Int) {
-  require rival.suits(line), 0 <= fill < line.layout.baths.size
-  require line.is_carry_range(rival.route(fill), least, most)
+pub proof fn carry_range_fits(line: Line, rival: Timetable, station: Int, least: Int, most: Int) {
+  require rival.suits(line), 0 <= station < line.layout.baths.size
+  require line.is_carry_range(rival.route(station), least, most)
 
-  spec bath = line.layout.baths[fill]
-  claim most + bath.shortest_s <= rival.between_lifts(fill) <= least + bath.longest_s
+  spec bath = line.layout.baths[station]
+  claim most + bath.shortest_s <= rival.between_lifts(station) <= least + bath.longest_s
 }
 
 // No timetable for the line has a shorter period, as long as no detour is quicker.
@@ -210,9 +215,9 @@ pub proof fn every_cycle_has_a_timetable(cycle: Cycle) {
     copy_has_time(cycle, rival, first, second)
   }
 
-  prove every fill, bath in line.layout.baths {
-    rival.has_tanks_needed(fill) and rival.soaks_within(line, fill, bath)
+  prove every station, next_bath in line.layout.baths {
+    rival.has_tanks_needed(station) and rival.soaks_within(line, station, next_bath)
   } by {
-    copy_soaks_within(cycle, rival, fill)
+    copy_soaks_within(cycle, rival, station)
   }
 }

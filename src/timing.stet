@@ -11,7 +11,8 @@ import ./plan { Move, Plan, Route }
 import ./timetable { Timetable, carry_range_fits, leg_fits, leg_time }
 
 // The moves that the arm makes in a cycle, beginning with the one out of station 0. It has each of
-// the first so many stations once, and the rest of the line is ignored.
+// the first so many stations once, and the rest of the line is ignored. A move's index in it is its
+// place.
 pub type Order = List<Route>
 
 // The move out of `to` starts at least `seconds`, plus `periods` periods, after the one out of
@@ -87,23 +88,26 @@ fn bounds_of(line: Line, order: Order) -> List<Bound> {
 
     if route.station > 0 {
       // The batch that's slowest to arrive gets the shortest soak, and the quickest the longest.
-      fill = order[places[route.station - 1]]
-      crossings = route.lag - fill.lag
+      fill_route = order[places[route.station - 1]]
+      crossings = route.lag - fill_route.lag
       bath = line.bath(route.station)
-      (quickest, slowest) = line.carry_range(fill)
+      (quickest, slowest) = line.carry_range(fill_route)
       prove every rival: Timetable {
         if rival.suits(line) and rival.follows(order) {
-          gap = rival.start(route.station) - rival.start(fill.station) + crossings * rival.period
+          gap = rival.start(route.station)
+            - rival.start(fill_route.station)
+            + crossings * rival.period
           slowest + bath.shortest_s <= gap <= quickest + bath.longest_s
         }
       } by {
-        prove fill.station == route.station - 1
-        prove fill == rival.route(fill.station) and route == rival.route(fill.station + 1)
-        carry_range_fits(line, rival, fill.station, quickest, slowest)
+        prove fill_route.station == route.station - 1
+        prove fill_route == rival.route(fill_route.station)
+          and route == rival.route(fill_route.station + 1)
+        carry_range_fits(line, rival, fill_route.station, quickest, slowest)
       }
 
       bounds.push(Bound {
-        from: fill.station,
+        from: fill_route.station,
         to: route.station,
         seconds: slowest + bath.shortest_s,
         periods: -crossings,
@@ -111,7 +115,7 @@ fn bounds_of(line: Line, order: Order) -> List<Bound> {
 
       bounds.push(Bound {
         from: route.station,
-        to: fill.station,
+        to: fill_route.station,
         seconds: -quickest - bath.longest_s,
         periods: crossings,
       })

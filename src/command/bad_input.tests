@@ -9,7 +9,7 @@ test "a missing file is reported" {
   expect Log.lines == [`one-arm: "line.json": no such file or folder`]
 }
 
-test "a mistake in the file is reported with its place" {
+test "a mistake in the file is reported with its path" {
   expect run_on(example.replace(`"longest_s": 32`, `"longest_s": 29`)) == 2
   expect Log.lines
     == [`one-arm: line.json: "baths[4]": has a shortest soak that's above its longest`]

@@ -2,7 +2,7 @@
 part of line
 
 proof fn turns_repeat(batch: Int, ahead: Int, in_use: TankCount, count: Int) {
-  require 1 <= count <= 12, count % in_use == 0
+  require 1 <= count <= longest_pattern, count % in_use == 0
 
   claim (batch + ahead).floor_mod(in_use) == (batch.floor_mod(count) + ahead).floor_mod(in_use)
 }
@@ -15,7 +15,7 @@ proof fn reach_repeats(
   batch: Int,
   count: Int,
 ) {
-  require 1 <= count <= 12
+  require 1 <= count <= longest_pattern
   require count % first.from_tanks == 0, count % first.to_tanks == 0, count % second.from_tanks == 0
 
   spec early = batch.floor_mod(count)
@@ -30,9 +30,9 @@ proof fn reach_repeats(
 }
 
 proof fn direct_is_quickest(line: Line, from: Int, via: Int, to: Int) {
-  spec places = line.times.empty.size
+  spec stops = line.times.empty.size
 
-  require line.has_no_quicker_detour(), 0 <= from < places, 0 <= via < places, 0 <= to < places
+  require line.has_no_quicker_detour(), 0 <= from < stops, 0 <= via < stops, 0 <= to < stops
 
   claim line.travel(from, to) <= line.travel(from, via) + line.travel(via, to)
 }

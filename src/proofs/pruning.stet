@@ -88,34 +88,40 @@ spec fn has_same_tanks(rival: Timetable, route: Route) -> Bool {
     and route.to_tanks == rival.route(route.station).to_tanks
 }
 
-proof fn extra_tanks_fit(line: Line, rival: Timetable, fill: Int) {
-  require rival.suits(line), 0 <= fill < line.layout.baths.size
+proof fn extra_tanks_fit(line: Line, rival: Timetable, station: Int) {
+  require rival.suits(line), 0 <= station < line.layout.baths.size
 
-  claim (rival.tanks_needed(fill) - 1) * rival.period <= line.layout.baths[fill].longest_s
+  claim (rival.tanks_needed(station) - 1) * rival.period <= line.layout.baths[station].longest_s
 
-  prove line.reaching(rival.route(fill), 0, rival.route(fill + 1), 0 + rival.ahead(fill, fill + 1))
-    <= rival.gap(fill, fill + 1)
+  prove line.reaching(
+    rival.route(station),
+    0,
+    rival.route(station + 1),
+    0 + rival.ahead(station, station + 1),
+  ) <= rival.gap(station, station + 1)
 }
 
 proof fn turn_of_tank_fits(
   line: Line,
   rival: Timetable,
-  fill: Route,
-  drain: Route,
+  fill_route: Route,
+  drain_route: Route,
   least: Int,
   most: Int,
 ) {
   require rival.suits(line),
-    fill.station < line.layout.baths.size,
-    drain.station == fill.station + 1
-  require has_same_tanks(rival, fill),
-    has_same_tanks(rival, drain),
-    line.is_carry_range(fill, least, most)
+    fill_route.station < line.layout.baths.size,
+    drain_route.station == fill_route.station + 1
+  require has_same_tanks(rival, fill_route),
+    has_same_tanks(rival, drain_route),
+    line.is_carry_range(fill_route, least, most)
 
-  spec needed = rival.tanks_needed(fill.station)
-  claim most + line.layout.baths[fill.station].shortest_s + line.longest_reach(drain, fill, needed)
+  spec needed = rival.tanks_needed(fill_route.station)
+  claim most
+      + line.layout.baths[fill_route.station].shortest_s
+      + line.longest_reach(drain_route, fill_route, needed)
     <= needed * rival.period
 
-  carry_range_fits(line, rival, fill.station, least, most)
-  longest_reach_fits(line, rival, drain.station, fill.station)
+  carry_range_fits(line, rival, fill_route.station, least, most)
+  longest_reach_fits(line, rival, drain_route.station, fill_route.station)
 }

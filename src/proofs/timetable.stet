@@ -53,24 +53,24 @@ proof fn copy_has_time(cycle: Cycle, rival: Timetable, first: Int, second: Int) 
   }
 }
 
-proof fn copy_soaks_within(cycle: Cycle, rival: Timetable, fill: Int) {
-  require 0 <= fill < cycle.line.layout.baths.size
-  require is_copied(cycle, rival, fill), is_copied(cycle, rival, fill + 1)
+proof fn copy_soaks_within(cycle: Cycle, rival: Timetable, station: Int) {
+  require 0 <= station < cycle.line.layout.baths.size
+  require is_copied(cycle, rival, station), is_copied(cycle, rival, station + 1)
 
-  spec bath = cycle.line.layout.baths[fill]
-  claim rival.has_tanks_needed(fill)
-  claim rival.soaks_within(cycle.line, fill, bath)
+  spec bath = cycle.line.layout.baths[station]
+  claim rival.has_tanks_needed(station)
+  claim rival.soaks_within(cycle.line, station, bath)
 
-  spec (earlier, later) = (move_from(cycle, fill), move_from(cycle, fill + 1))
+  spec (earlier, later) = (move_from(cycle, station), move_from(cycle, station + 1))
   prove earlier.start != later.start
   prove 0
     <= later.route.lag - earlier.route.lag - Int(later.start <= earlier.start)
     < earlier.route.to_tanks
-  prove rival.between_lifts(fill)
+  prove rival.between_lifts(station)
     == later.start - earlier.start + (later.route.lag - earlier.route.lag) * rival.period
   prove every batch: Int {
     bath.shortest_s
-      <= rival.between_lifts(fill) - cycle.line.carrying(rival.route(fill), batch)
+      <= rival.between_lifts(station) - cycle.line.carrying(rival.route(station), batch)
       <= bath.longest_s
   } by {
     every_batch_soaks(cycle, earlier, later, batch)
