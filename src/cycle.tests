@@ -1,7 +1,7 @@
 import ./layout { Amount, Bath, Layout, TankCount }
 import ./old_module { Fault, OldModule }
 import ./samples {
-  busy_layout, four_tanks_each, passes_old_checker, plan_of, row_of, steady, with_tanks,
+  busy_layout, four_tanks_each, passes_old_checker, plan_of, row_of, steady, using, with_tanks,
 }
 
 fn is_accepted(layout: Layout, plan: Plan) -> Bool {
@@ -123,9 +123,10 @@ test "both checks refuse a longer line's plan if any one trip is a second short"
 
 test "the moves have to agree on the tanks in use, which the line has, and on their batches" {
   layout = with_tanks(row_of([(0, 999)]), [[3000]])
-  plan = plan_of(99, [(0, 0), (1, 20)], [2])
-  expect is_accepted(layout, plan) and is_accepted(layout, plan_of(99, [(0, 0), (1, 20)], [2], [1]))
-  expect not is_accepted(layout, plan_of(99, [(0, 0), (1, 20)], [3]))
+  plan = plan_of(99, [(0, 0), (1, 20)], [using(2)])
+  expect is_accepted(layout, plan)
+    and is_accepted(layout, plan_of(99, [(0, 0), (1, 20)], [using(2, spares: 1)]))
+  expect not is_accepted(layout, plan_of(99, [(0, 0), (1, 20)], [using(3)]))
 
   var altered = copy plan
   match each(0..5) {
@@ -141,22 +142,21 @@ test "the moves have to agree on the tanks in use, which the line has, and on th
 
 test "it agrees with the old checker on short plans for two baths, with any numbers of tanks" {
   set_time_limit(120s)
-  tanks: List<TankCount> = [each(1, 2, 3, 4), each(1, 2, 3, 4)]
+  (first_tanks, second_tanks): (TankCount, TankCount) = (each(1, 2, 3, 4), each(1, 2, 3, 4))
   (second, third) = each((Size(1), Size(2)), (Size(2), Size(1)))
-  spares: List<Int> = each([0, 0], [tanks[0] - 1, tanks[1] / 2])
-  soaks = List.filled_by(2, bath => {
-    needed = tanks[bath] - spares[bath]
-    (Amount(36 * needed - 32), Amount(36 * needed - 8))
-  })
+  uses = each(
+    [using(first_tanks), using(second_tanks)],
+    [using(first_tanks, spares: first_tanks - 1), using(second_tanks, spares: second_tanks / 2)],
+  )
 
+  soaks = uses.map(use => (Amount(36 * use.needed - 32), Amount(36 * use.needed - 8)))
   layout = four_tanks_each(soaks)
   line = Frozen.of(Line.timed(layout))
   var accepted = 0
   for period in 28..40 by 4 {
     for third_start in 0..period {
       for second_start in 0..=third_start {
-        plan =
-          plan_of(period, [(0, 0), (second, second_start), (third, third_start)], tanks, spares)
+        plan = plan_of(period, [(0, 0), (second, second_start), (third, third_start)], uses)
         is_cycle = Cycle.checked(line, plan) is not none
         expect is_cycle == passes_old_checker(layout, plan)
         accepted += Int(is_cycle)

@@ -1,6 +1,6 @@
 // These tests call the real C code.
 import ./layout { Amount, Arm, Bath, PositiveAmount }
-import ./samples { plan_of, row_of, steady, with_tanks }
+import ./samples { plan_of, row_of, steady, using, with_tanks }
 
 // The arm's times between three stations at these positions.
 fn times_between(arm: Arm, first: Amount, second: Amount, third: Amount) -> ArmTimes {
@@ -198,7 +198,7 @@ fn twin_bath(shortest: Amount, longest: Amount) -> Layout {
 }
 
 test "the checker follows each batch through its own tank" {
-  plan = plan_of(40, [(0, 0), (1, 20)], [2])
+  plan = plan_of(40, [(0, 0), (1, 20)], [using(2)])
 
   // The arm moves for 4 + 5 + 6 + 3 s in one cycle, and for 8 + 5 + 4 + 3 s in the other.
   expect OldModule.check(twin_bath(52, 56), plan) == Measurements {
@@ -214,26 +214,26 @@ test "the checker follows each batch through its own tank" {
 
 test "the checker times each empty trip between the tanks that it really joins" {
   layout = twin_bath(0, 99)
-  expect OldModule.check(layout, plan_of(22, [(0, 0), (1, 13)], [2])).finished == 1
-  expect OldModule.check(layout, plan_of(22, [(0, 0), (1, 12)], [2])) fails Fault {
+  expect OldModule.check(layout, plan_of(22, [(0, 0), (1, 13)], [using(2)])).finished == 1
+  expect OldModule.check(layout, plan_of(22, [(0, 0), (1, 12)], [using(2)])) fails Fault {
     problem: :arm_late,
     station: 1,
   }
 
-  expect OldModule.check(layout, plan_of(21, [(0, 0), (1, 13)], [2])) fails Fault {
+  expect OldModule.check(layout, plan_of(21, [(0, 0), (1, 13)], [using(2)])) fails Fault {
     problem: :arm_late,
     station: 0,
   }
 }
 
 test "the checker sees a second batch in a tank that's never emptied" {
-  var plan = plan_of(40, [(0, 0), (1, 20)], [2])
+  var plan = plan_of(40, [(0, 0), (1, 20)], [using(2)])
   plan.moves[1].route.from_tanks = 1
   expect OldModule.check(twin_bath(0, 999), plan) fails Fault { problem: :bath_full, station: 1 }
 }
 
 test "the checker refuses tanks that a station doesn't have" {
-  var plan = plan_of(40, [(0, 0), (1, 20)], [2])
+  var plan = plan_of(40, [(0, 0), (1, 20)], [using(2)])
   edit route = plan.moves[each(0, 1)].route
   if each(true, false) { route.from_tanks += 1 } else { route.to_tanks += 1 }
   expect OldModule.check(twin_bath(0, 999), plan) fails Fault { problem: :malformed, .. }

@@ -5,7 +5,7 @@ import ./old_module { OldModule }
 import ./pass { steps_per_effort }
 import ./periods { Periods }
 import ./plan { Plan }
-import ./samples { busy_layout, long_layout, plan_of, row_of, with_random_tanks, with_tanks }
+import ./samples { busy_layout, long_layout, plan_of, row_of, using, with_random_tanks, with_tanks }
 import ./timing
 
 fn period_at(layout: Layout, effort: Int) -> Int {
@@ -88,7 +88,7 @@ test "the old cycle keeps its own pace with no search, and no slower pace is off
 test "extra tanks keep a pace that's ruled out without them" {
   a_only = row_of([(91, 94)])
   expect plan_at(a_only, 53) fails MissedPace { reason: :ruled_out, .. }
-  expect plan_at(with_tanks(a_only, [[4000]]), 53) == plan_of(53, [(0, 0), (1, 45)], [2])
+  expect plan_at(with_tanks(a_only, [[4000]]), 53) == plan_of(53, [(0, 0), (1, 45)], [using(2)])
 }
 
 test "extra tanks don't change a cycle that keeps the pace without them, at any effort" {

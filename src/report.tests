@@ -1,7 +1,8 @@
 import ./layout { Layout, TankCount }
 import ./old_module { OldModule }
 import ./plan { Plan }
-import ./samples { example, passes_old_checker, plan_of, random_layout, row_of, with_tanks }
+import ./samples { example, passes_old_checker, plan_of, random_layout, row_of, using, with_tanks }
+import ./tank_use { TankUse }
 
 fn report_on(layout: Layout, budget: Int = 100_000) -> Text { text(Comparison.run(layout, budget)) }
 
@@ -20,26 +21,22 @@ fn printed_plan(report: Str) -> Plan? {
     }
   }
 
-  var tanks = List<TankCount>()
-  for row in sections[3].lines()[1..] {
+  var uses = List<TankUse>()
+  for index, row in sections[3].lines()[1..] {
     words = row.words().list()
-    in_use = if row.ends_with(" tanks") { try words[words.size - 4].to_int() } else { 1 }
-    tanks.push(TankCount(in_use))
-  }
+    tanks = TankCount(if row.ends_with(" tanks") { try words[words.size - 4].to_int() } else { 1 })
 
-  // The tank that a bath is first emptied from tells how long a batch stays, and so its spare
-  // tanks.
-  var spares = List<Int>()
-  for index, in_use in tanks {
-    spares.push(try List.filled_by(in_use, count => count).find_where(count => {
-      plan_of(period, moves, tanks, spares + [count]).moves.any(move => {
+    // The tank that a bath is first emptied from tells how long a batch stays, and so its spare
+    // tanks.
+    uses.push(try List.filled_by(tanks, spares => using(tanks, spares)).first_where(use => {
+      plan_of(period, moves, uses + [use]).moves.any(move => {
         move.route.station == index + 1
-          and first_tanks.get(index + 1) == (-move.route.lag).floor_mod(in_use)
+          and first_tanks.get(index + 1) == (-move.route.lag).floor_mod(tanks)
       })
     }))
   }
 
-  plan_of(period, moves, tanks, spares)
+  plan_of(period, moves, uses)
 }
 
 const letters = ascii_set("abcd")
@@ -116,7 +113,7 @@ test "a bath's name can't add a line or a terminal code" {
 
 test "the moves are listed with their tanks, until every tank's turn has come round" {
   layout = with_tanks(row_of([(0, 999), (0, 999)]), [[4000, 5000], [6000]])
-  plan = plan_of(50, [(0, 0), (1, 20), (2, 35)], [2, 1])
+  plan = plan_of(50, [(0, 0), (1, 20), (2, 35)], [using(2), using(1)])
   cycle = Cycle.checked(Frozen.of(Line.timed(layout)), plan) else panic("the plan is safe")
   expect turns_note(plan) == "Tanks are used in turn, so the moves below cover 2 cycles (100 s).\n"
   expect move_rows(cycle)[1..].map(row => row.join(", ")) == [
@@ -137,6 +134,6 @@ test "the moves are listed with their tanks, until every tank's turn has come ro
 
 test "the cycles that are listed are the least common multiple of the tanks in use" {
   (first, second): (TankCount, TankCount) = (each(1, 2, 3, 4), each(1, 2, 3, 4))
-  expect plan_of(50, [(0, 0), (1, 20), (2, 35)], [first, second]).pattern_cycles()
+  expect plan_of(50, [(0, 0), (1, 20), (2, 35)], [using(first), using(second)]).pattern_cycles()
     == first * second / first.gcd(second)
 }

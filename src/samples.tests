@@ -3,6 +3,7 @@ import random
 import ./layout { Amount, Arm, Bath, ExtraTanks, Layout, TankCount }
 import ./old_module { ArmTimes, OldModule, Soaks }
 import ./plan { Move, Plan, Route }
+import ./tank_use { TankUse }
 
 pub const example: [u8] = embed "../examples/rca-clean.json"
 pub const twins: [u8] = embed "../examples/rca-clean-twins.json"
@@ -127,22 +128,21 @@ pub fn fake_quicker_detour() -> Layout {
   layout
 }
 
-// Each move is a station and a start. `tanks` says how many the first so many baths have in use,
-// and `spares` how many of those are spare.
-pub fn plan_of(
-  period: Int,
-  moves: [(Size, Int)],
-  tanks: [TankCount] = [],
-  spares: [Int] = [],
-) -> Plan {
+// A bath with so many tanks in use, of which so many are spare.
+pub fn using(tanks: TankCount, spares: Int = 0) -> TankUse {
+  TankUse { tanks, needed: TankCount(tanks - spares) }
+}
+
+// Each move is a station and a start. `uses` is for the first so many baths, and the rest use one
+// tank.
+pub fn plan_of(period: Int, moves: [(Size, Int)], uses: [TankUse] = []) -> Plan {
   station_count = (moves.map(move => move.0).max() else 0) + 2
-  in_use: List<TankCount> = List.filled_by(station_count, station => tanks.get(station - 1) else 1)
-  var lags = List.filled(in_use.size, 0)
+  station_uses = List.filled_by(station_count, station => uses.get(station - 1) else using(1))
+  var lags = List.filled(station_count, 0)
   for station in 1..lags.size {
     (_, fill_start) = moves.first_where(move => move.0 == station - 1) else break
     (_, drain_start) = moves.first_where(move => move.0 == station) else break
-    needed = in_use[station] - (spares.get(station - 1) else 0)
-    lags[station] = lags[station - 1] + needed - Int(fill_start < drain_start)
+    lags[station] = lags[station - 1] + station_uses[station].needed - Int(fill_start < drain_start)
   }
 
   Plan {
@@ -151,8 +151,8 @@ pub fn plan_of(
       route: Route {
         station,
         lag: lags[station],
-        from_tanks: in_use[station],
-        to_tanks: in_use[station + 1],
+        from_tanks: station_uses[station].tanks,
+        to_tanks: station_uses[station + 1].tanks,
       },
       start,
     }),
@@ -160,9 +160,9 @@ pub fn plan_of(
 }
 
 // The moves out of these stations, in this order.
-pub fn order_of(stations: [Size], tanks: [TankCount] = [], spares: [Int] = []) -> List<Route> {
+pub fn order_of(stations: [Size], uses: [TankUse] = []) -> List<Route> {
   moves = List.filled_by(stations.size, place => (stations[place], place))
-  plan_of(0, moves, tanks, spares).moves.map(move => move.route)
+  plan_of(0, moves, uses).moves.map(move => move.route)
 }
 
 // Every order of the moves out of so many stations that begins with loading.

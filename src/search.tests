@@ -2,9 +2,10 @@ import random
 import ./layout { Amount, Bath, Layout, TankCount }
 import ./old_module { OldModule }
 import ./samples {
-  busy_layout, every_order, example, order_of, passes_old_checker, random_layout, row_of,
+  busy_layout, every_order, example, order_of, passes_old_checker, random_layout, row_of, using,
   with_random_tanks,
 }
+import ./tank_use { TankUse }
 
 fn searched(
   layout: Layout,
@@ -141,77 +142,63 @@ fn layout_with_tanks(seed: Int, bath_count: Size, most_extras: Int) -> Layout {
   layout
 }
 
-// For each bath, how many tanks are in use, and how many of those are spare.
-data Usage { tanks: List<TankCount>, spares: List<Int> }
-
-fn every_use_of_tanks(layout: Layout) -> List<Usage> {
-  var uses: List<Usage> = [Usage { tanks: [], spares: [] }]
+// Each answer has a use for every bath.
+fn every_use_of_tanks(layout: Layout) -> List<List<TankUse>> {
+  var choices: List<List<TankUse>> = [[]]
   for bath in layout.baths {
-    for usage in replace(edit uses, []) {
-      for count in 1..=bath.extra_tanks_mm.size + 1 {
-        for spares in 0..count {
-          uses.push(Usage {
-            tanks: usage.tanks + [TankCount(count)],
-            spares: usage.spares + [spares],
-          })
-        }
+    for uses in replace(edit choices, []) {
+      for tanks in 1..=bath.extra_tanks_mm.size + 1 {
+        for spares in 0..tanks { choices.push(uses + [using(TankCount(tanks), spares)]) }
       }
     }
   }
 
-  uses
+  choices
 }
+
+fn spares_in(uses: [TankUse]) -> Int { uses.sum(use => use.tanks - use.needed) }
 
 // A slow model of the least time from the start of the move out of station a to that of the move
 // out of b, which is `rounds` cycles later. It's the worst of twelve cycles, which cover every
 // turn.
-fn worst_changeover(
-  line: Line,
-  tanks: [TankCount],
-  lags: [Int],
-  a: Int,
-  b: Int,
-  rounds: Int,
-) -> Int {
+fn worst_changeover(line: Line, uses: [TankUse], lags: [Int], a: Int, b: Int, rounds: Int) -> Int {
   times = List.filled_by(12, cycle => {
-    from = model_stop(line, tanks, a + 1, cycle - lags[a])
-    to = model_stop(line, tanks, b, cycle + rounds - lags[b])
-    model_carry(line, tanks, a, cycle - lags[a]) + line.times.empty[from][to]
+    from = model_stop(line, uses, a + 1, cycle - lags[a])
+    to = model_stop(line, uses, b, cycle + rounds - lags[b])
+    model_carry(line, uses, a, cycle - lags[a]) + line.times.empty[from][to]
   })
 
   times.max() else panic("there are twelve")
 }
 
-fn model_stop(line: Line, tanks: [TankCount], station: Int, batch: Int) -> Int {
+fn model_stop(line: Line, uses: [TankUse], station: Int, batch: Int) -> Int {
   stops = [Size(station)] + line.times.extra_tanks[station]
-  stops[batch.floor_mod(tanks.get(station - 1) else 1)]
+  stops[batch.floor_mod(uses.get(station - 1)?.tanks else 1)]
 }
 
-fn model_carry(line: Line, tanks: [TankCount], station: Int, batch: Int) -> Int {
-  (from, to) =
-    (model_stop(line, tanks, station, batch), model_stop(line, tanks, station + 1, batch))
+fn model_carry(line: Line, uses: [TankUse], station: Int, batch: Int) -> Int {
+  (from, to) = (model_stop(line, uses, station, batch), model_stop(line, uses, station + 1, batch))
   line.layout.arm.lift_s + line.times.empty[from][to] + line.layout.arm.lower_s
 }
 
 // Like `is_possible`, with so many tanks in use in each bath. Returns the periods that work.
-fn periods_by_model(line: Line, order: [Size], usage: Usage, most: Int) -> List<Int> {
-  tanks = usage.tanks
+fn periods_by_model(line: Line, order: [Size], uses: [TankUse], most: Int) -> List<Int> {
   places = List.filled_by(order.size, station => order.find(station) else panic("it has them all"))
   var lags = List.filled(order.size, 0)
-  for from, count in tanks {
-    lags[from + 1] = lags[from] + count - usage.spares[from] - Int(places[from] < places[from + 1])
+  for from, use in uses {
+    lags[from + 1] = lags[from] + use.needed - Int(places[from] < places[from + 1])
   }
 
   changeovers = List.filled_by(order.size, a => {
     List.filled_by(
       order.size,
-      b => worst_changeover(line, tanks, lags, a, b, Int(places[a] >= places[b])),
+      b => worst_changeover(line, uses, lags, a, b, Int(places[a] >= places[b])),
     )
   })
 
   carries = List.filled_by(
-    tanks.size,
-    from => List.filled_by(12, batch => model_carry(line, tanks, from, batch)),
+    uses.size,
+    from => List.filled_by(12, batch => model_carry(line, uses, from, batch)),
   )
   var periods = List<Int>()
   for period in 1..=most {
@@ -242,7 +229,7 @@ fn periods_by_model(line: Line, order: [Size], usage: Usage, most: Int) -> List<
 
 fn every_period_by_model(line: Line, most: Int) -> List<Int> {
   every_order(line.move_count()).flat_map(order => {
-    every_use_of_tanks(line.layout).flat_map(usage => periods_by_model(line, order, usage, most))
+    every_use_of_tanks(line.layout).flat_map(uses => periods_by_model(line, order, uses, most))
   })
 }
 
@@ -262,9 +249,9 @@ test "dropping orders early loses no better one, among all for five baths with e
   expect depth_first.cycle.plan.period == found.cycle.plan.period
 
   var steps = 0
-  for usage in every_use_of_tanks(five) {
+  for uses in every_use_of_tanks(five) {
     for stations in every_order(6) {
-      (line, order) = (found.cycle.line, order_of(stations, usage.tanks, usage.spares))
+      (line, order) = (found.cycle.line, order_of(stations, uses))
       expect timing.shortest_plan(
         line,
         order,
@@ -388,10 +375,10 @@ test "the shortest cycle, and each paced one, has the fewest spare tanks, by a s
     found = searched(layout_for_spares(seed))
     (line, plan) = (found.cycle.line, found.cycle.plan)
     var fewest = Map<Int, Int>()
-    for usage in every_use_of_tanks(line.layout).sorted_by(usage => -usage.spares.sum()) {
+    for uses in every_use_of_tanks(line.layout).sorted_by(uses => -spares_in(uses)) {
       for order in every_order(line.move_count()) {
-        for period in periods_by_model(line, order, usage, plan.period + 40) {
-          fewest[period] = usage.spares.sum()
+        for period in periods_by_model(line, order, uses, plan.period + 40) {
+          fewest[period] = spares_in(uses)
         }
       }
     }

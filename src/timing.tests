@@ -1,16 +1,19 @@
 import ./cycle { Cycle }
-import ./layout { Amount, Layout, TankCount }
+import ./layout { Amount, Layout }
 import ./old_module { OldModule }
-import ./samples { four_tanks_each, order_of, passes_old_checker, plan_of, row_of, with_tanks }
+import ./samples {
+  four_tanks_each, order_of, passes_old_checker, plan_of, row_of, using, with_tanks,
+}
+import ./tank_use { TankUse }
 
 fn timed(
   layout: Layout,
   stations: [Size],
   wanted: Periods = Periods {},
-  tanks: [TankCount] = [],
+  uses: [TankUse] = [],
 ) -> Plan? {
   var steps = 0
-  shortest_plan(Line.timed(layout), order_of(stations, tanks), wanted, edit steps)
+  shortest_plan(Line.timed(layout), order_of(stations, uses), wanted, edit steps)
 }
 
 test "moves in process order give the old plan" (layout: Layout) {
@@ -44,13 +47,13 @@ fn shortest_period_by_trial(
   layout: Layout,
   order: [Size],
   below: Int,
-  tanks: [TankCount] = [],
+  uses: [TankUse] = [],
 ) -> Int? {
   timed_line = Frozen.of(Line.timed(layout))
   for period in 1..below {
     for third in 0..period {
       for second in 0..third {
-        plan = plan_of(period, [(0, 0), (order[1], second), (order[2], third)], tanks)
+        plan = plan_of(period, [(0, 0), (order[1], second), (order[2], third)], uses)
         if Cycle.checked(timed_line, plan) is not none { return period }
       }
     }
@@ -71,18 +74,18 @@ test "it finds the same period as trying every timing" {
 test "a soak may last several cycles, and every batch's has to be in its limits" {
   // A batch takes 4 s to reach tank a, and 7 s to reach tank b. It's 8 s from a lift out of tank b
   // until the arm is back at loading.
-  expect timed(with_tanks(row_of([(91, 94)]), [[4000]]), [0, 1], tanks: [2])
-    == plan_of(53, [(0, 0), (1, 45)], [2])
-  expect timed(with_tanks(row_of([(91, 93)]), [[4000]]), [0, 1], tanks: [2]) is none
+  expect timed(with_tanks(row_of([(91, 94)]), [[4000]]), [0, 1], uses: [using(2)])
+    == plan_of(53, [(0, 0), (1, 45)], [using(2)])
+  expect timed(with_tanks(row_of([(91, 93)]), [[4000]]), [0, 1], uses: [using(2)]) is none
 }
 
 test "it finds the same period as trying every timing, with any numbers of tanks" {
-  tanks: List<TankCount> = [each(1, 2, 3, 4), each(1, 2, 3, 4)]
+  uses = [using(each(1, 2, 3, 4)), using(each(1, 2, 3, 4))]
   slack = each(3, 20)
-  soaks = tanks.map(count => (Amount(36 * count - 25), Amount(36 * count - 25 + slack)))
+  soaks = uses.map(use => (Amount(36 * use.tanks - 25), Amount(36 * use.tanks - 25 + slack)))
   layout = four_tanks_each(soaks)
   order: List<Size> = each([0, 1, 2], [0, 2, 1])
-  plan = timed(layout, order, Periods { below: 50 }, tanks: tanks)
-  expect plan?.period == shortest_period_by_trial(layout, order, 50, tanks)
+  plan = timed(layout, order, Periods { below: 50 }, uses)
+  expect plan?.period == shortest_period_by_trial(layout, order, 50, uses)
   if plan is some(found) { expect passes_old_checker(layout, found) }
 }
