@@ -90,6 +90,48 @@ pub fn with_random_tanks(take layout: Layout, seed: Int, most: Int = 3) -> Layou
   layout
 }
 
+// Extra tanks stand anywhere, and the baths that have them are the slow ones.
+pub fn layout_with_tanks(seed: Int, bath_count: Size, most_extras: Int) -> Layout {
+  a_only = if seed % 2 == 0 {
+    random_layout(seed, bath_count)
+  } else {
+    busy_layout(seed, bath_count)
+  }
+
+  var layout = with_random_tanks(a_only, seed, most_extras)
+  for edit bath in layout.baths {
+    more = (seed % 5 + 1) * 8 * bath_count * bath.extra_tanks_mm.size
+    bath = Bath {
+      ..bath,
+      shortest_s: Amount(bath.shortest_s + more),
+      longest_s: Amount(bath.longest_s + more),
+    }
+  }
+
+  layout
+}
+
+// A row of baths with their extra tanks beside them, and limits so tight that it matters whether
+// every trip is equally long.
+pub fn layout_for_spares(seed: Int) -> Layout {
+  var rng = random.new(u64(seed)), layout = row_of([(0, 0), (0, 0), (0, 0)]), position_mm = 1000
+  for edit bath in layout.baths {
+    extra_tanks_mm = List.filled_by(1 + rng.below(2), i => Amount(position_mm + 1000 * (i + 1)))
+    shortest_s = if rng.below(2) == 0 { rng.below(20) } else { 60 + rng.below(60) }
+    bath = Bath {
+      ..bath,
+      position_mm,
+      extra_tanks_mm,
+      shortest_s,
+      longest_s: shortest_s + rng.below(3) * rng.below(5),
+    }
+
+    position_mm += 1000 * (extra_tanks_mm.size + 1)
+  }
+
+  Layout { ..layout, unload_mm: position_mm }
+}
+
 // A line like the owner's, which is too long for the search to finish. Its slower baths have twins.
 pub fn long_layout(seed: Int) -> Layout {
   var rng = random.new(u64(seed) + 3000), baths = List<Bath>(), position_mm = 600
