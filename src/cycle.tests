@@ -35,7 +35,7 @@ test "each move has to be made once, in order and inside the cycle" {
   expect not is_accepted(layout, plan)
 }
 
-test "it agrees with the old checker on every short plan for two baths" {
+test "the check of a cycle agrees with the old checker on every short plan for two baths" {
   layout = row_of([(2, 12), (0, 14)])
 
   // The last number is how many plans with that order are safe, as counted by hand.
@@ -80,7 +80,7 @@ fn with_limits(take layout: Layout, index: Int, shortest: Int, longest: Int) -> 
   layout
 }
 
-test "both checks hold each soak on a longer line to the second, whichever move is first" {
+test "the old and new checks hold each soak on a longer line to the second, whichever move is first" {
   var layout = busy_layout(each(0..3), 5)
   plan = each_tight_plan(layout)
   starts = plan.moves.sorted_by(move => move.route.station).map(move => move.start)
@@ -105,7 +105,7 @@ test "both checks hold each soak on a longer line to the second, whichever move 
   }
 }
 
-test "both checks refuse a longer line's plan if any one trip is a second short" {
+test "the old and new checks refuse a longer line's plan if any one trip is a second short" {
   var layout = busy_layout(each(0..3), 5)
   for index in 0..5 { layout = with_limits(layout, index, 0, 9999) }
   plan = each_tight_plan(layout)
@@ -140,7 +140,7 @@ test "the moves have to agree on the tanks in use, which the line has, and on th
   expect not is_accepted(layout, altered)
 }
 
-test "it agrees with the old checker on short plans for two baths, with any numbers of tanks" {
+test "the check of a cycle agrees with the old checker on short plans for two baths, with any numbers of tanks" {
   set_time_limit(120s)
   (first_tanks, second_tanks): (TankCount, TankCount) = (each(1, 2, 3, 4), each(1, 2, 3, 4))
   (second, third) = each((Size(1), Size(2)), (Size(2), Size(1)))

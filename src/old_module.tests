@@ -90,12 +90,12 @@ test "a trip takes the fewest seconds that will do" (arm: Arm, distance: Amount)
   expect_least_travel_time(arm.speed_mm_per_s, arm.acceleration_mm_per_s2, distance)
 }
 
-test "so does every short trip, where rounding matters most" {
+test "a short trip, where rounding matters most, takes the fewest seconds that will do" {
   (speed, acceleration) = (each(1, 2, 5, 12), each(1, 2, 3, 7))
   for distance in 0..200 { expect_least_travel_time(speed, acceleration, distance) }
 }
 
-test "the largest numbers don't overflow" {
+test "the largest numbers don't overflow the arm's times" {
   most = 2_147_483_647
   expect travel_time(most, most, most) == 2
   expect travel_time(most, 1, most) == 92_682
@@ -111,7 +111,7 @@ test "a detour is never quicker than the direct way" (arm: Arm, a: Amount, b: Am
   expect times.empty[0][1] < times.carry[0]
 }
 
-test "nor is any detour among stations that are close together" {
+test "a detour is never quicker among stations that are close together" {
   baths =
     List.filled_by(30, i => Bath { name: "", position_mm: i + 1, shortest_s: 0, longest_s: 0 })
   arm = Arm {

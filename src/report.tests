@@ -51,7 +51,7 @@ test "the cycle as it's printed is the one that was checked" (any_layout: Layout
   expect printed_plan(text(compared)) == compared.new_trial.cycle.plan
 }
 
-test "so is a cycle with a spare tank" {
+test "a printed cycle with a spare tank is the one that was checked" {
   // Only twin tanks make every trip from bath 1 to bath 2 equally long.
   compared = Comparison.run(with_tanks(row_of([(200, 220), (30, 30)]), [[4000], [5000]]), 100_000)
   plan = compared.new_trial.cycle.plan
@@ -74,7 +74,7 @@ test "the soaks that are printed follow from the moves that are printed" {
   }
 }
 
-test "it says so when nothing beats the old cycle" {
+test "the report says so when nothing beats the old cycle" {
   report = report_on(row_of([(3, 4), (3, 4)]))
   expect report.starts_with(
     "The cycle repeats every 22 s. No order of these moves gives a shorter one.\n"
@@ -96,12 +96,12 @@ test "a paced report doesn't say whether a shorter cycle exists" {
   expect lines[0] == "The cycle repeats every {pace} s, as asked." and lines.last() == last_line
 }
 
-test "a gain of one second is reported" {
+test "a cycle that's only a second shorter is reported" {
   expect report_on(row_of([(2, 40), (3, 40)]))
     .ends_with("The cycle is 1 s shorter, and gives 1.05 times the output.\n")
 }
 
-test "it says so when the search was cut short" {
+test "the report says so when the search was cut short" {
   expect report_on(layout.parse(example), 10).lines()[0]
     == "The cycle repeats every 1544 s. The search was cut short, so a higher --effort may find a shorter one."
 }

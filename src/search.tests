@@ -98,7 +98,7 @@ test "no order works with any shorter period and any numbers of tanks, by a slow
   expect found.is_shortest and every_period_by_model(found.cycle.line, period).min() == period
 }
 
-test "the lines in those tests need every number of tanks" {
+test "the shortest cycles of the sample lines with extra tanks use every number of tanks" {
   var counts = Set<Int>()
   for seed in 0..50 {
     for move in searched(layout_with_tanks(seed, 3, 3)).cycle.plan.moves {
@@ -111,7 +111,7 @@ test "the lines in those tests need every number of tanks" {
 
 // Dropping orders early
 
-test "dropping orders early loses no better one, among all 5,040 for seven baths" {
+test "dropping orders early loses no better one, among all 5,040 orders for seven baths" {
   seed = each(0..30)
   seven = each(random_layout(seed, 7), busy_layout(seed, 7))
   found = searched(seven)
@@ -130,7 +130,7 @@ test "dropping orders early loses no better one, among all 5,040 for seven baths
   }
 }
 
-test "dropping orders early loses no better one, among all for five baths with extra tanks" {
+test "dropping orders early loses no better one, among all the orders for five baths with extra tanks" {
   set_time_limit(120s)
   five = layout_with_tanks(each(0..50), 5, each(1, 3))
   found = searched(five)

@@ -82,6 +82,7 @@ pub fn periods_by_model(line: Line, order: [Size], uses: [TankUse], most: Int) -
   periods
 }
 
+// The periods up to `most` that work with some order and some use of the tanks.
 pub fn every_period_by_model(line: Line, most: Int) -> List<Int> {
   every_order(line.move_count()).flat_map(order => {
     every_use_of_tanks(line.layout).flat_map(uses => periods_by_model(line, order, uses, most))

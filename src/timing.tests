@@ -62,7 +62,7 @@ fn shortest_period_by_trial(
   none
 }
 
-test "it finds the same period as trying every timing" {
+test "timing an order finds the same period as trying every start" {
   layout =
     row_of([each((0, 8), (0, 9), (12, 12), (15, 20)), each((0, 8), (0, 9), (11, 11), (18, 25))])
   order: List<Size> = each([0, 1, 2], [0, 2, 1])
@@ -79,7 +79,7 @@ test "a soak may last several cycles, and every batch's has to be in its limits"
   expect timed(with_tanks(row_of([(91, 93)]), [[4000]]), [0, 1], uses: [using(2)]) is none
 }
 
-test "it finds the same period as trying every timing, with any numbers of tanks" {
+test "timing an order finds the same period as trying every start, with any numbers of tanks" {
   uses = [using(each(1, 2, 3, 4)), using(each(1, 2, 3, 4))]
   slack = each(3, 20)
   soaks = uses.map(use => (Amount(36 * use.tanks - 25), Amount(36 * use.tanks - 25 + slack)))
