@@ -1,6 +1,8 @@
 #!/usr/bin/env python3
 """Checks what the built program offers on lines that are too long for its search to finish."""
-from model import Schedule, long_line, plan, plan_at
+from model import Schedule
+from program import plan, plan_at
+from sample_lines import long_line
 
 # The shortest cycle that's found is printed, though on these lines it may use no extra tank.
 assert plan(long_line(36, 53, 3, 300))[0].period <= 1120
