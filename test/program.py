@@ -4,7 +4,7 @@ import json
 import os
 import subprocess
 
-from model import Schedule
+from model import Schedule, old_schedule
 from sample_lines import without_extra_tanks
 
 
@@ -12,17 +12,16 @@ def plan(line, *options):
     """Returns the printed schedule, and whether it's called the shortest."""
     command = [os.environ["PROGRAM"], *options, "-"]
     report = subprocess.run(command, input=json.dumps(line), text=True, capture_output=True, check=True)
-    headline, moves, _, soaks, output, _ = report.stdout.split("\n\n")
+    headline, moves, _, soaks, output, last_line = report.stdout.split("\n\n")
 
     schedule = read_schedule(line, int(headline.split()[4]), rows_of(moves))
-    assert schedule.is_safe()
+    old = old_schedule(line)
+    assert schedule.is_safe() and schedule.period <= old.period
     assert headline.split("\n")[1:] == turns_note(schedule)
     assert rows_of(moves) == move_rows(schedule)
     assert rows_of(soaks) == [soak_row(schedule, station) for station in range(1, len(schedule.lifts))]
-
-    *counts, per_hour = (row[-1] for row in rows_of(output))
-    assert list(map(int, counts)) == [schedule.period, schedule.arm_moving(), 1 + schedule.lifts[-1] // schedule.period]
-    assert abs(float(per_hour) - 3600 / schedule.period) < 0.0051
+    assert [row[-2:] for row in rows_of(output)] == output_figures(old, schedule)
+    assert last_line == conclusion(old.period, schedule.period, is_paced="--pace" in options)
     return schedule, "No order" in headline
 
 
@@ -98,3 +97,27 @@ def soak_row(schedule, station):
     elif schedule.lifts[station] // schedule.period > schedule.lifts[station - 1] // schedule.period:
         row += " crosses into the next cycle"
     return row.split()
+
+
+def output_figures(old, new):
+    """The line is fullest when a new batch joins those that were left soaking."""
+    return [
+        [str(old.period), str(new.period)],
+        [str(old.arm_moving()), str(new.arm_moving())],
+        ["1", str(1 + new.lifts[-1] // new.period)],
+        [two_decimals(3600, old.period), two_decimals(3600, new.period)],
+    ]
+
+
+def conclusion(old_period, period, is_paced):
+    if period < old_period:
+        ratio = two_decimals(old_period, period)
+        return f"The cycle is {old_period - period} s shorter, and gives {ratio} times the output.\n"
+    if is_paced:
+        return "The cycle is as long as the old one, so output is the same.\n"
+    return "The search found nothing shorter than the old cycle, so output is the same.\n"
+
+
+def two_decimals(numerator, denominator):
+    whole, hundredths = divmod((200 * numerator + denominator) // (2 * denominator), 100)
+    return f"{whole}.{hundredths:02}"
