@@ -125,7 +125,11 @@ pub fn cycle_at_pace(old_cycle: Cycle, pace: Int, budget: Int) -> Cycle {
   }
 }
 
-// Searches for the pace with only the a tanks, and turns to the others only if that finds no cycle.
+// Extra tanks mustn't change a cycle that the line would get without them. So where it has some,
+// this gives the first of these that keeps the pace:
+// 1. A cycle from a search for the pace with only the a tanks.
+// 2. If that was cut short, a cycle from their search with no pace, retimed.
+// 3. A cycle from a search for the pace with all the tanks.
 fn search_paced(old_cycle: Cycle, pace: Int, budget: Int) -> AtPace {
   claim if succeeds and result is :kept(cycle) {
     cycle.line == old_cycle.line and cycle.plan.period == pace
@@ -149,10 +153,9 @@ fn search_paced(old_cycle: Cycle, pace: Int, budget: Int) -> AtPace {
     :kept(cycle) => :kept(same_cycle_on(line, cycle))
     :ruled_out => search.keep_pace(line, pace, budget)
     :cut_short => {
-      // The a tanks may yet keep the pace by retiming, and that cycle would come first. But
-      // retiming takes a whole unpaced search, so it waits until the other tanks have given a
-      // cycle. If they rule the pace out, it can't succeed, and if they're cut short, the caller
-      // retimes anyway.
+      // Retiming takes a whole unpaced search, so 3 is run before 2, which it often makes needless.
+      // If 3 rules the pace out, no retiming can keep it. If 3 is cut short, the caller's retiming
+      // begins with the same cycles as 2.
       all_tanks = search.keep_pace(line, pace, budget)
       if all_tanks is not :kept(_) { return all_tanks }
 
