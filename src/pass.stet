@@ -235,6 +235,7 @@ fn Pass.extend(
       rival.follows(order) and arm_time == whole_tour(@line, order) and arm_time <= rival.period
     }
   } by {
+    // The rival makes the next move somewhere after loading, so one of the places is its own.
     next_move_has_a_place(@line, parent.order, rival)
   }
 

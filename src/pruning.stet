@@ -8,8 +8,8 @@ import ./periods { Periods }
 import ./plan { Route }
 import ./tank_use { TankUse, tank_uses, use_at }
 import ./timetable {
-  Timetable, carry_range_fits, leg_fits, leg_time, longest_reach_fits, next_move_has_a_place,
-  place_in, route_at, with_next,
+  Timetable, carry_range_fits, leg_fits, leg_time, longest_reach_fits, place_in, route_at,
+  with_next,
 }
 import ./timing { Order }
 
@@ -158,7 +158,6 @@ pub inline fn least_arm_time_with_next(
       result == whole_tour(line, longer) and result <= rival.period
     }
   } by {
-    next_move_has_a_place(line, order, rival)
     new_move_changes_tour(line, order, rival, order.size)
     arm_time_fits(line, longer, rival)
   }
